@@ -1,0 +1,25 @@
+# Notes
+
+## Open questions
+- **Should a ban spare a component's commonplace files?** The spec says that renaming a banned file
+  never hides it, so a ban covers the contents of every file in the component, wherever they turn
+  up. That includes a stock license, an empty file, and a file that an approved version shares. To
+  ban less, catalog just the offending files as a component, and ban that.
+- **Is an approved component "extra" inside another one?** Here it is. The inner one is cleared, and
+  the outer one isn't, unless it was catalogued with those files. For the same reason, a component
+  of one file is only cleared when it has a folder to itself.
+- **What is a manifest?** Here it's the app's name, its version, and each file's path and SHA-256.
+  A platform's own manifest, such as Info.plist, is a file like any other.
+- **Do reviewers rule on single files, or on whole apps?** The spec only gives verdicts to
+  components, so nothing else has one.
+
+## Rules that must always hold
+1. A file is cleared only as part of an approved component whose files all match exactly, with
+   nothing extra inside its folder.
+2. A banned file is reported as banned, whatever it's called and wherever it's put.
+3. Each submitted file is counted once: as cleared, as banned or as needing review.
+4. Banning a component lists every submitted app that has any of its files.
+5. What reviewers see is what was submitted: each file has the bytes that its manifest names, and a
+   submitted app never changes or disappears.
+6. Only senior reviewers change the catalog, and a verdict stays with the files that it was given for.
+7. A developer never sees or changes another developer's app.
