@@ -1,0 +1,20 @@
+// Short ways to write test data. A listing such as "lib/a.js=one b.js=two" gives each file's path
+// and its contents.
+import codec
+import sha256
+import ./file_sets { Digest, FileSet }
+
+pub fn digest_of(contents: [u8]) -> Digest { codec.hex(sha256.sha256(contents)) }
+
+pub fn contents_of(listing: Str) -> List<(Text, Text)> {
+  listing.words().map(word => {
+    (path, contents) = word.cut('=')
+    (Text(path), Text(contents else panic("a file needs contents")))
+  })
+}
+
+pub fn files_of(listing: Str) -> FileSet {
+  var files = FileSet()
+  for (path, contents) in contents_of(listing) { files[path] = digest_of(contents) }
+  files
+}
