@@ -23,3 +23,7 @@
    submitted app never changes or disappears.
 6. Only senior reviewers change the catalog, and a verdict stays with the files that it was given for.
 7. A developer never sees or changes another developer's app.
+
+## Other rules
+- A manifest or a component is refused if one path is both a file and a folder, or if two files or
+  folders differ only in case or Unicode form. Unpacking those could hide a file from a reviewer.

@@ -1,6 +1,8 @@
 // Sets of files, as an app's manifest and a catalogued component both list them.
+import error
+import unicode
 
-pub const max_files = 20_000
+const max_files = 20_000
 const max_path_bytes = 1_024
 const max_path_parts = 32
 
@@ -20,4 +22,40 @@ fn is_path(text: Str) -> Bool {
     and text.split('/').count() <= max_path_parts
     and text.split('/').all(part => part != "" and part != "." and part != "..")
     and text.chars.all(char => char != '\\' and not char.is_unsafe_to_print())
+}
+
+// Refuses a set that's empty or too large, or that couldn't be unpacked as it's listed.
+pub fn check_usable(files: FileSet) {
+  error.check(1 <= files.size <= max_files, "List 1 to 20,000 files.", code: "file_count")
+  if clashing_path(files) is some(path) {
+    clash = error.bad_request("This path would overlap another when unpacked.", code: "path_clash")
+    fail error.with_field(clash, "files.{path}")
+  }
+}
+
+// On a disk that ignores case, A.js would overwrite a.js before a reviewer saw it, and SDK/extra.js
+// would land inside an approved sdk/.
+fn clashing_path(files: FileSet) -> Text? {
+  // With a separator that sorts first, each path is followed by those that would be inside it.
+  keyed = files
+    .map(
+      (path, _) => (unicode.nfc(unicode.fold_simple(unicode.nfc(path))).replace("/", "\n"), path)
+    )
+    .sorted()
+  for at in 1..keyed.size {
+    ((first_key, first), (second_key, second)) = (keyed[at - 1], keyed[at])
+    shared = leading_parts_shared(first_key, second_key, '\n')
+    if shared == first.split('/').count() or shared != leading_parts_shared(first, second, '/') {
+      return second
+    }
+  }
+
+  none
+}
+
+fn leading_parts_shared(first: Str, second: Str, separator: u8) -> Int {
+  (ours, theirs) = (first.split(separator).list(), second.split(separator).list())
+  var shared = 0
+  while shared < min(ours.size, theirs.size) and ours[shared] == theirs[shared] { shared += 1 }
+  shared
 }

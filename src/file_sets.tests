@@ -1,3 +1,5 @@
+import ./samples { digest_of, files_of }
+
 test "a path is relative, and has one spelling" {
   expect is_path(each("a", "lib/a.js", ".hidden/a..b", "naïve/50% off?.png"))
   expect not is_path(
@@ -13,4 +15,27 @@ test "a path has at most 1,024 bytes and 32 parts" {
 test "a digest is 64 lower-case hex digits" {
   expect is_digest("0f".repeat(32))
   expect not is_digest(each("", "0F".repeat(32), "0g".repeat(32), "0".repeat(63), "0".repeat(65)))
+}
+
+test "paths that one disk couldn't keep apart clash" {
+  listing = each(
+    "a=1 a.js=2 a/b=3",
+    "A=1 a/b=2",
+    "a.js=1 A.js=2",
+    "sdk/a=1 sdk/z=2 SDK/extra=3",
+    "caf\u{e9}=1 cafe\u{301}=2",
+  )
+  expect clashing_path(files_of(listing)) is not none
+}
+
+test "paths that only look alike don't clash" {
+  expect clashing_path(files_of("a/b=1 a.js=2 ab/b=3 a/B.js=4 a/c/d=5 A2/b=6")) is none
+}
+
+test "a set has at most 20,000 files" {
+  var files = FileSet()
+  for number in 0..20_000 { files["{number}"] = digest_of("a") }
+  check_usable(files)
+  files["one more"] = digest_of("a")
+  expect check_usable(files) fails error.Error { status: 400, .. }
 }

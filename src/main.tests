@@ -33,3 +33,11 @@ test "a manifest needs files, each with one plain path and a digest" {
     }
   })
 }
+
+test "a manifest whose paths clash is refused, and one of them is named" {
+  with_server(() => {
+    reply = post_manifest(sign_up("ann"), json.encode(files_of("A.js=1 a.js=2")))
+    expect reply.status() == 400 and reply.text_at("error") == "path_clash"
+    expect reply.text_at("field") == "files.a.js"
+  })
+}

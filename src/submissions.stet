@@ -1,9 +1,8 @@
 // The routes by which a developer submits an app.
-import error
 import json { Json }
 import server/http { Created, Reply, Request, Response, SignedIn }
 import server/verbs { Verbs }
-import ./file_sets { FileSet, max_files }
+import ./file_sets { FileSet }
 import ./state { database, Label, Submission }
 
 pub fn add_routes(edit router: http.Router<Text>) {
@@ -23,7 +22,7 @@ fn summary_of(id: Str, submission: Submission) -> Summary {
 
 fn create(caller: SignedIn<Text>, request: Request, manifest: Manifest) -> Response {
   Manifest { app, version, files } = manifest
-  error.check(1 <= files.size <= max_files, "List 1 to 20,000 files.", code: "file_count")
+  request.compute(() => file_sets.check_usable(files))
   listed = Frozen.of(files)
   database.write(request, caller, (state, tx) => {
     id = tx.new_id()
