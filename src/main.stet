@@ -3,6 +3,7 @@
 import cores
 import settings
 import system
+import server/attachments
 import server/auth
 import server/config
 import server/http
@@ -11,6 +12,10 @@ import server/saved_state
 import ./accounts
 import ./state { database }
 import ./submissions
+
+const storage = saved_state.Options {
+  files: attachments.Options { max_bytes_per_owner: 50 << 30, max_files_per_owner: 500_000 },
+}
 
 fn add_routes(edit router: http.Router<Text>) {
   accounts.add_routes(edit router)
@@ -30,7 +35,7 @@ fn main() {
 
   // Check the settings first, since opening the data may upgrade it, and that can't be undone.
   http_config.validate(host)
-  with saved_state.Store = database.open() {
+  with saved_state.Store = database.open(storage) {
     cores.each(config.core_count(port), _ => {
       http.serve(
         host,

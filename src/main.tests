@@ -1,7 +1,7 @@
 // These tests run the real server on a simulated network, disk and clock.
 import json
 import server/scenarios { Reply, TestClient, anonymous, as_user }
-import ./samples { digest_of, files_of }
+import ./samples { contents_of, digest_of, files_of }
 
 with scenarios
 
@@ -39,5 +39,59 @@ test "a manifest whose paths clash is refused, and one of them is named" {
     reply = post_manifest(sign_up("ann"), json.encode(files_of("A.js=1 a.js=2")))
     expect reply.status() == 400 and reply.text_at("error") == "path_clash"
     expect reply.text_at("field") == "files.a.js"
+  })
+}
+
+// Returns the new submission's id.
+fn start_draft(developer: TestClient, listing: Str) -> Text {
+  post_manifest(developer, json.encode(files_of(listing))).text_at("id")
+}
+
+fn upload(developer: TestClient, id: Str, path: Str, contents: [u8]) -> Reply {
+  escaped = path.split('/').map(part => part.percent_encode()).join("/")
+  developer.call_with_bytes("PUT", "/submissions/{id}/files/{escaped}", contents)
+}
+
+fn missing(developer: TestClient, id: Str) -> Text {
+  developer.get("/submissions/{id}").json_at("missing")
+}
+
+test "a file is accepted only with the path and the digest in the manifest" {
+  with_server(() => {
+    ann = sign_up("ann")
+    id = start_draft(ann, "lib/50%é?.js=one empty=")
+    expect upload(ann, id, "other.js", "one").status() == 404
+    expect upload(ann, id, "lib/50%é?.js", "two").status() == 422
+    expect missing(ann, id) == `["lib/50%é?.js","empty"]`
+
+    for _ in 0..2 {
+      expect upload(ann, id, "lib/50%é?.js", "one").status() == 204
+    }
+
+    expect upload(ann, id, "empty", "").status() == 204
+    expect missing(ann, id) == "[]"
+  })
+}
+
+test "a developer uploads the same bytes once, but can't use another developer's" {
+  with_server(() => {
+    (ann, bo) = (sign_up("ann"), sign_up("bo"))
+    expect upload(ann, start_draft(ann, "a.js=one"), "a.js", "one").status() == 204
+    expect missing(ann, start_draft(ann, "moved.js=one b.js=two")) == `["b.js"]`
+    expect missing(bo, start_draft(bo, "a.js=one")) == `["a.js"]`
+  })
+}
+
+test "a developer lists and reaches only their own submissions" {
+  with_server(() => {
+    (ann, bo) = (sign_up("ann"), sign_up("bo"))
+    (first, second) = (start_draft(ann, "a.js=one"), start_draft(ann, "a.js=two"))
+    page = ann.get("/submissions?limit=1")
+    expect page.text_at("items.0.id") == first
+    expect ann.get("/submissions?from={page.text_at("next")}").text_at("items.0.id") == second
+
+    expect bo.get("/submissions").int_at("items.size") == 0
+    expect bo.get("/submissions/{first}").status() == 404
+    expect upload(bo, first, "a.js", "one").status() == 404
   })
 }

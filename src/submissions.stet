@@ -1,14 +1,28 @@
 // The routes by which a developer submits an app.
+import error
 import json { Json }
+import server/attachments
 import server/http { Created, Reply, Request, Response, SignedIn }
+import server/rules
 import server/verbs { Verbs }
+import ./access
 import ./file_sets { FileSet }
-import ./state { database, Label, Submission }
+import ./pages { Page, Wanted }
+import ./state { database, Label, State, Submission }
+
+const max_file_bytes = 2 << 30
 
 pub fn add_routes(edit router: http.Router<Text>) {
+  router.read("GET /submissions", list)
+  router.read("GET /submissions/:id", show)
   router.with(http.Options { max_body: 32 << 20, cpu: 2s }, group => {
     group.write("POST /submissions", create)
   })
+
+  router.with(
+    http.Options { max_body: max_file_bytes, stream_body: true, time_limit: 2h },
+    group => { group.write_stream("PUT /submissions/:id/files/*", upload) },
+  )
 }
 
 data Manifest is Json { app: Label, version: Label, files: FileSet }
@@ -30,4 +44,66 @@ fn create(caller: SignedIn<Text>, request: Request, manifest: Manifest) -> Respo
     state.submissions.insert(id, submission)
     Created(summary_of(id, submission)).respond()
   })
+}
+
+fn list(caller: SignedIn<Text>, request: Request, wanted: Wanted) -> Page<Summary> {
+  database.read(request, state => {
+    own = state.submissions.all_with_key(it => it.developer, caller.id)
+    pages.of(own.page(wanted.from, wanted.limit, (id, submission) => summary_of(id, submission)))
+  })
+}
+
+data Progress is Json { submission: Summary, files: FileSet, missing: List<Text> }
+
+fn show(caller: SignedIn<Text>, request: Request, id: Str) -> Progress {
+  database.read(request, state => {
+    submission = access.own_submission(state, caller.id, id)
+    Progress {
+      submission: summary_of(id, submission),
+      files: submission.files,
+      missing: state.missing_paths(submission),
+    }
+  })
+}
+
+fn upload(
+  caller: SignedIn<Text>,
+  edit out: http.Stream,
+  request: Request,
+  id: Str,
+  path: http.Rest,
+) {
+  attachments.receive(
+    request,
+    rules.caller(caller),
+    database.upload_folder(),
+    max_file_bytes,
+    edit out,
+    database,
+    (state, tx) => {
+      _ = listed_digest(state, tx.user_id, id, path.text)
+      tx.user_id
+    },
+    (state, tx, file) => {
+      if file.sha256 != listed_digest(state, tx.user_id, id, path.text) {
+        fail error.new(
+          422,
+          "The file's SHA-256 isn't the one in the manifest.",
+          code: "wrong_digest",
+        )
+      }
+
+      // A copy that's already there stays, since a reviewer may be downloading it.
+      if not state.contents.has((tx.user_id, file.sha256)) {
+        state.contents.insert((tx.user_id, file.sha256), file)
+      }
+
+      http.empty(204)
+    },
+  )
+}
+
+fn listed_digest(state: State, developer: Str, id: Str, path: Str) -> Text {
+  submission = access.own_submission(state, developer, id)
+  error.found(submission.files.get(path))
 }
