@@ -11,3 +11,16 @@ pub fn own_submission(state: State, developer: Str, id: Str) -> Submission {
   if submission.developer != developer { fail error.not_found() }
   submission
 }
+
+pub fn own_draft(state: State, developer: Str, id: Str) -> Submission {
+  claim if succeeds {
+    result.developer == developer and result.submitted_at is none
+  }
+
+  submission = own_submission(state, developer, id)
+  if submission.submitted_at is not none {
+    fail error.conflict("This app has already been submitted.", code: "submitted")
+  }
+
+  submission
+}

@@ -1,5 +1,6 @@
 // These tests run the real server on a simulated network, disk and clock.
 import json
+import tasks
 import server/scenarios { Reply, TestClient, anonymous, as_user }
 import ./samples { contents_of, digest_of, files_of }
 
@@ -93,5 +94,63 @@ test "a developer lists and reaches only their own submissions" {
     expect bo.get("/submissions").int_at("items.size") == 0
     expect bo.get("/submissions/{first}").status() == 404
     expect upload(bo, first, "a.js", "one").status() == 404
+  })
+}
+
+// Returns the id of a draft that has all of its files.
+fn upload_app(developer: TestClient, listing: Str) -> Text {
+  id = start_draft(developer, listing)
+  for (path, contents) in contents_of(listing) {
+    expect upload(developer, id, path, contents).status() == 204
+  }
+
+  id
+}
+
+fn submit_app(developer: TestClient, listing: Str) -> Text {
+  id = upload_app(developer, listing)
+  expect developer.post("/submissions/{id}/submit", "").status() == 200
+  id
+}
+
+test "an app can't be submitted until every file is there, or changed afterward" {
+  with_server(() => {
+    ann = sign_up("ann")
+    id = start_draft(ann, "a.js=one")
+    expect ann.post("/submissions/{id}/submit", "").text_at("error") == "files_missing"
+    expect upload(ann, id, "a.js", "one").status() == 204
+    expect ann.post("/submissions/{id}/submit", "").status() == 200
+
+    expect ann.post("/submissions/{id}/submit", "").text_at("error") == "submitted"
+    expect upload(ann, id, "a.js", "one").status() == 409
+    expect ann.delete("/submissions/{id}").status() == 409
+  })
+}
+
+test "discarding a draft frees only the uploads that nothing else lists" {
+  with_server(() => {
+    ann = sign_up("ann")
+    _ = submit_app(ann, "a.js=one")
+    draft = upload_app(ann, "a.js=one b.js=two")
+    expect ann.delete("/submissions/{draft}").status() == 204
+    expect ann.get("/submissions/{draft}").status() == 404
+    expect missing(ann, start_draft(ann, "a.js=one b.js=two")) == `["b.js"]`
+  })
+}
+
+test "when a draft is submitted and discarded at once, just one of those happens" {
+  with_server(() => {
+    ann = sign_up("ann")
+    id = upload_app(ann, "a.js=one")
+    calls = [("POST", "/submissions/{id}/submit"), ("DELETE", "/submissions/{id}")]
+    statuses = simulate(only: [], () => {
+      tasks.map_index(2, at => ann.call(calls[at].0, calls[at].1, "").status())
+    })
+
+    if statuses[0] == 200 {
+      expect statuses[1] == 409 and missing(ann, id) == "[]"
+    } else {
+      expect statuses == [404, 204]
+    }
   })
 }

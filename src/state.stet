@@ -6,13 +6,23 @@ import ./file_sets { FileSet }
 
 pub type Label = Text where 1 <= it.char_count() <= 200
 
-// One version of an app. Its files are Frozen so that reading the row doesn't copy them.
-pub data Submission { developer: Text, app: Label, version: Label, files: Frozen<FileSet> }
+// One version of an app, which is a draft until it's submitted. Its files are Frozen so that
+// reading the row doesn't copy them.
+pub data Submission {
+  developer: Text,
+  app: Label,
+  version: Label,
+  files: Frozen<FileSet>,
+  submitted_at: Moment? = none,
+}
 
-pub data SubmissionIndexes { developer: store.Index<Text> }
+pub data SubmissionIndexes { developer: store.Index<Text>, files_listed: store.Index<Text> }
 
 pub SubmissionIndexes is store.Indexes<Text, Submission> {
-  fn add_keys(edit self, _id: Text, submission: Submission) { @developer.add(submission.developer) }
+  fn add_keys(edit self, _id: Text, submission: Submission) {
+    @developer.add(submission.developer)
+    @files_listed.add_amount(submission.developer, submission.files.size)
+  }
 }
 
 pub type State {
@@ -30,6 +40,17 @@ pub fn State.missing_paths(self, submission: Submission) -> List<Text> {
   submission.files.filter_map((path, digest) => {
     if @contents.has((submission.developer, digest)) { none } else { Text(path) }
   })
+}
+
+// Returns those of `digests` that none of the developer's submissions lists.
+pub fn State.unlisted(self, developer: Str, take digests: Set<Text>) -> Set<Text> {
+  for row in @submissions.all_with_key(it => it.developer, developer) {
+    if digests.is_empty() { break }
+    submission = row.value()
+    for _, digest in submission.files { _ = digests.swap_remove(digest) }
+  }
+
+  digests
 }
 
 pub const database = saved_state.Database<State>.new()
@@ -58,5 +79,31 @@ pub State is saved_state.Stored {
     })
 
     tx.guard_rule("an upload is kept under its own digest", true_digests)
+
+    is_final = submissions.all_old_rows(before.submissions, row => row.submitted_at is none)
+    tx.guard_rule("a submitted app never changes or disappears", is_final)
+
+    is_complete = submissions.all_changes(before.submissions, (_, _, new_row) => {
+      new_row is not some(row) or row.submitted_at is none or after.missing_paths(row).is_empty()
+    })
+
+    tx.guard_rule("an app is submitted with all of its files", is_complete)
+
+    var removed = Set<Text>()
+    _ = contents.all_changes(before.contents, ((_, digest), _, new_file) => {
+      if new_file is none { removed.add(digest) }
+      true
+    })
+
+    tx.guard_rule(
+      "an upload stays while it's listed",
+      after.unlisted(tx.user_id, removed) == removed,
+    )
+
+    tx.guard_rule(
+      "a developer lists at most 1,000,000 files",
+      submissions.sum_by(it => it.files_listed, tx.user_id) <= 1_000_000,
+      message: "Your submissions would list more than 1,000,000 files.",
+    )
   }
 }

@@ -6,11 +6,18 @@ fn submission_by(developer: Str) -> Submission {
   Submission { developer, app: "maps", version: "1", files: Frozen.of(files_of("a.js=a")) }
 }
 
+fn submitted(listing: Str) -> Submission {
+  files = Frozen.of(files_of(listing))
+  Submission { ..submission_by("ann"), files, submitted_at: Moment.epoch() }
+}
+
 // Returns whether the rules let `user_id` make this edit, starting from a State in which Ann has
-// one draft.
+// a draft that lacks its file, and a submitted app.
 fn is_allowed(user_id: Str, make_edit: fn(edit State)) -> Bool {
   var before = State {}
   before.submissions.put("draft", submission_by("ann"))
+  before.submissions.put("sent", submitted("sent.js=sent"))
+  add_upload(edit before, "ann", "sent")
   var after = copy before, tx = saved_state.fake_tx(user_id, Moment.epoch())
   make_edit(edit after)
   saved_state.run_rules(before, after, edit tx)
@@ -36,4 +43,33 @@ test "only its developer adds or removes an upload" {
 test "an upload is kept under its own digest" {
   other = attachments.fake_file("b")
   expect not is_allowed("ann", state => state.contents.put(("ann", digest_of("a")), other))
+}
+
+test "a submitted app never changes or disappears" {
+  expect not is_allowed("ann", state => state.submissions.remove("sent"))
+  expect not is_allowed("ann", state => state.submissions.put("sent", submitted("moved.js=sent")))
+}
+
+test "an app is submitted with all of its files" {
+  expect is_allowed("ann", state => state.submissions.put("new", submitted("a.js=sent")))
+  expect not is_allowed("ann", state => state.submissions.put("draft", submitted("a.js=a")))
+}
+
+test "an upload stays while it's listed" {
+  expect not is_allowed("ann", state => state.contents.remove(("ann", digest_of("sent"))))
+}
+
+fn add_drafts_of_a_thousand(edit state: State, count: Int) {
+  var files = FileSet()
+  for number in 0..1_000 { files["{number}"] = digest_of("a") }
+  draft = Submission { ..submission_by("bo"), files: Frozen.of(files) }
+  for number in 0..count { state.submissions.put("{number}", draft) }
+}
+
+test "a developer lists at most 1,000,000 files" {
+  expect is_allowed("bo", state => add_drafts_of_a_thousand(edit state, 1_000))
+  expect not is_allowed("bo", state => {
+    add_drafts_of_a_thousand(edit state, 1_000)
+    state.submissions.put("one more", submission_by("bo"))
+  })
 }

@@ -15,6 +15,8 @@ const max_file_bytes = 2 << 30
 pub fn add_routes(edit router: http.Router<Text>) {
   router.read("GET /submissions", list)
   router.read("GET /submissions/:id", show)
+  router.write("POST /submissions/:id/submit", submit)
+  router.write("DELETE /submissions/:id", discard)
   router.with(http.Options { max_body: 32 << 20, cpu: 2s }, group => {
     group.write("POST /submissions", create)
   })
@@ -27,11 +29,20 @@ pub fn add_routes(edit router: http.Router<Text>) {
 
 data Manifest is Json { app: Label, version: Label, files: FileSet }
 
-data Summary is Json { id: Text, developer: Text, app: Text, version: Text, file_count: Int }
+data Summary {
+  id: Text,
+  developer: Text,
+  app: Text,
+  version: Text,
+  file_count: Int,
+  submitted_at: Moment?,
+}
+
+Summary is Json { writes_null = true }
 
 fn summary_of(id: Str, submission: Submission) -> Summary {
-  Submission { developer, app, version, files } = submission
-  Summary { id, developer, app, version, file_count: files.size }
+  Submission { developer, app, version, files, submitted_at } = submission
+  Summary { id, developer, app, version, file_count: files.size, submitted_at }
 }
 
 fn create(caller: SignedIn<Text>, request: Request, manifest: Manifest) -> Response {
@@ -104,6 +115,32 @@ fn upload(
 }
 
 fn listed_digest(state: State, developer: Str, id: Str, path: Str) -> Text {
-  submission = access.own_submission(state, developer, id)
-  error.found(submission.files.get(path))
+  draft = access.own_draft(state, developer, id)
+  error.found(draft.files.get(path))
+}
+
+fn submit(caller: SignedIn<Text>, request: Request, id: Str) -> Response {
+  database.write(request, caller, (state, tx) => {
+    draft = access.own_draft(state, tx.user_id, id)
+    if not state.missing_paths(draft).is_empty() {
+      fail error.conflict("Some files haven't been uploaded.", code: "files_missing")
+    }
+
+    submitted = Submission { ..draft, submitted_at: tx.now }
+    state.submissions.put(id, submitted)
+    http.json_of(200, summary_of(id, submitted))
+  })
+}
+
+fn discard(caller: SignedIn<Text>, request: Request, id: Str) -> Response {
+  database.write(request, caller, (state, tx) => {
+    draft = access.own_draft(state, tx.user_id, id)
+    state.submissions.remove(id)
+    digests = Set.of(draft.files.map((_, digest) => Text(digest)))
+    for digest in state.unlisted(tx.user_id, digests) {
+      state.contents.remove((tx.user_id, digest))
+    }
+
+    http.empty(204)
+  })
 }
