@@ -1,7 +1,29 @@
 // Who may do what. Handlers find submissions through these functions, and don't test the caller
 // themselves.
 import error
+import server/http
+import server/members
+import ./roles { Role }
 import ./state { State, Submission }
+
+// A reviewer, or anyone above one.
+pub type Reviewer = http.Staff<Text>
+
+pub fn permission_to_set_roles(caller: Reviewer) -> members.Permission {
+  claim succeeds == (caller.role >= Role.admin.rank)
+
+  if caller.role < Role.admin.rank { fail error.forbidden() }
+  members.as_staff(caller)
+}
+
+// A draft gets 404, since it's still its developer's own business.
+pub fn submitted_app(state: State, _: Reviewer, id: Str) -> Submission {
+  claim if succeeds { result.submitted_at is not none }
+
+  submission = error.found(state.submissions.get(id))
+  if submission.submitted_at is none { fail error.not_found() }
+  submission
+}
 
 // Someone else's submission gets 404, as if it didn't exist.
 pub fn own_submission(state: State, developer: Str, id: Str) -> Submission {

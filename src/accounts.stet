@@ -1,11 +1,15 @@
-// Signing up and logging in.
+// Signing up, logging in and giving out roles.
+import json { Json }
 import server/http { Anyone, NoLimit, Request, Response, SignedIn }
 import server/members
 import server/verbs { Verbs }
+import ./access { Reviewer }
+import ./roles { Role }
 import ./state { database }
 
 pub fn add_routes(edit router: http.Router<Text>) {
   router.write("POST /logout", log_out)
+  router.write("PUT /members/:id/role", set_role)
 
   // These hash a password, so they get a longer time limit.
   router.with(members.slow, group => {
@@ -25,4 +29,14 @@ fn log_in(_: Anyone<NoLimit>, request: Request) -> Response {
 
 fn log_out(caller: SignedIn<Text>, request: Request) -> Response {
   members.log_out(request, caller, database)
+}
+
+data NewRole is Json { role: Role }
+
+fn set_role(caller: Reviewer, request: Request, id: Str, new: NewRole) -> Response {
+  permission = access.permission_to_set_roles(caller)
+  database.write(request, caller, (_, tx) => {
+    members.set_role(edit tx, id, new.role.rank, permission, database)
+    http.empty(204)
+  })
 }

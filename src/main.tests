@@ -1,15 +1,23 @@
 // These tests run the real server on a simulated network, disk and clock.
 import json
 import tasks
-import server/scenarios { Reply, TestClient, anonymous, as_user }
+import server/scenarios { Reply, TestClient, anonymous, as_user, wait }
 import ./samples { contents_of, digest_of, files_of }
 
 with scenarios
 
-fn with_server(scene: fn()) { scenarios.run(main, scene) }
+fn with_server(scene: fn()) {
+  scenarios.run(main, settings: ["ADMIN_NAME=admin", "ADMIN_PASSWORD=admin password"], scene)
+}
+
+fn credentials(name: Str) -> Text { "name={name}&password={name}+password" }
+
+fn log_in(name: Str) -> TestClient {
+  as_user(name).with_login(anonymous().post("/login", credentials(name), :form))
+}
 
 fn sign_up(name: Str) -> TestClient {
-  as_user(name).with_login(anonymous().post("/join", "name={name}&password={name}+password", :form))
+  as_user(name).with_login(anonymous().post("/join", credentials(name), :form))
 }
 
 fn post_manifest(developer: TestClient, files_json: Str) -> Reply {
@@ -152,5 +160,48 @@ test "when a draft is submitted and discarded at once, just one of those happens
     } else {
       expect statuses == [404, 204]
     }
+  })
+}
+
+fn set_role(by: TestClient, id: Str, role: Role) -> Reply {
+  by.put("/members/{id}/role", json.object().put("role", role.name).finish())
+}
+
+fn hire(name: Str, role: Role) -> TestClient {
+  joined = anonymous().post("/join", credentials(name), :form)
+  expect set_role(log_in("admin"), joined.text_at("id"), role).status() == 204
+  as_user(name).with_login(joined)
+}
+
+test "only an admin gives a role, or takes it away" {
+  with_server(() => {
+    (admin, sam) = (log_in("admin"), hire("sam", :senior))
+    joined = anonymous().post("/join", credentials("rae"), :form)
+    (id, rae) = (joined.text_at("id"), as_user("rae").with_login(joined))
+    for by in [rae, sam] { expect set_role(by, id, :reviewer).status() == 403 }
+    expect rae.get("/reviews").status() == 403
+
+    expect set_role(admin, id, :reviewer).status() == 204
+    expect rae.get("/reviews").status() == 200
+    expect set_role(admin, id, :developer).status() == 204
+    expect rae.get("/reviews").status() == 403
+    expect set_role(admin, "nobody", :reviewer).status() == 404
+  })
+}
+
+test "a reviewer lists submitted apps and downloads their files, but sees no drafts" {
+  with_server(() => {
+    (ann, rae) = (sign_up("ann"), hire("rae", :reviewer))
+    (first, draft) = (submit_app(ann, "lib/a.js=one"), upload_app(ann, "lib/a.js=one"))
+    wait(1s)
+    second = submit_app(ann, "b.js=two")
+    listed = rae.get("/reviews")
+    expect listed.int_at("items.size") == 2
+    expect listed.text_at("items.0.id") == second and listed.text_at("items.1.id") == first
+
+    expect rae.get("/reviews/{first}/files/lib/a.js").body == "one"
+    expect rae.get("/reviews/{first}/files/b.js").status() == 404
+    expect rae.get("/reviews/{draft}/files/lib/a.js").status() == 404
+    expect ann.get("/reviews/{first}/files/lib/a.js").status() == 403
   })
 }

@@ -16,12 +16,17 @@ pub data Submission {
   submitted_at: Moment? = none,
 }
 
-pub data SubmissionIndexes { developer: store.Index<Text>, files_listed: store.Index<Text> }
+pub data SubmissionIndexes {
+  developer: store.Index<Text>,
+  files_listed: store.Index<Text>,
+  submitted_at: store.Index<Moment>,
+}
 
 pub SubmissionIndexes is store.Indexes<Text, Submission> {
   fn add_keys(edit self, _id: Text, submission: Submission) {
     @developer.add(submission.developer)
     @files_listed.add_amount(submission.developer, submission.files.size)
+    if submission.submitted_at is some(moment) { @submitted_at.add(moment) }
   }
 }
 
@@ -40,6 +45,11 @@ pub fn State.missing_paths(self, submission: Submission) -> List<Text> {
   submission.files.filter_map((path, digest) => {
     if @contents.has((submission.developer, digest)) { none } else { Text(path) }
   })
+}
+
+// Returns one of a submitted app's files.
+pub fn State.upload_of(self, app: Submission, digest: Str) -> attachments.File {
+  @contents.get((app.developer, digest)) else panic("a submitted app has all of its files")
 }
 
 // Returns those of `digests` that none of the developer's submissions lists.

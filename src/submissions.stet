@@ -29,7 +29,7 @@ pub fn add_routes(edit router: http.Router<Text>) {
 
 data Manifest is Json { app: Label, version: Label, files: FileSet }
 
-data Summary {
+pub data Summary {
   id: Text,
   developer: Text,
   app: Text,
@@ -38,9 +38,9 @@ data Summary {
   submitted_at: Moment?,
 }
 
-Summary is Json { writes_null = true }
+pub Summary is Json { writes_null = true }
 
-fn summary_of(id: Str, submission: Submission) -> Summary {
+pub fn summary_of(id: Str, submission: Submission) -> Summary {
   Submission { developer, app, version, files, submitted_at } = submission
   Summary { id, developer, app, version, file_count: files.size, submitted_at }
 }
