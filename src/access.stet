@@ -3,11 +3,16 @@
 import error
 import server/http
 import server/members
+import server/verbs
 import ./roles { Role }
 import ./state { State, Submission }
 
 // A reviewer, or anyone above one.
 pub type Reviewer = http.Staff<Text>
+
+// A senior reviewer, or an admin.
+pub type Senior = verbs.HasRole<Text, 2>
+expect Role.senior.rank == 2
 
 pub fn permission_to_set_roles(caller: Reviewer) -> members.Permission {
   claim succeeds == (caller.role >= Role.admin.rank)
@@ -17,9 +22,12 @@ pub fn permission_to_set_roles(caller: Reviewer) -> members.Permission {
 }
 
 // A draft gets 404, since it's still its developer's own business.
-pub fn submitted_app(state: State, _: Reviewer, id: Str) -> Submission {
-  claim if succeeds { result.submitted_at is not none }
+pub fn submitted_app(state: State, rank: Int, id: Str) -> Submission {
+  claim if succeeds {
+    rank >= Role.reviewer.rank and result.submitted_at is not none
+  }
 
+  if rank < Role.reviewer.rank { fail error.forbidden() }
   submission = error.found(state.submissions.get(id))
   if submission.submitted_at is none { fail error.not_found() }
   submission

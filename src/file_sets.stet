@@ -6,9 +6,18 @@ const max_files = 20_000
 const max_path_bytes = 1_024
 const max_path_parts = 32
 
-// Both of these types allow one spelling only, so that comparing them as text is enough.
+// Enough for the most files with the longest paths.
+pub const max_json_bytes = 32 << 20
+
+// The name or the version of an app or a component.
+pub type Label = Text where 1 <= it.char_count() <= 200
+
+// These types allow one spelling only, so that comparing them as text is enough.
 pub type Digest = Text where is_digest(it), "must be a SHA-256, as 64 lower-case hex digits"
 pub type FilePath = Text where is_path(it), "must be a plain relative path, such as lib/a.js"
+
+// A folder is what its files' paths begin with, so it ends in a slash, and the top one is "".
+pub type Folder = Text where is_folder(it), "must be empty or end in a slash, as lib/ does"
 
 pub type FileSet = Map<FilePath, Digest>
 
@@ -22,6 +31,18 @@ fn is_path(text: Str) -> Bool {
     and text.split('/').count() <= max_path_parts
     and text.split('/').all(part => part != "" and part != "." and part != "..")
     and text.chars.all(char => char != '\\' and not char.is_unsafe_to_print())
+}
+
+pub fn is_folder(text: Str) -> Bool { text.is_empty() or text.ends_with("/") }
+
+// Returns the files that are in `folder` at any depth, by their paths from there.
+pub fn within(files: FileSet, folder: Folder) -> FileSet {
+  var inside = FileSet()
+  for path, digest in files {
+    if path.strip_prefix(folder) is some(relative) { inside[relative] = digest }
+  }
+
+  inside
 }
 
 // Refuses a set that's empty or too large, or that couldn't be unpacked as it's listed.

@@ -10,6 +10,7 @@ import server/http
 import server/members
 import server/saved_state
 import ./accounts
+import ./catalog
 import ./reviews
 import ./roles { Role }
 import ./state { database }
@@ -22,6 +23,7 @@ const storage = saved_state.Options {
 fn add_routes(edit router: http.Router<Text>) {
   accounts.add_routes(edit router)
   submissions.add_routes(edit router)
+  catalog.add_routes(edit router)
   reviews.add_routes(edit router)
   router.health("/healthz", () => true)
 }

@@ -205,3 +205,61 @@ test "a reviewer lists submitted apps and downloads their files, but sees no dra
     expect ann.get("/reviews/{first}/files/lib/a.js").status() == 403
   })
 }
+
+fn post_component(by: TestClient, listing: Str) -> Reply {
+  files = json.encode(files_of(listing))
+  by.post("/components", `{"name":"sdk","version":"1","files":` + files + "}")
+}
+
+fn set_verdict(by: TestClient, id: Str, verdict: Str) -> Reply {
+  body = json.object().put("verdict", verdict).put("reason", "we read it").finish()
+  by.put("/components/{id}/verdict", body)
+}
+
+test "a senior reviewer catalogs a component and gives it a verdict, which a reviewer only reads" {
+  with_server(() => {
+    (ann, rae, sam) = (sign_up("ann"), hire("rae", :reviewer), hire("sam", :senior))
+    added = post_component(sam, "a=1 lib/b=2")
+    id = added.text_at("id")
+    expect added.status() == 201 and added.text_at("verdict") == "pending"
+    expect set_verdict(sam, id, "approved").status() == 200
+    expect set_verdict(sam, id, "fine").status() == 400
+    expect set_verdict(sam, "nothing", "approved").status() == 404
+
+    for by in [ann, rae] {
+      expect post_component(by, "c=3").status() == 403
+      expect set_verdict(by, id, "pending").status() == 403
+    }
+
+    expect ann.get("/components").status() == 403
+    expect rae.get("/components").text_at("items.0.verdict") == "approved"
+    expect rae.get("/components/{id}").text_at("component.ruling.reason") == "we read it"
+  })
+}
+
+test "the same files are catalogued once, even if they're sent together in another order" {
+  with_server(() => {
+    sam = hire("sam", :senior)
+    listings = ["a=1 b=2", "b=2 a=1"]
+    statuses = simulate(only: [], () => {
+      tasks.map_index(2, at => post_component(sam, listings[at]).status())
+    })
+
+    expect statuses.sorted() == [201, 409]
+  })
+}
+
+fn catalog_folder(senior: TestClient, app: Str, folder: Str) -> Reply {
+  body = json.object().put("name", "sdk").put("version", "1").put("folder", folder).finish()
+  senior.post("/reviews/{app}/components", body)
+}
+
+test "a folder of a submitted app is catalogued by its relative paths" {
+  with_server(() => {
+    sam = hire("sam", :senior)
+    app = submit_app(sign_up("ann"), "main=0 sdk/a=1 sdk/lib/b=2 sdk2/c=3")
+    id = catalog_folder(sam, app, "sdk/").text_at("id")
+    expect sam.get("/components/{id}").json_at("files") == json.encode(files_of("a=1 lib/b=2"))
+    for folder in ["sdk", "other/"] { expect catalog_folder(sam, app, folder).status() == 400 }
+  })
+}

@@ -29,7 +29,7 @@ fn download_file(
   path: http.Rest,
 ) {
   file = database.read(request, state => {
-    app = access.submitted_app(state, caller, id)
+    app = access.submitted_app(state, caller.role, id)
     state.upload_of(app, error.found(app.files.get(path.text)))
   })
 

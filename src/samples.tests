@@ -2,6 +2,7 @@
 // and its contents.
 import codec
 import sha256
+import ./components { Component, Verdict }
 import ./file_sets { Digest, FileSet }
 
 pub fn digest_of(contents: [u8]) -> Digest { codec.hex(sha256.sha256(contents)) }
@@ -17,4 +18,8 @@ pub fn files_of(listing: Str) -> FileSet {
   var files = FileSet()
   for (path, contents) in contents_of(listing) { files[path] = digest_of(contents) }
   files
+}
+
+pub fn component_of(listing: Str, verdict: Verdict = :pending) -> Component {
+  Component { name: "sdk", version: "1", files: Frozen.of(files_of(listing)), verdict }
 }

@@ -2,9 +2,9 @@
 import server/attachments
 import server/saved_state { Tx }
 import server/store
-import ./file_sets { FileSet }
-
-pub type Label = Text where 1 <= it.char_count() <= 200
+import ./components { Component }
+import ./file_sets { FileSet, Label }
+import ./roles { Role }
 
 // One version of an app, which is a draft until it's submitted. Its files are Frozen so that
 // reading the row doesn't copy them.
@@ -36,6 +36,8 @@ pub type State {
   // Uploads, by developer and digest, so a new version only needs the files that changed. They
   // aren't shared between developers, who could then submit a file knowing only its digest.
   pub contents: store.Table<(Text, Text), attachments.File> = store.Table(),
+
+  pub components: store.Table<Text, Component> = store.Table(),
 }
 
 pub State is store.Tables
@@ -71,7 +73,7 @@ pub State is saved_state.Stored {
 
   fn rules(before: State, after: State, edit tx: Tx) {
     // A new table won't compile until it's listed here.
-    State { submissions, contents } = after
+    State { submissions, contents, components } = after
 
     only_own = submissions.all_old_rows(before.submissions, row => row.developer == tx.user_id)
       and submissions.all_new_values(
@@ -115,5 +117,14 @@ pub State is saved_state.Stored {
       submissions.sum_by(it => it.files_listed, tx.user_id) <= 1_000_000,
       message: "Your submissions would list more than 1,000,000 files.",
     )
+
+    by_senior = components.all_changes(before.components, (_, _, _) => tx.role >= Role.senior.rank)
+    tx.guard_rule("only a senior reviewer changes the catalog", by_senior)
+
+    same_files = components.all_changes(before.components, (_, old_row, new_row) => {
+      old_row is not some(was) or (new_row is some(now) and now.files == was.files)
+    })
+
+    tx.guard_rule("a component keeps its files for good", same_files)
   }
 }

@@ -1,6 +1,6 @@
 // These tests break each rule in `State.rules` on purpose. The routes never do, so nothing else
 // would notice if a rule were weakened or removed.
-import ./samples { digest_of, files_of }
+import ./samples { component_of, digest_of, files_of }
 
 fn submission_by(developer: Str) -> Submission {
   Submission { developer, app: "maps", version: "1", files: Frozen.of(files_of("a.js=a")) }
@@ -12,13 +12,14 @@ fn submitted(listing: Str) -> Submission {
 }
 
 // Returns whether the rules let `user_id` make this edit, starting from a State in which Ann has
-// a draft that lacks its file, and a submitted app.
-fn is_allowed(user_id: Str, make_edit: fn(edit State)) -> Bool {
+// a draft that lacks its file, and a submitted app, and the catalog has one component.
+fn is_allowed(user_id: Str, make_edit: fn(edit State), role: Role = :developer) -> Bool {
   var before = State {}
   before.submissions.put("draft", submission_by("ann"))
   before.submissions.put("sent", submitted("sent.js=sent"))
   add_upload(edit before, "ann", "sent")
-  var after = copy before, tx = saved_state.fake_tx(user_id, Moment.epoch())
+  before.components.put("sdk", component_of("a=1"))
+  var after = copy before, tx = saved_state.fake_tx(user_id, Moment.epoch(), role: role.rank)
   make_edit(edit after)
   saved_state.run_rules(before, after, edit tx)
   tx.broken_rule is none
@@ -72,4 +73,16 @@ test "a developer lists at most 1,000,000 files" {
     add_drafts_of_a_thousand(edit state, 1_000)
     state.submissions.put("one more", submission_by("bo"))
   })
+}
+
+test "only a senior reviewer changes the catalog" {
+  (id, role) = (each("sdk", "new"), each(Role.all))
+  approved = component_of("a=1", :approved)
+  expect is_allowed("sam", state => state.components.put(id, approved), role)
+    == (role is :senior | :admin)
+}
+
+test "a component keeps its files for good" {
+  expect not is_allowed("sam", state => state.components.put("sdk", component_of("a=2")), :senior)
+  expect not is_allowed("sam", state => state.components.remove("sdk"), :senior)
 }

@@ -6,9 +6,9 @@ import server/http { Created, Reply, Request, Response, SignedIn }
 import server/rules
 import server/verbs { Verbs }
 import ./access
-import ./file_sets { FileSet }
+import ./file_sets { FileSet, Label }
 import ./pages { Page, Wanted }
-import ./state { database, Label, State, Submission }
+import ./state { database, State, Submission }
 
 const max_file_bytes = 2 << 30
 
@@ -17,7 +17,7 @@ pub fn add_routes(edit router: http.Router<Text>) {
   router.read("GET /submissions/:id", show)
   router.write("POST /submissions/:id/submit", submit)
   router.write("DELETE /submissions/:id", discard)
-  router.with(http.Options { max_body: 32 << 20, cpu: 2s }, group => {
+  router.with(http.Options { max_body: file_sets.max_json_bytes, cpu: 2s }, group => {
     group.write("POST /submissions", create)
   })
 

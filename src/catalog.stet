@@ -1,0 +1,98 @@
+// The routes by which senior reviewers catalog components and give them verdicts.
+import error
+import json { Json }
+import server/http { Created, Reply, Request, Response }
+import server/saved_state { Tx }
+import server/verbs { Verbs }
+import ./access { Reviewer, Senior }
+import ./components { Component, Reason, Ruling, Verdict }
+import ./file_sets { FileSet, Folder, Label }
+import ./pages { Page, Wanted }
+import ./state { database, State }
+
+pub fn add_routes(edit router: http.Router<Text>) {
+  router.read("GET /components", list)
+  router.read("GET /components/:id", show)
+  router.write("PUT /components/:id/verdict", set_verdict)
+  router.write("POST /reviews/:id/components", add_from_folder)
+  router.with(http.Options { max_body: file_sets.max_json_bytes, cpu: 2s }, group => {
+    group.write("POST /components", add_from_list)
+  })
+}
+
+pub data Entry {
+  id: Text,
+  name: Text,
+  version: Text,
+  file_count: Int,
+  verdict: Verdict,
+  ruling: Ruling?,
+}
+
+pub Entry is Json { writes_null = true }
+
+pub fn entry_of(id: Str, component: Component) -> Entry {
+  Component { name, version, files, verdict, ruling } = component
+  Entry { id, name, version, file_count: files.size, verdict, ruling }
+}
+
+fn list(_: Reviewer, request: Request, wanted: Wanted) -> Page<Entry> {
+  database.read(request, state => {
+    all = state.components.all()
+    pages.of(all.page(wanted.from, wanted.limit, (id, component) => entry_of(id, component)))
+  })
+}
+
+data Details is Json { component: Entry, files: FileSet }
+
+fn show(_: Reviewer, request: Request, id: Str) -> Details {
+  database.read(request, state => {
+    component = error.found(state.components.get(id))
+    Details { component: entry_of(id, component), files: component.files }
+  })
+}
+
+data ListedComponent is Json { name: Label, version: Label, files: FileSet }
+
+fn add_from_list(senior: Senior, request: Request, new: ListedComponent) -> Response {
+  request.compute(() => file_sets.check_usable(new.files))
+  component = Component { name: new.name, version: new.version, files: Frozen.of(new.files) }
+  database.write(request, senior.caller, (state, tx) => add(edit state, edit tx, component))
+}
+
+data ComponentInApp is Json { name: Label, version: Label, folder: Folder }
+
+fn add_from_folder(senior: Senior, request: Request, id: Str, new: ComponentInApp) -> Response {
+  database.write(request, senior.caller, (state, tx) => {
+    files = file_sets.within(access.submitted_app(state, senior.caller.role, id).files, new.folder)
+    error.check(not files.is_empty(), "The app has no such folder.", code: "no_folder")
+    add(edit state, edit tx, Component {
+      name: new.name,
+      version: new.version,
+      files: Frozen.of(files),
+    })
+  })
+}
+
+fn add(edit state: State, edit tx: Tx, component: Component) -> Response {
+  // A second entry could keep these files approved after the first one's approval was withdrawn.
+  if state.components.all().any(row => row.value().files == component.files) {
+    fail error.conflict("These files are already in the catalog.", code: "already_catalogued")
+  }
+
+  id = tx.new_id()
+  state.components.insert(id, component)
+  Created(entry_of(id, component)).respond()
+}
+
+data NewVerdict is Json { verdict: Verdict, reason: Reason = "" }
+
+fn set_verdict(senior: Senior, request: Request, id: Str, new: NewVerdict) -> Response {
+  database.write(request, senior.caller, (state, tx) => {
+    tx.allow_when_full()  // A ban can't wait for more disk.
+    ruling = Ruling { by: tx.user_id, at: tx.now, reason: new.reason }
+    component = Component { ..error.found(state.components.get(id)), verdict: new.verdict, ruling }
+    state.components.put(id, component)
+    http.json_of(200, entry_of(id, component))
+  })
+}

@@ -1,0 +1,21 @@
+// A known third-party component, and what was decided about it.
+import json { Json }
+import ./file_sets { FileSet, Label }
+
+pub type Verdict = pending | approved | banned
+pub Verdict is Json
+
+pub type Reason = Text where it.char_count() <= 2_000
+
+// Who gave the current verdict, when and why.
+pub data Ruling { by: Text, at: Moment, reason: Reason }
+pub Ruling is Json
+
+// The paths are relative to the component's own folder, whatever an app calls that.
+pub data Component {
+  name: Label,
+  version: Label,
+  files: Frozen<FileSet>,
+  verdict: Verdict = :pending,
+  ruling: Ruling? = none,
+}
