@@ -19,3 +19,6 @@ pub data Component {
   verdict: Verdict = :pending,
   ruling: Ruling? = none,
 }
+
+// Components by id, with the oldest first.
+pub type Catalog = Map<Text, Component>

@@ -2,7 +2,7 @@
 // and its contents.
 import codec
 import sha256
-import ./components { Component, Verdict }
+import ./components { Catalog, Component, Verdict }
 import ./file_sets { Digest, FileSet }
 
 pub fn digest_of(contents: [u8]) -> Digest { codec.hex(sha256.sha256(contents)) }
@@ -22,4 +22,11 @@ pub fn files_of(listing: Str) -> FileSet {
 
 pub fn component_of(listing: Str, verdict: Verdict = :pending) -> Component {
   Component { name: "sdk", version: "1", files: Frozen.of(files_of(listing)), verdict }
+}
+
+// The components' ids are "0", "1" and so on.
+pub fn catalog_of(components: [(Str, Verdict)]) -> Catalog {
+  var catalog = Catalog()
+  for at, (listing, verdict) in components { catalog["{at}"] = component_of(listing, verdict) }
+  catalog
 }

@@ -1,0 +1,49 @@
+import ./components { Verdict }
+import ./samples { catalog_of, files_of }
+
+// Describes each placement as its kind, the component's position and the folder.
+fn located(app: Str, components: [Str]) -> List<Text> {
+  (files, catalog) =
+    (files_of(app), catalog_of(components.map(listing => (listing, Verdict.pending))))
+  bundle = Bundle(files)
+  locate(bundle, catalog).map(at => {
+    kind = compare(bundle, at.folder, catalog[at.component_id].files).kind()
+    "{kind.name} {at.component_id} in /{at.folder}"
+  })
+}
+
+const sdk = "a=1 lib/b=2"
+
+test "a whole copy is found under any name, at any depth, as often as it appears" {
+  expect located("a=1 lib/b=2", [sdk]) == ["whole 0 in /"]
+  expect located("x/a=1 x/lib/b=2 x2/y/a=1 x2/y/lib/b=2 x.txt=3", [sdk])
+    == ["whole 0 in /x/", "whole 0 in /x2/y/"]
+}
+
+test "a copy that only lacks files is partial" {
+  expect located("x/lib/b=2", [sdk]) == ["partial 0 in /x/"]
+}
+
+test "a copy with a changed, extra or renamed file is altered" {
+  app = each("x/a=1 x/lib/b=9", "x/a=1 x/lib/b=2 x/lib/deep/c=3", "x/a=1 x/lib/c=2")
+  expect located(app, [sdk]) == ["altered 0 in /x/"]
+}
+
+test "the end of a longer name isn't a match" { expect located("xa=1 xlib/b=2", [sdk]).is_empty() }
+
+test "only the closest version is reported" {
+  versions = ["a=1 b=1 c=1", "a=1 b=2 c=2", "a=1 b=2 c=2 d=2"]
+  expect located("x/a=1 x/b=2 x/c=2", versions) == ["whole 1 in /x/"]
+  expect located("x/a=1 x/b=2 x/c=9", versions) == ["altered 1 in /x/"]
+}
+
+test "components that are nested, or mixed in one folder, are each reported" {
+  expect located("x/a=1 x/y/b=2", ["a=1 y/b=2", "b=2"]) == ["whole 0 in /x/", "whole 1 in /x/y/"]
+  expect located("x/a=1 x/b=2", ["a=1", "b=2"]) == ["altered 0 in /x/", "altered 1 in /x/"]
+}
+
+test "a comparison names each difference" {
+  files = files_of("x/a=1 x/b=9 x/d=4 other=5")
+  expect compare(Bundle(files), "x/", files_of("a=1 b=2 c=3"))
+    == Comparison { identical: ["a"], changed: ["b"], missing: ["c"], extra: ["d"] }
+}
