@@ -99,7 +99,7 @@ fn model(files: FileSet, catalog: Catalog) -> Triage {
   expected
 }
 
-test "triage agrees with a plain model" (components: [SmallComponent; 3], pieces: List<Piece>) {
+test "triage agrees with a plain model" (components: [SmallComponent; 3], pieces: [Piece; 5]) {
   var catalog = Catalog(), listing = ""
   for at, it in components { catalog["{at}"] = component_of(it.listed(""), it.verdict) }
   for piece in pieces {
@@ -109,6 +109,21 @@ test "triage agrees with a plain model" (components: [SmallComponent; 3], pieces
     }
 
     files = files_of(listing)
+    expect triage_of(files, catalog) == model(files, catalog)
+  }
+}
+
+// Lists a file that's absent, or has one of two contents.
+fn maybe(path: Str, choice: Int) -> Text {
+  if choice == 0 { "" } else { "{path}={choice} " }
+}
+
+test "triage agrees with the model on every app of four possible files" {
+  verdict = each(Verdict.all)
+  catalog = catalog_of([("a=1 y/a=1", :approved), ("a=1", :approved), ("a=1 b=2", verdict)])
+  for code in 1..81 {
+    listing = maybe("x/a", code % 3) + maybe("x/b", code / 3 % 3) + maybe("x/y/a", code / 9 % 3)
+    files = files_of(listing + maybe("a", code / 27))
     expect triage_of(files, catalog) == model(files, catalog)
   }
 }
