@@ -18,11 +18,6 @@ pub data Comparison {
 
 pub Comparison is Json
 
-pub fn Comparison.kind(self) -> Kind {
-  if not @changed.is_empty() or not @extra.is_empty() { return :altered }
-  if @missing.is_empty() { :whole } else { :partial }
-}
-
 pub fn compare(bundle: Bundle, folder: Str, component: FileSet) -> Comparison {
   var comparison = Comparison {}
   for path, digest in component {
@@ -38,6 +33,33 @@ pub fn compare(bundle: Bundle, folder: Str, component: FileSet) -> Comparison {
   }
 
   comparison
+}
+
+// The sizes of a Comparison's lists.
+pub data Tally { identical: Int, changed: Int, missing: Int, extra: Int }
+pub Tally is Json
+
+pub fn Tally.kind(self) -> Kind {
+  if @changed > 0 or @extra > 0 { :altered } else if @missing > 0 { :partial } else { :whole }
+}
+
+// A report has one of these for each placement, so this only visits the smaller side. An app may
+// have a large component's license in thousands of folders.
+pub fn tally(bundle: Bundle, folder: Str, component: FileSet) -> Tally {
+  inside = bundle.paths_in(folder)
+  matches = if inside.size < component.size {
+    inside.filter_map(path => (try component.get(path[folder.size..])) == bundle.files[path])
+  } else {
+    component.filter_map((path, digest) => (try bundle.files.get("{folder}{path}")) == digest)
+  }
+
+  identical = matches.count(is_identical => is_identical)
+  Tally {
+    identical,
+    changed: matches.size - identical,
+    missing: component.size - matches.size,
+    extra: inside.size - matches.size,
+  }
 }
 
 // A folder that has at least one of a component's files, unchanged and at the right path.

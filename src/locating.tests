@@ -7,7 +7,7 @@ fn located(app: Str, components: [Str]) -> List<Text> {
     (files_of(app), catalog_of(components.map(listing => (listing, Verdict.pending))))
   bundle = Bundle(files)
   locate(bundle, catalog).map(at => {
-    kind = compare(bundle, at.folder, catalog[at.component_id].files).kind()
+    kind = tally(bundle, at.folder, catalog[at.component_id].files).kind()
     "{kind.name} {at.component_id} in /{at.folder}"
   })
 }
@@ -46,4 +46,24 @@ test "a comparison names each difference" {
   files = files_of("x/a=1 x/b=9 x/d=4 other=5")
   expect compare(Bundle(files), "x/", files_of("a=1 b=2 c=3"))
     == Comparison { identical: ["a"], changed: ["b"], missing: ["c"], extra: ["d"] }
+}
+
+test "a tally counts what a comparison lists" (app: [u8?; 4], component: [u8?; 4]) {
+  (files, catalogued) = (files_in("x/", app), files_in("", component))
+  Comparison { identical, changed, missing, extra } = compare(Bundle(files), "x/", catalogued)
+  expect tally(Bundle(files), "x/", catalogued) == Tally {
+    identical: identical.size,
+    changed: changed.size,
+    missing: missing.size,
+    extra: extra.size,
+  }
+}
+
+fn files_in(folder: Str, contents: [u8?]) -> FileSet {
+  var listing = ""
+  for name, it in contents {
+    if it is some(byte) { listing.add("{folder}{name}={byte % 2} ") }
+  }
+
+  files_of(listing)
 }

@@ -263,3 +263,59 @@ test "a folder of a submitted app is catalogued by its relative paths" {
     for folder in ["sdk", "other/"] { expect catalog_folder(sam, app, folder).status() == 400 }
   })
 }
+
+// Returns the new component's id.
+fn add_component(senior: TestClient, listing: Str, verdict: Str) -> Text {
+  id = post_component(senior, listing).text_at("id")
+  expect set_verdict(senior, id, verdict).status() == 200
+  id
+}
+
+fn counts(reviewer: TestClient, app: Str) -> (Int, Int, Int) {
+  report = reviewer.get("/reviews/{app}")
+  (
+    report.int_at("counts.cleared"),
+    report.int_at("counts.banned"),
+    report.int_at("counts.needs_review"),
+  )
+}
+
+test "a report says what was recognized, what's banned and what's left" {
+  with_server(() => {
+    (ann, rae, sam) = (sign_up("ann"), hire("rae", :reviewer), hire("sam", :senior))
+    sdk = add_component(sam, "a=1 lib/b=2", "approved")
+    spy = add_component(sam, "spy.js=3", "banned")
+    app = submit_app(ann, "main=0 x/a=1 x/lib/b=2 y/a=1 y/lib/b=9 y/new=8 logo.png=3")
+    expect counts(rae, app) == (2, 1, 4)
+
+    report = rae.get("/reviews/{app}")
+    expect report.json_at("needs_review") == `["main","y/a","y/lib/b","y/new"]`
+    expect report.json_at("banned")
+      == `[{"path":"logo.png","component_id":"` + spy + `","catalogued_as":"spy.js"}]`
+    expect report.int_at("components.size") == 2 and report.text_at("components.0.kind") == "whole"
+    expect report.text_at("components.1.folder") == "y/"
+    expect report.json_at("components.1.files")
+      == `{"identical":1,"changed":1,"missing":0,"extra":1}`
+    expect rae.get("/reviews/{app}/components/{sdk}?folder=y/").body
+      == `{"identical":["a"],"changed":["lib/b"],"missing":[],"extra":["new"]}`
+
+    // A developer who saw this could try changes until a ban no longer matched.
+    expect ann.get("/reviews/{app}").status() == 403
+  })
+}
+
+test "an app that was submitted earlier follows each change of verdict" {
+  with_server(() => {
+    sam = hire("sam", :senior)
+    app = submit_app(sign_up("ann"), "main=0 x/a=1 x/b=2")
+    expect counts(sam, app) == (0, 0, 3)
+    id = catalog_folder(sam, app, "x/").text_at("id")
+    for (verdict, expected) in [
+      ("approved", (2, 0, 1)),
+      ("banned", (0, 2, 1)),
+      ("pending", (0, 0, 3)),
+    ] {
+      expect set_verdict(sam, id, verdict).status() == 200 and counts(sam, app) == expected
+    }
+  })
+}

@@ -4,13 +4,23 @@ import server/attachments
 import server/http { Request }
 import server/verbs { Verbs }
 import ./access { Reviewer }
+import ./bundles { Bundle }
+import ./file_sets { Folder }
+import ./locating { Comparison }
 import ./pages { Page, Wanted }
+import ./reports { Report }
 import ./state { database }
 import ./submissions { Summary, summary_of }
 
 pub fn add_routes(edit router: http.Router<Text>) {
   router.read("GET /reviews", list)
   router.stream("GET /reviews/:id/files/*", download_file)
+
+  // The largest app, with every file in deep folders of its own, needs this much.
+  router.with(http.Options { memory: 1 << 30 }, group => {
+    group.read("GET /reviews/:id", show)
+    group.read("GET /reviews/:id/components/:component_id", compare)
+  })
 }
 
 // The latest submission comes first.
@@ -18,6 +28,28 @@ fn list(_: Reviewer, request: Request, wanted: Wanted) -> Page<Summary> {
   database.read(request, state => {
     submitted = state.submissions.all_by(it => it.submitted_at).reversed()
     pages.of(submitted.page(wanted.from, wanted.limit, (id, app) => summary_of(id, app)))
+  })
+}
+
+fn show(caller: Reviewer, request: Request, id: Str) -> Report {
+  database.read(request, state => {
+    reports.report_on(access.submitted_app(state, caller.role, id).files, state.catalog())
+  })
+}
+
+data InFolder is http.Query { folder: Folder = "" }
+
+fn compare(
+  caller: Reviewer,
+  request: Request,
+  id: Str,
+  component_id: Str,
+  place: InFolder,
+) -> Comparison {
+  database.read(request, state => {
+    app = access.submitted_app(state, caller.role, id)
+    component = error.found(state.components.get(component_id))
+    locating.compare(Bundle(app.files), place.folder, component.files)
   })
 }
 

@@ -2,7 +2,7 @@
 import server/attachments
 import server/saved_state { Tx }
 import server/store
-import ./components { Component }
+import ./components { Catalog, Component }
 import ./file_sets { FileSet, Label }
 import ./roles { Role }
 
@@ -41,6 +41,8 @@ pub type State {
 }
 
 pub State is store.Tables
+
+pub fn State.catalog(self) -> Catalog { @components.all().to_map() }
 
 // Returns the paths in the manifest whose contents haven't been uploaded yet.
 pub fn State.missing_paths(self, submission: Submission) -> List<Text> {
