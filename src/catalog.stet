@@ -9,10 +9,13 @@ import ./components { Component, Reason, Ruling, Verdict }
 import ./file_sets { FileSet, Folder, Label }
 import ./pages { Page, Wanted }
 import ./state { database, State }
+import ./submissions { Summary, summary_of }
+import ./usage
 
 pub fn add_routes(edit router: http.Router<Text>) {
   router.read("GET /components", list)
   router.read("GET /components/:id", show)
+  router.read("GET /components/:id/apps", list_apps)
   router.write("PUT /components/:id/verdict", set_verdict)
   router.write("POST /reviews/:id/components", add_from_folder)
   router.with(http.Options { max_body: file_sets.max_json_bytes, cpu: 2s }, group => {
@@ -20,7 +23,7 @@ pub fn add_routes(edit router: http.Router<Text>) {
   })
 }
 
-pub data Entry {
+data Entry {
   id: Text,
   name: Text,
   version: Text,
@@ -29,9 +32,9 @@ pub data Entry {
   ruling: Ruling?,
 }
 
-pub Entry is Json { writes_null = true }
+Entry is Json { writes_null = true }
 
-pub fn entry_of(id: Str, component: Component) -> Entry {
+fn entry_of(id: Str, component: Component) -> Entry {
   Component { name, version, files, verdict, ruling } = component
   Entry { id, name, version, file_count: files.size, verdict, ruling }
 }
@@ -87,12 +90,43 @@ fn add(edit state: State, edit tx: Tx, component: Component) -> Response {
 
 data NewVerdict is Json { verdict: Verdict, reason: Reason = "" }
 
+// Only a ban's reply has `apps`.
+data Ruled is Json { component: Entry, apps: List<AppWithComponent>? }
+
 fn set_verdict(senior: Senior, request: Request, id: Str, new: NewVerdict) -> Response {
-  database.write(request, senior.caller, (state, tx) => {
+  saved = database.write(request, senior.caller, (state, tx) => {
     tx.allow_when_full()  // A ban can't wait for more disk.
     ruling = Ruling { by: tx.user_id, at: tx.now, reason: new.reason }
     component = Component { ..error.found(state.components.get(id)), verdict: new.verdict, ruling }
     state.components.put(id, component)
-    http.json_of(200, entry_of(id, component))
+    http.empty(204)
+  })
+
+  if saved.status != 204 { return saved }
+
+  // The search reads every app, so it's kept out of the change, which other writers wait for.
+  database.read(request, state => {
+    component = error.found(state.components.get(id))
+    apps = if new.verdict is :banned { some(apps_with(state, component)) } else { none }
+    http.json_of(200, Ruled { component: entry_of(id, component), apps })
+  })
+}
+
+data AppWithComponent is Json { submission: Summary, matching_files: Size }
+data Apps is Json { apps: List<AppWithComponent> }
+
+fn list_apps(_: Reviewer, request: Request, id: Str) -> Apps {
+  database.read(request, state => Apps {
+    apps: apps_with(state, error.found(state.components.get(id))),
+  })
+}
+
+fn apps_with(state: State, component: Component) -> List<AppWithComponent> {
+  usage.apps_containing(state, component.files).map(found => {
+    app = state.submissions.get(found.submission_id) else panic("it was found in this state")
+    AppWithComponent {
+      submission: summary_of(found.submission_id, app),
+      matching_files: found.matching_files,
+    }
   })
 }

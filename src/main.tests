@@ -319,3 +319,50 @@ test "an app that was submitted earlier follows each change of verdict" {
     }
   })
 }
+
+// Returns each listed app's submission, and how many of its files match.
+fn apps_in(reply: Reply) -> List<(Text, Int)> {
+  List.filled_by(reply.int_at("apps.size"), at => {
+    (reply.text_at("apps.{at}.submission.id"), reply.int_at("apps.{at}.matching_files"))
+  })
+}
+
+test "a ban lists every submitted app that has any of the component, however it's hidden" {
+  with_server(() => {
+    (ann, bo, sam) = (sign_up("ann"), sign_up("bo"), hire("sam", :senior))
+    id = add_component(sam, "a=1 lib/b=2", "approved")
+    whole = submit_app(ann, "x/a=1 x/lib/b=2")
+    altered = submit_app(bo, "y/a=1 y/lib/b=9")
+    renamed = submit_app(bo, "logo.png=2 art/icon.png=2")
+    _ = submit_app(ann, "x/a=8 x/lib/b=9")
+    draft = upload_app(ann, "x/a=1")
+
+    listed = [(whole, 2), (altered, 1), (renamed, 2)]
+    expect apps_in(set_verdict(sam, id, "banned")) == listed
+    for (app, matching) in listed { expect counts(sam, app).1 == matching }
+
+    expect ann.post("/submissions/{draft}/submit", "").status() == 200
+    expect apps_in(sam.get("/components/{id}/apps")) == listed[..] + [(draft, 1)]
+    expect ann.get("/components/{id}/apps").status() == 403
+  })
+}
+
+test "an app that's submitted during a ban is caught either way" {
+  with_server(() => {
+    (ann, sam) = (sign_up("ann"), hire("sam", :senior))
+    (id, app) = (add_component(sam, "a=1", "approved"), upload_app(ann, "x/a=1"))
+    replies = simulate(only: [], () => {
+      tasks.map_index(2, at => {
+        if at == 0 {
+          set_verdict(sam, id, "banned")
+        } else {
+          ann.post("/submissions/{app}/submit", "")
+        }
+      })
+    })
+
+    expect replies.all(reply => reply.status() == 200)
+    expect counts(sam, app) == (0, 1, 0)
+    expect apps_in(sam.get("/components/{id}/apps")) == [(app, 1)]
+  })
+}
