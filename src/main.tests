@@ -366,3 +366,31 @@ test "an app that's submitted during a ban is caught either way" {
     expect apps_in(sam.get("/components/{id}/apps")) == [(app, 1)]
   })
 }
+
+// Returns the listing of a tar archive whose paths are short.
+fn unpacked(archive: [u8]) -> Text {
+  var files = List<Text>(), at = 0
+  while archive[at] != 0 {
+    path = archive[at..at + 100].cut(0).0.utf8_lossy()
+    size = Int(archive[at + 124..at + 135].parse_digits(8) else panic("a size is octal"))
+    files.push("{path}={archive[at + 512..at + 512 + size].utf8_lossy()}")
+    at += 512 + size.round_up(512)
+  }
+
+  expect archive[at..] == List.filled(1_024, u8(0))
+  files.join(" ")
+}
+
+test "the download has the files that need review, and no others" {
+  with_server(() => {
+    (ann, rae, sam) = (sign_up("ann"), hire("rae", :reviewer), hire("sam", :senior))
+    _ = add_component(sam, "a=1 b=2", "approved")
+    _ = add_component(sam, "spy=3", "banned")
+    app = submit_app(ann, "main=hello x/a=1 x/b=2 y/a=1 empty= logo.png=3")
+    expect unpacked(rae.get("/reviews/{app}/remaining.tar").bytes()) == "main=hello y/a=1 empty="
+    expect ann.get("/reviews/{app}/remaining.tar").status() == 403
+
+    all_cleared = submit_app(ann, "a=1 b=2")
+    expect unpacked(rae.get("/reviews/{all_cleared}/remaining.tar").bytes()) == ""
+  })
+}

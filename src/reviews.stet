@@ -1,6 +1,7 @@
 // The routes by which reviewers look at submitted apps.
 import error
 import server/attachments
+import server/blobs
 import server/http { Request }
 import server/verbs { Verbs }
 import ./access { Reviewer }
@@ -11,6 +12,7 @@ import ./pages { Page, Wanted }
 import ./reports { Report }
 import ./state { database }
 import ./submissions { Summary, summary_of }
+import ./tar_format
 
 pub fn add_routes(edit router: http.Router<Text>) {
   router.read("GET /reviews", list)
@@ -20,6 +22,9 @@ pub fn add_routes(edit router: http.Router<Text>) {
   router.with(http.Options { memory: 1 << 30 }, group => {
     group.read("GET /reviews/:id", show)
     group.read("GET /reviews/:id/components/:component_id", compare)
+    group.with(http.Options { cpu: 30s }, slow => {
+      slow.stream("GET /reviews/:id/remaining.tar", download_remaining)
+    })
   })
 }
 
@@ -75,4 +80,24 @@ fn download_file(
     name,
     edit out,
   )
+}
+
+// Sends just the files that need review, as the catalog stood when the download began.
+fn download_remaining(caller: Reviewer, edit out: http.Stream, request: Request, id: Str) {
+  remaining = database.read(request, state => {
+    app = access.submitted_app(state, caller.role, id)
+    paths = reports.report_on(app.files, state.catalog()).needs_review
+    paths.map(path => (path, state.upload_of(app, app.files[path])))
+  })
+
+  out.send_with(http.download("{id}.tar", []), to => {
+    for (path, file) in remaining {
+      size = file.blob.size
+      to.add(tar_format.file_header(path, size))
+      blobs.read(database.upload_folder(), file.blob, 0, size, chunk => to.add(chunk))
+      to.add(tar_format.padding(size))
+    }
+
+    to.add(tar_format.ending)
+  })
 }
