@@ -1,7 +1,9 @@
 // These tests run the real server on a simulated network, disk and clock.
 import json
 import tasks
-import server/scenarios { Reply, TestClient, anonymous, as_user, wait }
+import server/access_test { Customer }
+import server/request_search
+import server/scenarios { Reply, TestClient, anonymous, as_user, power_loss, start, wait }
 import ./samples { contents_of, digest_of, files_of }
 
 with scenarios
@@ -393,4 +395,94 @@ test "the download has the files that need review, and no others" {
     all_cleared = submit_app(ann, "a=1 b=2")
     expect unpacked(rae.get("/reviews/{all_cleared}/remaining.tar").bytes()) == ""
   })
+}
+
+test "apps, uploads and verdicts outlast a power failure" {
+  with_server(() => {
+    sam = hire("sam", :senior)
+    _ = add_component(sam, "a=1", "approved")
+    _ = add_component(sam, "spy=3", "banned")
+    app = submit_app(sign_up("ann"), "main=hello x/a=1 logo.png=3")
+    power_loss()
+    start([])
+    expect counts(sam, app) == (1, 1, 1)
+    expect unpacked(sam.get("/reviews/{app}/remaining.tar").bytes()) == "main=hello"
+  })
+}
+
+// `simulate` runs this many times, with a crash, a power loss, a full disk or a failed sync at each
+// write in turn. A call that was cut off has no status, so these match on how it ended.
+test "whatever fails, what was acknowledged is kept, and a submitted app has all of its bytes" {
+  with_server(() => {
+    (ann, sam) = (sign_up("ann"), hire("sam", :senior))
+    (app, component) = (start_draft(ann, "main=hello spy=3"), add_component(sam, "a=3", "pending"))
+    expect upload(ann, app, "spy", "3").status() == 204
+    (uploaded, submitted, banned) = simulate(
+      () => (
+        upload(ann, app, "main", "hello"),
+        ann.post("/submissions/{app}/submit", ""),
+        set_verdict(sam, component, "banned"),
+      )
+    )
+
+    if uploaded.end is :status(204) { expect missing(ann, app) == "[]" }
+    is_submitted = sam.get("/reviews/{app}").status() == 200
+    if submitted.end is :status(200) { expect is_submitted }
+    if not is_submitted {
+      if missing(ann, app) != "[]" { expect upload(ann, app, "main", "hello").status() == 204 }
+      expect ann.post("/submissions/{app}/submit", "").status() == 200
+    }
+
+    expect sam.get("/reviews/{app}/files/main").body == "hello"
+    if banned.end is :status(200) { expect counts(sam, app) == (0, 1, 1) }
+  })
+}
+
+test "a draft that's discarded during an upload leaves nothing behind" {
+  with_server(() => {
+    ann = sign_up("ann")
+    id = start_draft(ann, "a=1")
+    statuses = simulate(only: [], () => {
+      tasks.map_index(2, at => {
+        if at == 0 {
+          upload(ann, id, "a", "1").status()
+        } else {
+          ann.delete("/submissions/{id}").status()
+        }
+      })
+    })
+
+    expect statuses == [204, 204] or statuses == [404, 204]
+    expect missing(ann, start_draft(ann, "a=1")) == `["a"]`
+  })
+}
+
+// One developer with an app at each stage, and the staff who review it.
+fn set_up_developer(name: Str) -> Customer {
+  (developer, spare) = (sign_up(name), log_in(name))
+  (reviewer, senior) = (hire("{name}-reviewer", :reviewer), hire("{name}-senior", :senior))
+  app = submit_app(developer, "main={name}-main sdk/a={name}-sdk")
+  _ = upload_app(developer, "{name}.js={name}-draft")
+  _ = add_component(senior, "spy={name}-main", "banned")
+  expect catalog_folder(senior, app, "sdk/").status() == 201
+  expect reviewer.get("/reviews/{app}/files/main").status() == 200
+  Customer {
+    people: [developer],
+    staff: [log_in("admin"), senior, reviewer],
+    staff_only: ["/reviews/*", "/components/*", "/members/*"],
+    refused: [
+      (reviewer, "POST PUT /reviews/* /components/* /members/*"),
+      (senior, "PUT /members/*"),
+    ],
+    leavers: [(spare, spare.new_request("POST", "/logout", ""))],
+  }
+}
+
+test "each route keeps developers apart, and to their role" {
+  set_time_limit(5m)
+  access_test.run(with_server, set_up_developer)
+}
+
+test "no sequence of requests breaks a rule" (seed: request_search.Seed) {
+  request_search.run(with_server, seed, set_up_developer)
 }
