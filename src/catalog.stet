@@ -7,6 +7,7 @@ import server/verbs { Verbs }
 import ./access { Reviewer, Senior }
 import ./components { Component, Reason, Ruling, Verdict }
 import ./file_sets { FileSet, Folder, Label }
+import ./limits
 import ./pages { Page, Wanted }
 import ./state { database, State }
 import ./submissions { Summary, summary_of }
@@ -15,11 +16,11 @@ import ./usage
 pub fn add_routes(edit router: http.Router<Text>) {
   router.read("GET /components", list)
   router.read("GET /components/:id", show)
-  router.read("GET /components/:id/apps", list_apps)
-  router.write("PUT /components/:id/verdict", set_verdict)
-  router.write("POST /reviews/:id/components", add_from_folder)
-  router.with(http.Options { max_body: file_sets.max_json_bytes, cpu: 2s }, group => {
-    group.write("POST /components", add_from_list)
+  router.with(limits.long_read, group => group.read("GET /components/:id/apps", list_apps))
+  router.with(limits.long_write, group => {
+    group.write("PUT /components/:id/verdict", set_verdict)
+    group.write("POST /reviews/:id/components", add_from_folder)
+    group.with(limits.large_body, large => large.write("POST /components", add_from_list))
   })
 }
 

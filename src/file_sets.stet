@@ -6,9 +6,6 @@ const max_files = 20_000
 const max_path_bytes = 1_024
 const max_path_parts = 32
 
-// Enough for the most files with the longest paths.
-pub const max_json_bytes = 32 << 20
-
 // The name or the version of an app or a component.
 pub type Label = Text where 1 <= it.char_count() <= 200
 

@@ -7,6 +7,7 @@ import server/verbs { Verbs }
 import ./access { Reviewer }
 import ./bundles { Bundle }
 import ./file_sets { Folder }
+import ./limits
 import ./locating { Comparison }
 import ./pages { Page, Wanted }
 import ./reports { Report }
@@ -17,9 +18,7 @@ import ./tar_format
 pub fn add_routes(edit router: http.Router<Text>) {
   router.read("GET /reviews", list)
   router.stream("GET /reviews/:id/files/*", download_file)
-
-  // The largest app, with every file in deep folders of its own, needs this much.
-  router.with(http.Options { memory: 1 << 30 }, group => {
+  router.with(limits.long_read, group => {
     group.read("GET /reviews/:id", show)
     group.read("GET /reviews/:id/components/:component_id", compare)
     group.with(http.Options { cpu: 30s }, slow => {

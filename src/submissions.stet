@@ -7,6 +7,7 @@ import server/rules
 import server/verbs { Verbs }
 import ./access
 import ./file_sets { FileSet, Label }
+import ./limits
 import ./pages { Page, Wanted }
 import ./state { database, State, Submission }
 
@@ -15,10 +16,10 @@ const max_file_bytes = 2 << 30
 pub fn add_routes(edit router: http.Router<Text>) {
   router.read("GET /submissions", list)
   router.read("GET /submissions/:id", show)
-  router.write("POST /submissions/:id/submit", submit)
-  router.write("DELETE /submissions/:id", discard)
-  router.with(http.Options { max_body: file_sets.max_json_bytes, cpu: 2s }, group => {
-    group.write("POST /submissions", create)
+  router.with(limits.long_write, group => {
+    group.write("POST /submissions/:id/submit", submit)
+    group.write("DELETE /submissions/:id", discard)
+    group.with(limits.large_body, large => large.write("POST /submissions", create))
   })
 
   router.with(

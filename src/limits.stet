@@ -1,0 +1,7 @@
+// Limits for the routes that handle a whole set of files. Each leaves room for the largest set: the
+// most files, with the longest paths, each in deep folders of its own.
+import server/http
+
+pub const large_body = http.Options { max_body: 32 << 20 }
+pub const long_write = http.Options { cpu: 5s }
+pub const long_read = http.Options { memory: 1 << 30, slow: :finish }

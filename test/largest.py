@@ -1,0 +1,52 @@
+#!/usr/bin/env python3
+"""Runs the largest manifest and component through the built server, on real sockets and files,
+and has Python's own tar reader open the download."""
+import os
+
+from client import MAX_FILES, call, catalog, listing, remaining, sign_in, start, submit
+
+
+def longest_path(number):
+    """Has 1,024 bytes and 32 parts, and shares no folder with another."""
+    return "/".join([f"{number:031}"] + ["d" * 31] * 30 + ["f" * 32])
+
+
+server = start()
+try:
+    admin, ann = sign_in()
+
+    odd = {"é/50% off?.png": b"x" * 513, "n" * 101: b"", "a b/large.bin": os.urandom(50_000_000)}
+    odd_app = submit(ann, odd)
+
+    largest = {longest_path(number): b"%d" % (number % 4) for number in range(MAX_FILES)}
+    app = submit(ann, largest)
+    too_many = {"app": "maps", "version": "2", "files": listing(largest | {"one more": b""})}
+    call(ann, "POST", "/submissions", too_many, 400)
+    assert call(ann, "GET", f"/submissions/{app}")["missing"] == []
+    assert remaining(admin, app) == largest
+
+    whole, _ = catalog(admin, largest, "approved")
+    assert call(admin, "GET", f"/reviews/{app}")["counts"]["cleared"] == MAX_FILES
+    assert len(call(admin, "GET", f"/reviews/{app}/components/{whole}")["identical"]) == MAX_FILES
+    call(admin, "POST", f"/reviews/{app}/components", {"name": "n", "version": "1", "folder": ""}, 409)
+    call(admin, "PUT", f"/components/{whole}/verdict", {"verdict": "pending"})
+
+    # Each of these is in 5,000 folders.
+    catalog(admin, {"f" * 32: b"0"}, "approved")
+    _, ban = catalog(admin, {"spy.js": b"1"}, "banned")
+    assert [(it["submission"]["id"], it["matching_files"]) for it in ban["apps"]] == [(app, 5_000)]
+
+    discarded = call(ann, "POST", "/submissions", too_many | {"files": listing(largest)}, 201)["id"]
+    call(ann, "DELETE", f"/submissions/{discarded}", status=204)
+
+    server.kill()
+    server.wait()
+    server = start()
+    counts = call(admin, "GET", f"/reviews/{app}")["counts"]
+    assert counts == {"cleared": 5_000, "banned": 5_000, "needs_review": 10_000}, counts
+    assert remaining(admin, odd_app) == odd
+
+    server.terminate()
+    assert server.wait(30) == 0, "the server didn't stop cleanly"
+finally:
+    server.kill()
