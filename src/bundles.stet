@@ -1,13 +1,42 @@
 // An app's files, arranged so that a folder's can be found without looking at all of them.
-import ./file_sets { FileSet }
+import ./file_sets { FileSet, is_folder }
 
 pub type Bundle { pub readonly files: read FileSet, by_folder: Map<Str, List<Str>> }
+  claim lists_only_its_files(@by_folder, @files)
+  claim every path, _ in @files { is_listed(@by_folder, path, path.size) }
+
+spec fn lists_only_its_files(by_folder: Map<Str, List<Str>>, files: FileSet) -> Bool {
+  every folder, paths in by_folder {
+    every path in paths { files.has(path) and path.starts_with(folder) }
+  }
+}
+
+// Whether `path` is listed under each of its folders that has at most `size` bytes.
+spec fn is_listed(by_folder: Map<Str, List<Str>>, path: Str, size: Int) -> Bool {
+  every folder: Text {
+    if is_folder(folder) and path.starts_with(folder) and folder.size <= size {
+      by_folder.get(folder) is some(paths) and paths.has(path)
+    }
+  }
+}
 
 pub fn Bundle.new(files: FileSet) -> Bundle {
+  claim identical(result.files, files)
+
   var by_folder = Map<Str, List<Str>>()
   for path, _ in files {
+    invariant lists_only_its_files(by_folder, files)
+    invariant every done, _ in files { _rest.has(done) or is_listed(by_folder, done, done.size) }
+
+    spec earlier = by_folder
     by_folder.get_or_insert("", []).push(path)
     for at, byte in path.bytes {
+      invariant lists_only_its_files(by_folder, files)
+      invariant is_listed(by_folder, path, at)
+      invariant every folder, paths in earlier {
+        by_folder.get(folder) is some(now) and every listed in paths { now.has(listed) }
+      }
+
       if byte == '/' { by_folder.get_or_insert(path[..at + 1], []).push(path) }
     }
   }
@@ -17,5 +46,10 @@ pub fn Bundle.new(files: FileSet) -> Bundle {
 
 // Returns the whole paths of the files that are in `folder`, at any depth.
 pub fn Bundle.paths_in(self, folder: Str) -> [Str] {
+  claim every path in result { @files.has(path) and path.starts_with(folder) }
+  claim every path, _ in @files {
+    if is_folder(folder) and path.starts_with(folder) { result.has(path) }
+  }
+
   if @by_folder.get(folder) is some(paths) { paths } else { [] }
 }

@@ -32,6 +32,11 @@ fn is_path(text: Str) -> Bool {
 
 pub fn is_folder(text: Str) -> Bool { text.is_empty() or text.ends_with("/") }
 
+// Whether one of the files has these contents, under whatever name.
+pub spec fn has_contents(files: FileSet, digest: Str) -> Bool {
+  any _, listed in files { listed == digest }
+}
+
 // Returns the files that are in `folder` at any depth, by their paths from there.
 pub fn within(files: FileSet, folder: Folder) -> FileSet {
   var inside = FileSet()

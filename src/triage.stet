@@ -2,13 +2,61 @@
 // of verdict applies at once to every app, whenever it was submitted.
 import ./bundles { Bundle }
 import ./components { Catalog }
-import ./file_sets { FileSet, is_folder }
+import ./file_sets { FileSet, has_contents, is_folder }
 import ./locating { Placement }
 
 pub data Triage { cleared: List<Text> = [], banned: List<Text> = [], needs_review: List<Text> = [] }
 
+pub spec fn is_banned(catalog: Catalog, digest: Str) -> Bool {
+  any _, component in catalog {
+    component.verdict is :banned and has_contents(component.files, digest)
+  }
+}
+
+// The folder has each of the component's files, unchanged, and nothing else at any depth.
+spec fn is_exact_copy(files: FileSet, folder: Str, component: FileSet) -> Bool {
+  is_folder(folder)
+    and (every path, digest in component { files.get("{folder}{path}") == digest })
+    and every path, _ in files {
+      if path.starts_with(folder) { component.has(path[folder.size..]) }
+    }
+}
+
+spec fn approves(placement: Placement, files: FileSet, catalog: Catalog) -> Bool {
+  catalog.get(placement.component_id) is some(component)
+    and component.verdict is :approved
+    and is_exact_copy(files, placement.folder, component.files)
+}
+
+pub spec fn is_approved(
+  path: Str,
+  files: FileSet,
+  catalog: Catalog,
+  placements: [Placement],
+) -> Bool {
+  any placement in placements {
+    path.starts_with(placement.folder) and approves(placement, files, catalog)
+  }
+}
+
 // The placements only say where to look. Each is checked here before it clears anything.
 pub fn sort_files(bundle: Bundle, catalog: Catalog, placements: [Placement]) -> Triage {
+  // Each of the app's files is in one list, once, and nothing else is in any.
+  claim every path: Text {
+    result.cleared.count(it => it == path)
+        + result.banned.count(it => it == path)
+        + result.needs_review.count(it => it == path)
+      == if bundle.files.has(path) { 1 } else { 0 }
+  }
+
+  claim result.cleared.size + result.banned.size + result.needs_review.size == bundle.files.size
+
+  claim every path, digest in bundle.files { result.banned.has(path) == is_banned(catalog, digest) }
+  claim every path, digest in bundle.files {
+    result.cleared.has(path)
+      == (not is_banned(catalog, digest) and is_approved(path, bundle.files, catalog, placements))
+  }
+
   (bans, approved) = (banned_contents(catalog), approved_paths(bundle, catalog, placements))
   var triage = Triage {}
   for path, digest in bundle.files {
@@ -29,10 +77,33 @@ pub data Origin { component_id: Str, path: Str }
 
 // Returns the digest of each banned file. If several components have one, it gives the oldest.
 pub fn banned_contents(catalog: Catalog) -> Map<Str, Origin> {
+  claim every digest: Text { result.has(digest) == is_banned(catalog, digest) }
+
   var bans = Map<Str, Origin>()
   for component_id, component in catalog {
+    invariant every digest: Text {
+      if bans.has(digest) { is_banned(catalog, digest) }
+    }
+
+    invariant every id, done in catalog {
+      if not _rest.has(id) and done.verdict is :banned {
+        every _, digest in done.files { bans.has(digest) }
+      }
+    }
+
     if component.verdict is not :banned { continue }
+    spec earlier = bans
     for path, digest in component.files {
+      invariant every known: Text {
+        if earlier.has(known) { bans.has(known) }
+      }
+
+      invariant every known: Text {
+        if bans.has(known) { is_banned(catalog, known) }
+      }
+
+      invariant every done, known in component.files { _rest.has(done) or bans.has(known) }
+
       if not bans.has(digest) { bans[digest] = Origin { component_id, path } }
     }
   }
@@ -41,6 +112,10 @@ pub fn banned_contents(catalog: Catalog) -> Map<Str, Origin> {
 }
 
 fn approved_paths(bundle: Bundle, catalog: Catalog, placements: [Placement]) -> Set<Str> {
+  claim every path, _ in bundle.files {
+    result.has(path) == is_approved(path, bundle.files, catalog, placements)
+  }
+
   var approved = Set<Str>()
   for placement in placements {
     component = catalog[placement.component_id]
@@ -53,6 +128,8 @@ fn approved_paths(bundle: Bundle, catalog: Catalog, placements: [Placement]) -> 
 }
 
 fn holds_exactly(bundle: Bundle, folder: Str, component: FileSet) -> Bool {
+  claim result == is_exact_copy(bundle.files, folder, component)
+
   is_folder(folder)
     and component.all((path, digest) => bundle.files.get("{folder}{path}") == digest)
     and bundle.paths_in(folder).all(path => component.has(path[folder.size..]))

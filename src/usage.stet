@@ -1,22 +1,55 @@
 // Finds the apps that contain a component.
-import ./file_sets { FileSet }
-import ./state { State }
+import ./file_sets { FileSet, has_contents }
+import ./state { State, Submission }
 
 // `matching_files` counts the app's files that have the contents of one of the component's.
 pub data Usage { submission_id: Text, matching_files: Size }
 
+spec fn contains(app: Submission, component: FileSet) -> Bool {
+  app.submitted_at is not none and any _, digest in app.files { has_contents(component, digest) }
+}
+
 // Returns each submitted app that has any of the component's files, under any name. A ban of the
 // component affects exactly these.
 pub fn apps_containing(state: State, component: FileSet) -> List<Usage> {
-  var digests = Set<Str>()
-  for _, digest in component { digests.add(digest) }
+  claim every id: Text {
+    result.any(usage => usage.submission_id == id)
+      == (state.submissions.row(id) is some(app) and contains(app, component))
+  }
 
+  digests = digests_in(component)
   var found = List<Usage>()
-  for (submission_id, app) in state.submissions.all().to_list() {
+  apps = state.submissions.all().to_list()
+  for at, (submission_id, app) in apps {
+    invariant every usage in found {
+      state.submissions.row(usage.submission_id) is some(row) and contains(row, component)
+    }
+
+    invariant every done in 0..at {
+      if contains(apps[done].1, component) {
+        found.any(usage => usage.submission_id == apps[done].0)
+      }
+    }
+
     if app.submitted_at is none { continue }
-    matching_files = app.files.count((_, digest) => digests.has(digest))
+    matching_files = count_matching(app.files, digests)
+    prove (matching_files > 0) == contains(app, component)
     if matching_files > 0 { found.push(Usage { submission_id, matching_files }) }
   }
 
   found
+}
+
+fn digests_in(files: FileSet) -> Set<Str> {
+  claim every digest: Text { result.has(digest) == has_contents(files, digest) }
+
+  var digests = Set<Str>()
+  for _, digest in files { digests.add(digest) }
+  digests
+}
+
+fn count_matching(files: FileSet, digests: Set<Str>) -> Size {
+  claim (result > 0) == any _, digest in files { digests.has(digest) }
+
+  files.count((_, digest) => digests.has(digest))
 }
