@@ -2,9 +2,9 @@
 import json { Json }
 import ./bundles { Bundle }
 import ./components { Catalog, Component, Verdict }
-import ./file_sets { FileSet }
+import ./file_sets { FileSet, has_contents }
 import ./locating { Kind, Placement, Tally }
-import ./triage
+import ./triage { is_banned, is_exact_copy }
 
 pub data Report {
   counts: Counts,
@@ -29,7 +29,42 @@ pub data Finding {
 
 pub data BannedFile { path: Text, component_id: Text, catalogued_as: Text }
 
+spec fn is_listed_as_banned(report: Report, path: Str) -> Bool {
+  any file in report.banned { file.path == path }
+}
+
+spec fn is_shown(report: Report, path: Str) -> Bool {
+  report.needs_review.has(path) or is_listed_as_banned(report, path)
+}
+
+spec fn is_in_approved_copy(path: Str, files: FileSet, catalog: Catalog) -> Bool {
+  any _, component in catalog {
+    component.verdict is :approved and any folder: Text {
+      path.starts_with(folder) and is_exact_copy(files, folder, component.files)
+    }
+  }
+}
+
 pub fn report_on(files: FileSet, catalog: Catalog) -> Report {
+  claim result.counts.cleared + result.counts.banned + result.counts.needs_review == files.size
+  claim result.counts.banned == result.banned.size
+  claim result.counts.needs_review == result.needs_review.size
+  claim every path in result.needs_review { not is_listed_as_banned(result, path) }
+  claim every path, digest in files {
+    is_listed_as_banned(result, path) == is_banned(catalog, digest)
+  }
+
+  claim every path, _ in files {
+    is_shown(result, path) or is_in_approved_copy(path, files, catalog)
+  }
+
+  // The harm, whatever the folders are: bytes that nobody approved get past the reviewer unseen.
+  claim every path, digest in files {
+    is_shown(result, path) or any _, component in catalog {
+      component.verdict is :approved and has_contents(component.files, digest)
+    }
+  }
+
   bundle = Bundle(files)
   placements = locating.locate(bundle, catalog)
   sorted = triage.sort_files(bundle, catalog, placements)
@@ -53,6 +88,8 @@ fn finding_at(bundle: Bundle, catalog: Catalog, placement: Placement) -> Finding
 }
 
 fn explain_bans(files: FileSet, catalog: Catalog, paths: [Text]) -> List<BannedFile> {
+  claim result.size == paths.size and every at in 0..paths.size { result[at].path == paths[at] }
+
   bans = triage.banned_contents(catalog)
   paths.map(path => {
     origin = bans[files[path]]

@@ -42,7 +42,11 @@ pub type State {
 
 pub State is store.Tables
 
-pub fn State.catalog(self) -> Catalog { @components.all().to_map() }
+pub fn State.catalog(self) -> Catalog {
+  claim every id: Text { identical(result.get(id), @components.row(id)) }
+
+  @components.all().to_map()
+}
 
 // Returns the paths in the manifest whose contents haven't been uploaded yet.
 pub fn State.missing_paths(self, submission: Submission) -> List<Text> {

@@ -14,8 +14,8 @@ pub spec fn is_banned(catalog: Catalog, digest: Str) -> Bool {
 }
 
 // The folder has each of the component's files, unchanged, and nothing else at any depth.
-spec fn is_exact_copy(files: FileSet, folder: Str, component: FileSet) -> Bool {
-  is_folder(folder)
+pub spec fn is_exact_copy(files: FileSet, folder: Str, component: FileSet) -> Bool {
+  (folder == "" or folder.ends_with("/"))
     and (every path, digest in component { files.get("{folder}{path}") == digest })
     and every path, _ in files {
       if path.starts_with(folder) { component.has(path[folder.size..]) }
