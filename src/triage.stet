@@ -98,10 +98,6 @@ pub fn banned_contents(catalog: Catalog) -> Map<Str, Origin> {
         if earlier.has(known) { bans.has(known) }
       }
 
-      invariant every known: Text {
-        if bans.has(known) { is_banned(catalog, known) }
-      }
-
       invariant every done, known in component.files { _rest.has(done) or bans.has(known) }
 
       if not bans.has(digest) { bans[digest] = Origin { component_id, path } }

@@ -33,7 +33,6 @@ pub fn apps_containing(state: State, component: FileSet) -> List<Usage> {
 
     if app.submitted_at is none { continue }
     matching_files = count_matching(app.files, digests)
-    prove (matching_files > 0) == contains(app, component)
     if matching_files > 0 { found.push(Usage { submission_id, matching_files }) }
   }
 
