@@ -26,9 +26,12 @@ fn is_digest(text: Str) -> Bool {
 fn is_path(text: Str) -> Bool {
   text.size <= max_path_bytes
     and text.split('/').count() <= max_path_parts
-    and text.split('/').all(part => part != "" and part != "." and part != "..")
+    and text.split('/').all(part => part != "" and not is_dot_segment(part))
     and text.chars.all(char => char != '\\' and not char.is_unsafe_to_print())
 }
+
+// The router counts `..;a` and `a;.` too, so a file with such a name couldn't be downloaded.
+fn is_dot_segment(part: Str) -> Bool { part.split(';').any(piece => piece == "." or piece == "..") }
 
 pub fn is_folder(text: Str) -> Bool { text.is_empty() or text.ends_with("/") }
 

@@ -369,17 +369,16 @@ test "an app that's submitted during a ban is caught either way" {
   })
 }
 
-// Returns the listing of a tar archive whose paths are short.
-fn unpacked(archive: [u8]) -> Text {
-  var files = List<Text>(), at = 0
-  while archive[at] != 0 {
-    path = archive[at..at + 100].cut(0).0.utf8_lossy()
-    size = Int(archive[at + 124..at + 135].parse_digits(8) else panic("a size is octal"))
-    files.push("{path}={archive[at + 512..at + 512 + size].utf8_lossy()}")
-    at += 512 + size.round_up(512)
-  }
+// Downloads each file that needs review, and returns their listing.
+fn remaining(reviewer: TestClient, app: Str) -> Text {
+  listed = reviewer.get("/reviews/{app}/remaining")
+  files = List.filled_by(listed.int_at("files.size"), at => {
+    contents = reviewer.get(listed.text_at("files.{at}.url")).body
+    expect listed.text_at("files.{at}.sha256") == digest_of(contents)
+    expect listed.int_at("files.{at}.size") == contents.size
+    "{listed.text_at("files.{at}.path")}={contents}"
+  })
 
-  expect archive[at..] == List.filled(1_024, u8(0))
   files.join(" ")
 }
 
@@ -389,11 +388,31 @@ test "the download has the files that need review, and no others" {
     _ = add_component(sam, "a=1 b=2", "approved")
     _ = add_component(sam, "spy=3", "banned")
     app = submit_app(ann, "main=hello x/a=1 x/b=2 y/a=1 empty= logo.png=3")
-    expect unpacked(rae.get("/reviews/{app}/remaining.tar").bytes()) == "main=hello y/a=1 empty="
-    expect ann.get("/reviews/{app}/remaining.tar").status() == 403
+    expect remaining(rae, app) == "main=hello y/a=1 empty="
+    expect ann.get("/reviews/{app}/remaining").status() == 403
 
     all_cleared = submit_app(ann, "a=1 b=2")
-    expect unpacked(rae.get("/reviews/{all_cleared}/remaining.tar").bytes()) == ""
+    expect remaining(rae, all_cleared) == ""
+  })
+}
+
+test "no name keeps a file from being uploaded or downloaded" {
+  with_server(() => {
+    names = [
+      "%2e%2e/a", "a%2Fb", "%00", "%", "..a;.b", ".../a", ".git/a", "a.", "a?b#c", "a+b", "c:/*",
+      "é",
+    ]
+    listing = names.map(name => "{name}={name}").join(" ")
+    expect remaining(hire("rae", :reviewer), submit_app(sign_up("ann"), listing)) == listing
+  })
+}
+
+test "a manifest can't list a name that no URL could reach" {
+  with_server(() => {
+    ann = sign_up("ann")
+    for name in ["..;/a", ".;a", "a;.", "a;..;b"] {
+      expect post_manifest(ann, json.object().put(name, digest_of("a")).finish()).status() == 400
+    }
   })
 }
 
@@ -406,7 +425,7 @@ test "apps, uploads and verdicts outlast a power failure" {
     power_loss()
     start([])
     expect counts(sam, app) == (1, 1, 1)
-    expect unpacked(sam.get("/reviews/{app}/remaining.tar").bytes()) == "main=hello"
+    expect remaining(sam, app) == "main=hello"
   })
 }
 

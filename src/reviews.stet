@@ -1,7 +1,7 @@
 // The routes by which reviewers look at submitted apps.
 import error
+import json { Json }
 import server/attachments
-import server/blobs
 import server/http { Request }
 import server/verbs { Verbs }
 import ./access { Reviewer }
@@ -13,7 +13,6 @@ import ./pages { Page, Wanted }
 import ./reports { Report }
 import ./state { database }
 import ./submissions { Summary, summary_of }
-import ./tar_format
 
 pub fn add_routes(edit router: http.Router<Text>) {
   router.read("GET /reviews", list)
@@ -21,9 +20,7 @@ pub fn add_routes(edit router: http.Router<Text>) {
   router.with(limits.long_read, group => {
     group.read("GET /reviews/:id", show)
     group.read("GET /reviews/:id/components/:component_id", compare)
-    group.with(http.Options { cpu: 30s }, slow => {
-      slow.stream("GET /reviews/:id/remaining.tar", download_remaining)
-    })
+    group.read("GET /reviews/:id/remaining", list_remaining)
   })
 }
 
@@ -81,22 +78,23 @@ fn download_file(
   )
 }
 
-// Sends just the files that need review, as the catalog stood when the download began.
-fn download_remaining(caller: Reviewer, edit out: http.Stream, request: Request, id: Str) {
-  remaining = database.read(request, state => {
+data Download is Json { path: Text, size: Int, sha256: Text, url: Text }
+data Remaining is Json { files: List<Download> }
+
+// Says where to download each file that needs review.
+fn list_remaining(caller: Reviewer, request: Request, id: Str) -> Remaining {
+  database.read(request, state => {
     app = access.submitted_app(state, caller.role, id)
-    paths = reports.report_on(app.files, state.catalog()).needs_review
-    paths.map(path => (path, state.upload_of(app, app.files[path])))
-  })
+    files = reports.report_on(app.files, state.catalog()).needs_review.map(path => {
+      file = state.upload_of(app, app.files[path])
+      Download { path, size: file.blob.size, sha256: file.sha256, url: file_url(id, path) }
+    })
 
-  out.send_with(http.download("{id}.tar", []), to => {
-    for (path, file) in remaining {
-      size = file.blob.size
-      to.add(tar_format.file_header(path, size))
-      blobs.read(database.upload_folder(), file.blob, 0, size, chunk => to.add(chunk))
-      to.add(tar_format.padding(size))
-    }
-
-    to.add(tar_format.ending)
+    Remaining { files }
   })
+}
+
+fn file_url(id: Str, path: Str) -> Text {
+  escaped = path.split('/').map(part => part.percent_encode()).join("/")
+  "/reviews/{id}/files/{escaped}"
 }

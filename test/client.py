@@ -1,11 +1,9 @@
 """What the scripts share: starting the built server, and calling it."""
 import hashlib
 import http.client
-import io
 import json
 import os
 import subprocess
-import tarfile
 import time
 import urllib.parse
 
@@ -19,12 +17,16 @@ def start():
     return server
 
 
+def connect():
+    return http.client.HTTPConnection("127.0.0.1", int(os.environ["PORT"]), timeout=120)
+
+
 def call(token, method, path, body=None, status=200):
     headers = {"Authorization": f"Bearer {token}"} if token else {}
     if isinstance(body, dict):
         body, headers["Content-Type"] = json.dumps(body), "application/json"
     began = time.monotonic()
-    connection = http.client.HTTPConnection("127.0.0.1", int(os.environ["PORT"]), timeout=120)
+    connection = connect()
     connection.request(method, urllib.parse.quote(path), body, headers)
     reply = connection.getresponse()
     content = reply.read()
@@ -55,9 +57,17 @@ def catalog(senior, files, verdict):
 
 
 def remaining(reviewer, app):
-    archive = call(reviewer, "GET", f"/reviews/{app}/remaining.tar")
-    with tarfile.open(fileobj=io.BytesIO(archive)) as opened:
-        return {entry.name: opened.extractfile(entry).read() for entry in opened}
+    """Downloads each file that needs review."""
+    files = {}
+    listed = call(reviewer, "GET", f"/reviews/{app}/remaining")["files"]
+    connection = connect()
+    for file in listed:
+        connection.request("GET", file["url"], headers={"Authorization": f"Bearer {reviewer}"})
+        reply = connection.getresponse()
+        assert reply.status == 200, (reply.status, file["url"])
+        files[file["path"]] = reply.read()
+    connection.close()
+    return files
 
 
 def sign_in():

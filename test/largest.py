@@ -1,6 +1,5 @@
 #!/usr/bin/env python3
-"""Runs the largest manifest and component through the built server, on real sockets and files,
-and has Python's own tar reader open the download."""
+"""Runs the largest manifest and component through the built server, on real sockets and files."""
 import os
 
 from client import MAX_FILES, call, catalog, listing, remaining, sign_in, start, submit
