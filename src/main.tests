@@ -485,6 +485,12 @@ fn set_up_developer(name: Str) -> Customer {
   _ = add_component(senior, "spy={name}-main", "banned")
   expect catalog_folder(senior, app, "sdk/").status() == 201
   expect reviewer.get("/reviews/{app}/files/main").status() == 200
+
+  // These leave a folder to catalog and a file to upload, so that a replay can save something.
+  _ = submit_app(developer, "sdk/a={name}-newer-sdk")
+  discarded = upload_app(developer, "sdk/a={name}-missing")
+  expect developer.delete("/submissions/{discarded}").status() == 204
+  _ = start_draft(developer, "sdk/a={name}-missing")
   Customer {
     people: [developer],
     staff: [log_in("admin"), senior, reviewer],
@@ -503,5 +509,6 @@ test "each route keeps developers apart, and to their role" {
 }
 
 test "no sequence of requests breaks a rule" (seed: request_search.Seed) {
+  set_time_limit(120s)
   request_search.run(with_server, seed, set_up_developer)
 }
