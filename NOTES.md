@@ -12,6 +12,8 @@
   A platform's own manifest, such as Info.plist, is a file like any other.
 - **Do reviewers rule on single files, or on whole apps?** The spec only gives verdicts to
   components, so nothing else has one.
+- **Do reviewers need the remaining files as one archive?** Here they get a list of links, and
+  download file by file. Reading uploads into an archive takes server/blobs, which this kit leaves out.
 
 ## Rules that must always hold
 1. A file is cleared only as part of an approved component whose files all match exactly, with
@@ -27,3 +29,18 @@
 ## Other rules
 - A manifest or a component is refused if one path is both a file and a folder, or if two files or
   folders differ only in case or Unicode form. Unpacking those could hide a file from a reviewer.
+- A path is refused if it has a backslash, a control character or an empty part, or if `.` or `..`
+  stands alone between slashes or semicolons, as in `../a` or `..;a`.
+- A component is located where at least one of its files is unchanged and at its own relative path.
+  A copy with every file changed isn't recognized, so it all needs review.
+- A report has every whole copy, and otherwise only the closest component for each file: the one
+  with the most identical files there, then the smallest, then the oldest.
+- A ban beats an approval. If an approved copy has a banned file, that file is banned and the rest
+  are cleared.
+- If several banned components have a file, the report names the one that was catalogued first.
+- The same set of files can be catalogued only once. A component can't be edited or removed, but any
+  verdict can be changed, and only the latest is kept.
+- Reviewers don't see drafts, and a ban doesn't list them until they're submitted.
+- Developers don't see reports or the catalog, since those would help them to get around a ban.
+- Staff may submit apps too, and nothing stops a senior from approving a component in their own.
+- An admin can make another admin, but can't lower one. Accounts can't be deleted.

@@ -2,3 +2,93 @@
 
 An HTTP service that stores submitted apps file by file, recognizes components that have been
 reviewed before, and shows reviewers only what still needs their attention.
+
+## Running it
+
+    stet build
+    ADMIN_NAME=admin ADMIN_PASSWORD='a long password' tmp/main
+
+It listens on 127.0.0.1:8080 (`HOST`, `PORT`) and keeps everything in data/ (`DATA`). Files are on
+disk. Manifests and the catalog are also in memory, at about 200 bytes for each file that they list.
+
+With the server running, this submits an app, approves one of its folders, fetches what's left, and
+then bans that folder's component. It needs bash, curl and jq.
+
+```sh
+api() { curl -sS --fail-with-body -H "Authorization: Bearer $1" "127.0.0.1:8080$2" "${@:3}"; }
+sum() { sha256sum "$1" | cut -c1-64; }
+ann=$(curl -sS 127.0.0.1:8080/join --json '{"name":"ann","password":"ann password"}' | jq -r .token)
+admin=$(curl -sS 127.0.0.1:8080/login --json '{"name":"admin","password":"a long password"}' | jq -r .token)
+
+mkdir -p app/sdk && echo 'start()' > app/main.js && echo 'draw()' > app/sdk/map.js
+app=$(api $ann /submissions --json '{"app":"maps","version":"1.0","files":{
+  "main.js":"'$(sum app/main.js)'","sdk/map.js":"'$(sum app/sdk/map.js)'"}}' | jq -r .id)
+for path in main.js sdk/map.js; do api $ann /submissions/$app/files/$path -T app/$path; done
+api $ann /submissions/$app/submit -X POST
+
+sdk=$(api $admin /reviews/$app/components --json '{"name":"MapKit","version":"2","folder":"sdk/"}' | jq -r .id)
+api $admin /components/$sdk/verdict -X PUT --json '{"verdict":"approved"}'
+api $admin /reviews/$app   # sdk/map.js is cleared
+
+api $admin /reviews/$app/remaining | jq -r '.files[] | .url, .path' |
+  while read -r url && IFS= read -r path; do
+    api $admin "$url" --create-dirs -o "review/$path"   # just review/main.js
+  done
+
+api $admin /components/$sdk/verdict -X PUT --json '{"verdict":"banned","reason":"tracks users"}'
+```
+
+## Routes
+
+Everyone joins as a developer. The roles above that are reviewer, senior and admin, and each can do
+all that those below it can.
+
+| Who | Route | What it does |
+|-|-|-|
+| Anyone | `POST /join`, `POST /login` | Takes `name` and `password`, and returns `id` and `token` |
+| Developer | `POST /logout` | Ends the session |
+| | `POST /submissions` | Starts a draft from a manifest: `app`, `version` and `files`, which maps paths to SHA-256s |
+| | `GET /submissions`, `GET /submissions/:id` | Their own submissions. One shows which files are `missing` |
+| | `PUT /submissions/:id/files/PATH` | Uploads a file. Bytes that they've uploaded before aren't needed again |
+| | `POST /submissions/:id/submit` | Submits a complete draft, for good |
+| | `DELETE /submissions/:id` | Discards a draft |
+| Reviewer | `GET /reviews` | Submitted apps, latest first |
+| | `GET /reviews/:id` | The report: `counts`, `components`, `banned` and `needs_review` |
+| | `GET /reviews/:id/remaining` | The `files` that need review, each with its `path`, `size`, `sha256` and a `url` to download it |
+| | `GET /reviews/:id/files/PATH` | Downloads any one file |
+| | `GET /reviews/:id/components/:component_id?folder=sdk/` | Which files there are identical, changed, missing or extra |
+| | `GET /components`, `GET /components/:id` | The catalog |
+| | `GET /components/:id/apps` | Every submitted app that has any of its files |
+| Senior | `POST /components` | Catalogs `name`, `version` and `files`, with paths from the component's own folder |
+| | `POST /reviews/:id/components` | The same, from a `folder` of a submitted app |
+| | `PUT /components/:id/verdict` | Sets `verdict` to `approved`, `banned` or `pending`, with an optional `reason`. A ban returns the `apps` |
+| Admin | `PUT /members/:id/role` | Sets a member's `role` |
+
+The three paged lists take `limit`, and `from`, which is the previous page's `next`. In a report, a
+component is `whole`, `partial` if it only lacks files, or `altered` if a file is changed or extra.
+Reports use the catalog as it is now, so a new verdict applies to earlier apps too.
+
+An app or a component has up to 20,000 files, with paths of up to 1,024 bytes and 32 parts. A file
+may be 2 GiB. A developer may store 50 GiB in 500,000 files, and list 1,000,000 in all manifests.
+
+## How far it's checked
+
+**Proved,** for any manifest and catalog:
+- A file is left out of a report's lists only if it's inside an exact copy of an approved component,
+  with nothing extra in that folder. So bytes that nobody approved are always shown.
+- A file is reported as banned exactly when a banned component has its contents, under any name.
+- Each file is counted once, as cleared, banned or needing review.
+- The search behind a ban's list finds exactly the submitted apps that have any of its files.
+
+Files are compared by SHA-256, and the proofs trust the storage library. They cover the answers that
+are given, and not whether a request finishes within the server's limits.
+
+**Checked on every change,** which is refused if it breaks one of these: an upload has the digest
+that it's kept under, a submitted app has all of its files and never changes, only its developer
+changes a submission, only a senior changes the catalog, and a component keeps its files.
+
+**Only tested:** locating components, and so that every approved copy does get cleared (against a
+plain model); whether a copy is called whole, partial or altered; the routes that pass these results
+on, and who may call them; downloads; the checks on paths; and crashes, full disks and races.
+test/largest.py runs the largest manifest through the built server, and slow/busy_store.py adds the
+largest file, a full quota of listed files and 2,000 components.
