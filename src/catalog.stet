@@ -15,8 +15,11 @@ import ./usage
 
 pub fn add_routes(edit router: http.Router<Text>) {
   router.read("GET /components", list)
-  router.read("GET /components/:id", show)
-  router.with(limits.long_read, group => group.read("GET /components/:id/apps", list_apps))
+  router.with(limits.long_read, group => {
+    group.read("GET /components/:id", show)
+    group.read("GET /components/:id/apps", list_apps)
+  })
+
   router.with(limits.long_write, group => {
     group.write("PUT /components/:id/verdict", set_verdict)
     group.write("POST /reviews/:id/components", add_from_folder)
@@ -49,10 +52,10 @@ fn list(_: Reviewer, request: Request, wanted: Wanted) -> Page<Entry> {
 
 data Details is Json { component: Entry, files: FileSet }
 
-fn show(_: Reviewer, request: Request, id: Str) -> Details {
+fn show(_: Reviewer, request: Request, id: Str) -> Response {
   database.read(request, state => {
     component = error.found(state.components.get(id))
-    Details { component: entry_of(id, component), files: component.files }
+    http.json_of(200, Details { component: entry_of(id, component), files: component.files })
   })
 }
 
@@ -116,9 +119,10 @@ fn set_verdict(senior: Senior, request: Request, id: Str, new: NewVerdict) -> Re
 data AppWithComponent is Json { submission: Summary, matching_files: Size }
 data Apps is Json { apps: List<AppWithComponent> }
 
-fn list_apps(_: Reviewer, request: Request, id: Str) -> Apps {
-  database.read(request, state => Apps {
-    apps: apps_with(state, error.found(state.components.get(id))),
+fn list_apps(_: Reviewer, request: Request, id: Str) -> Response {
+  database.read(request, state => {
+    component = error.found(state.components.get(id))
+    http.json_of(200, Apps { apps: apps_with(state, component) })
   })
 }
 

@@ -4,4 +4,8 @@ import server/http
 
 pub const large_body = http.Options { max_body: 32 << 20 }
 pub const long_write = http.Options { cpu: 5s }
-pub const long_read = http.Options { memory: 1 << 30, slow: :finish }
+
+// With a time limit, `cpu` bounds each stretch that holds up other requests, and not the total.
+// These routes encode their replies inside `database.read`, which shares the core, so the longest
+// stretch is copying the reply out.
+pub const long_read = http.Options { memory: 1 << 30, time_limit: 60s, cpu: 2s }

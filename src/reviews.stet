@@ -2,15 +2,15 @@
 import error
 import json { Json }
 import server/attachments
-import server/http { Request }
+import server/http { Request, Response }
 import server/verbs { Verbs }
 import ./access { Reviewer }
 import ./bundles { Bundle }
 import ./file_sets { Folder }
 import ./limits
-import ./locating { Comparison }
+import ./locating
 import ./pages { Page, Wanted }
-import ./reports { Report }
+import ./reports
 import ./state { database }
 import ./submissions { Summary, summary_of }
 
@@ -32,9 +32,10 @@ fn list(_: Reviewer, request: Request, wanted: Wanted) -> Page<Summary> {
   })
 }
 
-fn show(caller: Reviewer, request: Request, id: Str) -> Report {
+fn show(caller: Reviewer, request: Request, id: Str) -> Response {
   database.read(request, state => {
-    reports.report_on(access.submitted_app(state, caller.role, id).files, state.catalog())
+    app = access.submitted_app(state, caller.role, id)
+    http.json_of(200, reports.report_on(app.files, state.catalog()))
   })
 }
 
@@ -46,11 +47,11 @@ fn compare(
   id: Str,
   component_id: Str,
   place: InFolder,
-) -> Comparison {
+) -> Response {
   database.read(request, state => {
     app = access.submitted_app(state, caller.role, id)
     component = error.found(state.components.get(component_id))
-    locating.compare(Bundle(app.files), place.folder, component.files)
+    http.json_of(200, locating.compare(Bundle(app.files), place.folder, component.files))
   })
 }
 
@@ -82,7 +83,7 @@ data Download is Json { path: Text, size: Int, sha256: Text, url: Text }
 data Remaining is Json { files: List<Download> }
 
 // Says where to download each file that needs review.
-fn list_remaining(caller: Reviewer, request: Request, id: Str) -> Remaining {
+fn list_remaining(caller: Reviewer, request: Request, id: Str) -> Response {
   database.read(request, state => {
     app = access.submitted_app(state, caller.role, id)
     files = reports.report_on(app.files, state.catalog()).needs_review.map(path => {
@@ -90,7 +91,7 @@ fn list_remaining(caller: Reviewer, request: Request, id: Str) -> Remaining {
       Download { path, size: file.blob.size, sha256: file.sha256, url: file_url(id, path) }
     })
 
-    Remaining { files }
+    http.json_of(200, Remaining { files })
   })
 }
 

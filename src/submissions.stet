@@ -15,7 +15,7 @@ const max_file_bytes = 2 << 30
 
 pub fn add_routes(edit router: http.Router<Text>) {
   router.read("GET /submissions", list)
-  router.read("GET /submissions/:id", show)
+  router.with(limits.long_read, group => group.read("GET /submissions/:id", show))
   router.with(limits.long_write, group => {
     group.write("POST /submissions/:id/submit", submit)
     group.write("DELETE /submissions/:id", discard)
@@ -67,14 +67,14 @@ fn list(caller: SignedIn<Text>, request: Request, wanted: Wanted) -> Page<Summar
 
 data Progress is Json { submission: Summary, files: FileSet, missing: List<Text> }
 
-fn show(caller: SignedIn<Text>, request: Request, id: Str) -> Progress {
+fn show(caller: SignedIn<Text>, request: Request, id: Str) -> Response {
   database.read(request, state => {
     submission = access.own_submission(state, caller.id, id)
-    Progress {
+    http.json_of(200, Progress {
       submission: summary_of(id, submission),
       files: submission.files,
       missing: state.missing_paths(submission),
-    }
+    })
   })
 }
 

@@ -6,8 +6,8 @@ from client import MAX_FILES, call, catalog, listing, remaining, sign_in, start,
 
 
 def longest_path(number):
-    """Has 1,024 bytes and 32 parts, and shares no folder with another."""
-    return "/".join([f"{number:031}"] + ["d" * 31] * 30 + ["f" * 32])
+    """Has 1,024 bytes and 32 parts, and shares no folder with another. In a URL it nearly triples."""
+    return "/".join([f"{number:031}"] + ["d" + "é" * 15] * 30 + ["f" * 32])
 
 
 server = start()
@@ -25,9 +25,12 @@ try:
     assert remaining(admin, app) == largest
 
     whole, _ = catalog(admin, largest, "approved")
+    assert call(admin, "GET", f"/components/{whole}")["files"] == listing(largest)
     assert call(admin, "GET", f"/reviews/{app}")["counts"]["cleared"] == MAX_FILES
     assert len(call(admin, "GET", f"/reviews/{app}/components/{whole}")["identical"]) == MAX_FILES
     call(admin, "POST", f"/reviews/{app}/components", {"name": "n", "version": "1", "folder": ""}, 409)
+    call(admin, "PUT", f"/components/{whole}/verdict", {"verdict": "banned"})
+    assert call(admin, "GET", f"/reviews/{app}")["counts"]["banned"] == MAX_FILES
     call(admin, "PUT", f"/components/{whole}/verdict", {"verdict": "pending"})
 
     # Each of these is in 5,000 folders.
@@ -35,7 +38,9 @@ try:
     _, ban = catalog(admin, {"spy.js": b"1"}, "banned")
     assert [(it["submission"]["id"], it["matching_files"]) for it in ban["apps"]] == [(app, 5_000)]
 
-    discarded = call(ann, "POST", "/submissions", too_many | {"files": listing(largest)}, 201)["id"]
+    unsent = listing(dict.fromkeys(largest, b"unsent"))
+    discarded = call(ann, "POST", "/submissions", too_many | {"files": unsent}, 201)["id"]
+    assert call(ann, "GET", f"/submissions/{discarded}")["missing"] == list(unsent)
     call(ann, "DELETE", f"/submissions/{discarded}", status=204)
 
     server.kill()
