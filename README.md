@@ -68,8 +68,9 @@ The three paged lists take `limit`, and `from`, which is the previous page's `ne
 component is `whole`, `partial` if it only lacks files, or `altered` if a file is changed or extra.
 Reports use the catalog as it is now, so a new verdict applies to earlier apps too.
 
-An app or a component has up to 20,000 files, with paths of up to 1,024 bytes and 32 parts. A file
-may be 2 GiB. A developer may store 50 GiB in 500,000 files, and list 1,000,000 in all manifests.
+An app or a component has up to 20,000 files, with paths of up to 1,024 bytes and 32 parts, listed
+in up to 64 MiB of JSON. A file may be 2 GiB. A developer may store 50 GiB in 500,000 files, and list
+1,000,000 in all manifests.
 
 ## How far it's checked
 

@@ -2,7 +2,9 @@
 // most files, with the longest paths, each in deep folders of its own.
 import server/http
 
-pub const large_body = http.Options { max_body: 32 << 20 }
+// Many clients escape all but ASCII in their JSON, which can triple a path's size.
+pub const large_body = http.Options { max_body: 64 << 20 }
+
 pub const long_write = http.Options { cpu: 5s }
 
 // With a time limit, `cpu` bounds each stretch that holds up other requests, and not the total.

@@ -24,7 +24,7 @@ def connect():
 def call(token, method, path, body=None, status=200):
     headers = {"Authorization": f"Bearer {token}"} if token else {}
     if isinstance(body, dict):
-        body, headers["Content-Type"] = json.dumps(body, ensure_ascii=False).encode(), "application/json"
+        body, headers["Content-Type"] = json.dumps(body), "application/json"
     began = time.monotonic()
     connection = connect()
     connection.request(method, urllib.parse.quote(path), body, headers)

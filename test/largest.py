@@ -6,7 +6,8 @@ from client import MAX_FILES, call, catalog, listing, remaining, sign_in, start,
 
 
 def longest_path(number):
-    """Has 1,024 bytes and 32 parts, and shares no folder with another. In a URL it nearly triples."""
+    """Has 1,024 bytes and 32 parts, and shares no folder with another.
+    Escaping it, in a URL or in Python's JSON, nearly triples it."""
     return "/".join([f"{number:031}"] + ["d" + "é" * 15] * 30 + ["f" * 32])
 
 
