@@ -396,6 +396,18 @@ test "the download has the files that need review, and no others" {
   })
 }
 
+test "a ban doesn't flag an app that only shares an empty file with the component" {
+  with_server(() => {
+    (ann, sam) = (sign_up("ann"), hire("sam", :senior))
+    tracker = add_component(sam, "track.py=spy() py.typed=", "pending")
+    _ = add_component(sam, "map.py=draw() py.typed=", "approved")
+    notes = submit_app(ann, "main.py=start() util/py.typed= geo/map.py=draw() geo/py.typed=")
+    expect apps_in(set_verdict(sam, tracker, "banned")) == []
+    expect counts(sam, notes) == (2, 0, 2)
+    expect remaining(sam, notes) == "main.py=start() util/py.typed="
+  })
+}
+
 test "no name keeps a file from being uploaded or downloaded" {
   with_server(() => {
     names = [
