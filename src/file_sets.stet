@@ -1,5 +1,7 @@
 // Sets of files, as an app's manifest and a catalogued component both list them.
+import codec
 import error
+import sha256
 import unicode
 
 const max_files = 20_000
@@ -17,6 +19,9 @@ pub type FilePath = Text where is_path(it), "must be a plain relative path, such
 pub type Folder = Text where is_folder(it), "must be empty or end in a slash, as lib/ does"
 
 pub type FileSet = Map<FilePath, Digest>
+
+// All empty files have this digest, so it's no sign of where one came from.
+pub const empty_digest: Text = codec.hex(sha256.sha256(""))
 
 fn is_digest(text: Str) -> Bool {
   text.size == 64 and text.bytes.all(byte => byte is '0'..='9' | 'a'..='f')

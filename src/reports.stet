@@ -2,7 +2,7 @@
 import json { Json }
 import ./bundles { Bundle }
 import ./components { Catalog, Component, Verdict }
-import ./file_sets { FileSet, has_contents }
+import ./file_sets { FileSet, empty_digest, has_contents }
 import ./locating { Kind, Placement, Tally }
 import ./triage { is_banned, is_exact_copy }
 
@@ -63,6 +63,11 @@ pub fn report_on(files: FileSet, catalog: Catalog) -> Report {
     is_shown(result, path) or any _, component in catalog {
       component.verdict is :approved and has_contents(component.files, digest)
     }
+  }
+
+  // The harm of a ban that's too wide: an app is blamed for a file that has nothing in it.
+  claim every path, digest in files {
+    if is_listed_as_banned(result, path) { digest != empty_digest }
   }
 
   bundle = Bundle(files)

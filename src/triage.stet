@@ -2,13 +2,13 @@
 // of verdict applies at once to every app, whenever it was submitted.
 import ./bundles { Bundle }
 import ./components { Catalog }
-import ./file_sets { FileSet, has_contents, is_folder }
+import ./file_sets { FileSet, empty_digest, has_contents, is_folder }
 import ./locating { Placement }
 
 pub data Triage { cleared: List<Text> = [], banned: List<Text> = [], needs_review: List<Text> = [] }
 
 pub spec fn is_banned(catalog: Catalog, digest: Str) -> Bool {
-  any _, component in catalog {
+  digest != empty_digest and any _, component in catalog {
     component.verdict is :banned and has_contents(component.files, digest)
   }
 }

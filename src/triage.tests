@@ -1,5 +1,5 @@
 import ./components { Verdict }
-import ./samples { catalog_of, component_of, files_of }
+import ./samples { catalog_of, component_of, digest_of, files_of }
 
 fn triage_of(files: FileSet, catalog: Catalog) -> Triage {
   bundle = Bundle(files)
@@ -49,10 +49,11 @@ test "an approved component is still extra inside another" {
     == Triage { cleared: ["x/lib/b"], needs_review: ["x/a"] }
 }
 
-// With so few names and contents, generated apps and components often overlap.
+// With so few names and contents, generated apps and components often overlap. Files of one size
+// have the same contents, and may be empty.
 type Name = a | ab | b
-type Contents = u8 where it < 4
-data SmallFile { folder: Name?, name: Name, contents: Contents }
+type SmallSize = u8 where it < 5
+data SmallFile { folder: Name?, name: Name, size: SmallSize }
 data SmallComponent { first: SmallFile, others: [SmallFile?; 2], verdict: Verdict }
 
 // An app is built from loose files, and from copies of the generated components.
@@ -63,7 +64,7 @@ fn folder_of(name: Name?) -> Text {
 }
 
 fn SmallFile.listed(self, under: Str) -> Text {
-  "{under}{folder_of(@folder)}{@name.name}.js={@contents} "
+  "{under}{folder_of(@folder)}{@name.name}.js={"x".repeat(@size)} "
 }
 
 fn SmallComponent.listed(self, under: Str) -> Text {
@@ -74,7 +75,8 @@ fn SmallComponent.listed(self, under: Str) -> Text {
 fn model(files: FileSet, catalog: Catalog) -> Triage {
   var expected = Triage {}
   for path, digest in files {
-    is_banned = catalog.any((_, it) => it.verdict is :banned and it.files.values().has(digest))
+    is_banned = digest != digest_of("")
+      and catalog.any((_, it) => it.verdict is :banned and it.files.values().has(digest))
     parts = path.split('/').list()
     var is_approved = false
     for depth in 0..parts.size {

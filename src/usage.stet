@@ -1,12 +1,17 @@
 // Finds the apps that contain a component.
-import ./file_sets { FileSet, has_contents }
+import ./file_sets { FileSet, empty_digest, has_contents }
 import ./state { State, Submission }
 
-// `matching_files` counts the app's files that have the contents of one of the component's.
+// `matching_files` counts the app's files that have the contents of one of the component's, and
+// aren't empty.
 pub data Usage { submission_id: Text, matching_files: Size }
 
+spec fn is_match(component: FileSet, digest: Str) -> Bool {
+  digest != empty_digest and has_contents(component, digest)
+}
+
 spec fn contains(app: Submission, component: FileSet) -> Bool {
-  app.submitted_at is not none and any _, digest in app.files { has_contents(component, digest) }
+  app.submitted_at is not none and any _, digest in app.files { is_match(component, digest) }
 }
 
 // Returns each submitted app that has any of the component's files, under any name. A ban of the
@@ -15,6 +20,11 @@ pub fn apps_containing(state: State, component: FileSet) -> List<Usage> {
   claim every id: Text {
     result.any(usage => usage.submission_id == id)
       == (state.submissions.row(id) is some(app) and contains(app, component))
+  }
+
+  claim every usage in result {
+    state.submissions.row(usage.submission_id) is some(app)
+      and usage.matching_files == app.files.count((_, digest) => is_match(component, digest))
   }
 
   digests = digests_in(component)
