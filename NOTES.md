@@ -1,10 +1,6 @@
 # Notes
 
 ## Open questions
-- **Should a ban spare a component's commonplace files?** The spec says that renaming a banned file
-  never hides it, so a ban covers the contents of every file in the component, wherever they turn
-  up. That includes a stock license, an empty file, and a file that an approved version shares. To
-  ban less, catalog just the offending files as a component, and ban that.
 - **Is an approved component "extra" inside another one?** Here it is. The inner one is cleared, and
   the outer one isn't, unless it was catalogued with those files. For the same reason, a component
   of one file is only cleared when it has a folder to itself.
@@ -17,10 +13,11 @@
 
 ## Rules that must always hold
 1. A file is cleared only as part of an approved component whose files all match exactly, with
-   nothing extra inside its folder.
-2. A banned file is reported as banned, whatever it's called and wherever it's put.
+   nothing extra inside its folder. That goes for empty files too.
+2. A banned component's file that isn't empty is reported as banned, whatever it's called and
+   wherever it's put. An empty file, which has zero bytes, is never banned.
 3. Each submitted file is counted once: as cleared, as banned or as needing review.
-4. Banning a component lists every submitted app that has any of its files.
+4. Banning a component lists exactly the submitted apps that have one of its files that isn't empty.
 5. What reviewers see is what was submitted: each file has the bytes that its manifest names, and a
    submitted app never changes or disappears.
 6. Only senior reviewers change the catalog, and a verdict stays with the files that it was given for.

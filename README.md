@@ -58,7 +58,7 @@ all that those below it can.
 | | `GET /reviews/:id/files/PATH` | Downloads any one file |
 | | `GET /reviews/:id/components/:component_id?folder=sdk/` | Which files there are identical, changed, missing or extra |
 | | `GET /components`, `GET /components/:id` | The catalog |
-| | `GET /components/:id/apps` | Every submitted app that has any of its files |
+| | `GET /components/:id/apps` | Every submitted app that has one of its files that isn't empty. `matching_files` says how many |
 | Senior | `POST /components` | Catalogs `name`, `version` and `files`, with paths from the component's own folder |
 | | `POST /reviews/:id/components` | The same, from a `folder` of a submitted app |
 | | `PUT /components/:id/verdict` | Sets `verdict` to `approved`, `banned` or `pending`, with an optional `reason`. A ban returns the `apps` |
@@ -67,6 +67,13 @@ all that those below it can.
 The three paged lists take `limit`, and `from`, which is the previous page's `next`. In a report, a
 component is `whole`, `partial` if it only lacks files, or `altered` if a file is changed or extra.
 Reports use the catalog as it is now, so a new verdict applies to earlier apps too.
+
+A ban covers the contents of each of the component's files, in any app and under any name. Only
+empty files, of zero bytes, are spared: they're cleared inside an exact copy of an approved
+component, and otherwise need review. So a stock license in a banned component is banned in every
+app that has it, even inside an approved component, and so is a file that an approved version
+shares. To ban less, catalog just the offending files as a component and ban that. If the larger one
+is already banned, set it back to `pending`.
 
 An app or a component has up to 20,000 files, with paths of up to 1,024 bytes and 32 parts, listed
 in up to 64 MiB of JSON. A file may be 2 GiB. A developer may store 50 GiB in 500,000 files, and list
@@ -77,9 +84,11 @@ in up to 64 MiB of JSON. A file may be 2 GiB. A developer may store 50 GiB in 50
 **Proved,** for any manifest and catalog:
 - A file is left out of a report's lists only if it's inside an exact copy of an approved component,
   with nothing extra in that folder. So bytes that nobody approved are always shown.
-- A file is reported as banned exactly when a banned component has its contents, under any name.
+- A file is reported as banned exactly when it isn't empty and a banned component has its contents,
+  under any name.
 - Each file is counted once, as cleared, banned or needing review.
-- The search behind a ban's list finds exactly the submitted apps that have any of its files.
+- The search behind a ban's list finds exactly the submitted apps that have one of its files that
+  isn't empty, and counts just those files.
 
 Files are compared by SHA-256, and the proofs trust the storage library. They cover the answers that
 are given, and not whether a request finishes within the server's limits.

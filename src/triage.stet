@@ -87,7 +87,7 @@ pub fn banned_contents(catalog: Catalog) -> Map<Str, Origin> {
 
     invariant every id, done in catalog {
       if not _rest.has(id) and done.verdict is :banned {
-        every _, digest in done.files { bans.has(digest) }
+        every _, digest in done.files { digest == empty_digest or bans.has(digest) }
       }
     }
 
@@ -98,8 +98,11 @@ pub fn banned_contents(catalog: Catalog) -> Map<Str, Origin> {
         if earlier.has(known) { bans.has(known) }
       }
 
-      invariant every done, known in component.files { _rest.has(done) or bans.has(known) }
+      invariant every done, known in component.files {
+        _rest.has(done) or known == empty_digest or bans.has(known)
+      }
 
+      if digest == empty_digest { continue }
       if not bans.has(digest) { bans[digest] = Origin { component_id, path } }
     }
   }

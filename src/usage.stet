@@ -14,8 +14,8 @@ spec fn contains(app: Submission, component: FileSet) -> Bool {
   app.submitted_at is not none and any _, digest in app.files { is_match(component, digest) }
 }
 
-// Returns each submitted app that has any of the component's files, under any name. A ban of the
-// component affects exactly these.
+// Returns each submitted app that has one of the component's files that isn't empty, under any
+// name. A ban of the component affects exactly these.
 pub fn apps_containing(state: State, component: FileSet) -> List<Usage> {
   claim every id: Text {
     result.any(usage => usage.submission_id == id)
@@ -27,7 +27,7 @@ pub fn apps_containing(state: State, component: FileSet) -> List<Usage> {
       and usage.matching_files == app.files.count((_, digest) => is_match(component, digest))
   }
 
-  digests = digests_in(component)
+  digests = digests_to_match(component)
   var found = List<Usage>()
   apps = state.submissions.all().to_list()
   for at, (submission_id, app) in apps {
@@ -49,11 +49,14 @@ pub fn apps_containing(state: State, component: FileSet) -> List<Usage> {
   found
 }
 
-fn digests_in(files: FileSet) -> Set<Str> {
-  claim every digest: Text { result.has(digest) == has_contents(files, digest) }
+fn digests_to_match(component: FileSet) -> Set<Str> {
+  claim every digest: Text { result.has(digest) == is_match(component, digest) }
 
   var digests = Set<Str>()
-  for _, digest in files { digests.add(digest) }
+  for _, digest in component {
+    if digest != empty_digest { digests.add(digest) }
+  }
+
   digests
 }
 
