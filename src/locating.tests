@@ -31,6 +31,11 @@ test "a copy with a changed, extra or renamed file is altered" {
 
 test "the end of a longer name isn't a match" { expect located("xa=1 xlib/b=2", [sdk]).is_empty() }
 
+test "an empty file alone doesn't make a folder a partial or an altered copy" {
+  app = each("util/py.typed=", "util/py.typed= util/other=2", "util/py.typed= util/track.py=2")
+  expect located(app, ["track.py=1 py.typed="]) == []
+}
+
 test "only the closest version is reported" {
   versions = ["a=1 b=1 c=1", "a=1 b=2 c=2", "a=1 b=2 c=2 d=2"]
   expect located("x/a=1 x/b=2 x/c=2", versions) == ["whole 1 in /x/"]
