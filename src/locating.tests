@@ -1,5 +1,6 @@
 import ./components { Verdict }
-import ./samples { catalog_of, files_of }
+import ./file_sets
+import ./samples { catalog_of, digest_of, files_of }
 
 // Describes each placement as its kind, the component's position and the folder.
 fn located(app: Str, components: [Str]) -> List<Text> {
@@ -71,4 +72,71 @@ fn files_in(folder: Str, contents: [u8?]) -> FileSet {
   }
 
   files_of(listing)
+}
+
+// With so few paths and contents, generated apps and components often overlap.
+type Contents = empty | one | two
+type SmallComponent = [Contents?; 3] where it.any(file => file is not none)
+
+fn listing_of(paths: [Str], contents: [Contents?]) -> Text {
+  var listing = ""
+  for at, file in contents {
+    if file is some(it) { listing.add("{paths[at]}={"x".repeat(Int(it))} ") }
+  }
+
+  listing
+}
+
+// `identical` has the app's paths that are unchanged in this copy.
+data ModelCopy { placement: Placement, is_whole: Bool, identical: List<Text>, size: Int }
+
+// Finds every copy, by trying each folder against each component.
+fn copies_in(files: FileSet, folders: [Str], catalog: Catalog) -> List<ModelCopy> {
+  var copies = List<ModelCopy>()
+  for component_id, component in catalog {
+    for folder in folders {
+      inside = file_sets.within(files, folder)
+      identical = inside.filter_map((path, digest) => {
+        if component.files.get(path) == digest { "{folder}{path}" } else { none }
+      })
+
+      is_whole = Frozen.of(inside) == component.files
+      if is_whole or identical.any(path => files[path] != digest_of("")) {
+        placement = Placement { folder, component_id }
+        copies.push(ModelCopy { placement, is_whole, identical, size: component.files.size })
+      }
+    }
+  }
+
+  copies
+}
+
+fn ModelCopy.is_closest(self, path: Str, copies: [ModelCopy]) -> Bool {
+  @identical.has(path) and copies.filter(it => it.identical.has(path)).all(it => {
+    (it.is_whole, it.identical.size, -it.size) <= (@is_whole, @identical.size, -@size)
+  })
+}
+
+test "just the whole copies, and the closest copy for each file, are located" (
+  app: [Contents?; 6],
+  components: [SmallComponent; 3],
+) {
+  files = files_of(listing_of(["a", "b", "x/a", "x/b", "x/y/a", "x/y/b"], app))
+  listings = components.map(it => listing_of(["a", "b", "y/a"], it))
+  catalog = catalog_of(listings.map(listing => (listing[..], Verdict.pending)))
+  (placements, copies) =
+    (locate(Bundle(files), catalog), copies_in(files, ["", "x/", "x/y/"], catalog))
+  reported = copies.filter(it => placements.has(it.placement))
+
+  // Nothing is reported that isn't a copy.
+  expect placements.sorted_by(it => (it.component_id[..], it.folder[..]))
+    == reported.map(it => it.placement)
+  for it in copies {
+    if it.is_whole { expect reported.has(it) }
+    for path in it.identical { expect reported.any(other => other.is_closest(path, copies)) }
+  }
+
+  for it in reported {
+    expect it.is_whole or it.identical.any(path => it.is_closest(path, copies))
+  }
 }
