@@ -28,8 +28,11 @@
   folders differ only in case or Unicode form. Unpacking those could hide a file from a reviewer.
 - A path is refused if it has a backslash, a control character or an empty part, or if `.` or `..`
   stands alone between slashes or semicolons, as in `../a` or `..;a`.
-- A component is located where at least one of its files is unchanged and at its own relative path.
-  A copy with every file changed isn't recognized, so it all needs review.
+- A folder is a partial or altered copy only if a file that isn't empty is unchanged there, at its
+  own relative path. A copy with every such file changed isn't recognized, so it all needs review.
+  A whole copy is reported even if all of its files are empty.
+- Empty files count when a folder is compared with a component, as identical, changed, missing or
+  extra.
 - A report has every whole copy, and otherwise only the closest component for each file: the one
   with the most identical files there, then the smallest, then the oldest.
 - A ban beats an approval. If an approved copy has a banned file, that file is banned and the rest

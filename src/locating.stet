@@ -2,7 +2,7 @@
 import json { Json }
 import ./bundles { Bundle }
 import ./components { Catalog }
-import ./file_sets { FileSet, is_folder }
+import ./file_sets { FileSet, empty_digest, is_folder }
 
 // A partial copy only lacks files. An altered one has a file that's changed or extra.
 pub type Kind = whole | partial | altered
@@ -62,7 +62,8 @@ pub fn tally(bundle: Bundle, folder: Str, component: FileSet) -> Tally {
   }
 }
 
-// A folder that has at least one of a component's files, unchanged and at the right path.
+// A folder that's a whole copy of a component, or has at least one of its files that isn't empty,
+// unchanged and at the right path.
 pub data Placement { folder: Text, component_id: Text }
 
 type Candidate { folder: Str, component_id: Str, is_whole: Bool, identical: Size, size: Size }
@@ -79,8 +80,10 @@ pub fn locate(bundle: Bundle, catalog: Catalog) -> List<Placement> {
   var found = Set<(Str, Str)>(), best = Map<Str, Candidate>()
   for component_id, component in catalog {
     size = component.files.size
-    for folder, paths in identical_by_folder(paths_by_digest, component.files) {
+    for folder, matches in identical_by_folder(paths_by_digest, component.files) {
+      Matches { paths, are_all_empty } = matches
       is_whole = paths.size == size and bundle.paths_in(folder).size == size
+      if are_all_empty and not is_whole { continue }
       if is_whole { found.add((folder, component_id)) }
       candidate = Candidate { folder, component_id, is_whole, identical: paths.size, size }
       for path in paths {
@@ -94,16 +97,20 @@ pub fn locate(bundle: Bundle, catalog: Catalog) -> List<Placement> {
   found.keys().sorted().map(((folder, component_id)) => Placement { folder, component_id })
 }
 
+type Matches { paths: List<Str> = [], are_all_empty: Bool = true }
+
 // Returns each folder that the component might be in, with the app's paths that match it there.
 fn identical_by_folder(
   paths_by_digest: Map<Str, List<Str>>,
   component: FileSet,
-) -> Map<Str, List<Str>> {
-  var by_folder = Map<Str, List<Str>>()
+) -> Map<Str, Matches> {
+  var by_folder = Map<Str, Matches>()
   for relative, digest in component {
     for path in paths_by_digest.get(digest) else continue {
       if path.strip_suffix(relative) is some(folder) and is_folder(folder) {
-        by_folder.get_or_insert(folder, []).push(path)
+        edit matches = by_folder.get_or_insert(folder, Matches {})
+        matches.paths.push(path)
+        if digest != empty_digest { matches.are_all_empty = false }
       }
     }
   }

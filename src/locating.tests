@@ -37,6 +37,10 @@ test "an empty file alone doesn't make a folder a partial or an altered copy" {
   expect located(app, ["track.py=1 py.typed="]) == []
 }
 
+test "a folder that only shares empty files with a component doesn't hide a real copy" {
+  expect located("x/a=1 x/b= x/c= x/d=", ["b= c= d= e=2", "a=1 b="]) == ["altered 1 in /x/"]
+}
+
 test "only the closest version is reported" {
   versions = ["a=1 b=1 c=1", "a=1 b=2 c=2", "a=1 b=2 c=2 d=2"]
   expect located("x/a=1 x/b=2 x/c=2", versions) == ["whole 1 in /x/"]
