@@ -40,6 +40,8 @@
 - If several banned components have a file, the report names the one that was catalogued first.
 - The same set of files can be catalogued only once. A component can't be edited or removed, but any
   verdict can be changed, and only the latest is kept.
+- A component of only empty files that's already stored as banned keeps that verdict until a senior
+  changes it. It bans no file and lists no app, and banning it again is refused.
 - Reviewers don't see drafts, and a ban doesn't list them until they're submitted.
 - Developers don't see reports or the catalog, since those would help them to get around a ban.
 - Staff may submit apps too, and nothing stops a senior from approving a component in their own.

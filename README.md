@@ -73,7 +73,8 @@ empty files, of zero bytes, are spared: they're cleared inside an exact copy of 
 component, and otherwise need review. So a stock license in a banned component is banned in every
 app that has it, even inside an approved component, and so is a file that an approved version
 shares. To ban less, catalog just the offending files as a component and ban that. If the larger one
-is already banned, set it back to `pending`.
+is already banned, set it back to `pending`. Banning a component whose files are all empty gets 409
+with the error `nothing_to_ban`, and changes nothing.
 
 An app or a component has up to 20,000 files, with paths of up to 1,024 bytes and 32 parts, listed
 in up to 64 MiB of JSON. A file may be 2 GiB. A developer may store 50 GiB in 500,000 files, and list

@@ -6,7 +6,7 @@ import server/saved_state { Tx }
 import server/verbs { Verbs }
 import ./access { Reviewer, Senior }
 import ./components { Component, Reason, Ruling, Verdict }
-import ./file_sets { FileSet, Folder, Label }
+import ./file_sets { FileSet, Folder, Label, empty_digest }
 import ./limits
 import ./pages { Page, Wanted }
 import ./state { database, State }
@@ -100,9 +100,13 @@ data Ruled is Json { component: Entry, apps: List<AppWithComponent>? }
 fn set_verdict(senior: Senior, request: Request, id: Str, new: NewVerdict) -> Response {
   saved = database.write(request, senior.caller, (state, tx) => {
     tx.allow_when_full()  // A ban can't wait for more disk.
+    component = error.found(state.components.get(id))
+    if new.verdict is :banned and component.files.all((_, digest) => digest == empty_digest) {
+      fail error.conflict("All of this component's files are empty.", code: "nothing_to_ban")
+    }
+
     ruling = Ruling { by: tx.user_id, at: tx.now, reason: new.reason }
-    component = Component { ..error.found(state.components.get(id)), verdict: new.verdict, ruling }
-    state.components.put(id, component)
+    state.components.put(id, Component { ..component, verdict: new.verdict, ruling })
     http.empty(204)
   })
 

@@ -408,6 +408,19 @@ test "a ban doesn't flag an app that only shares an empty file with the componen
   })
 }
 
+test "a component whose files are all empty can't be banned, and trying changes nothing" {
+  (listing, verdict) = (each("__init__.py=", "a= lib/b="), each("approved", "pending"))
+  with_server(() => {
+    sam = hire("sam", :senior)
+    id = add_component(sam, listing, verdict)
+    before = sam.get("/components/{id}").body
+    wait(1s)  // so that a new ruling would show
+    reply = set_verdict(sam, id, "banned")
+    expect reply.status() == 409 and reply.text_at("error") == "nothing_to_ban"
+    expect sam.get("/components/{id}").body == before
+  })
+}
+
 test "no name keeps a file from being uploaded or downloaded" {
   with_server(() => {
     names = [
