@@ -4,6 +4,8 @@ import tasks
 import server/access_test { Customer }
 import server/request_search
 import server/scenarios { Reply, TestClient, anonymous, as_user, power_loss, start, wait }
+import ./locating { Tally }
+import ./reports { Report }
 import ./samples { contents_of, digest_of, files_of }
 
 with scenarios
@@ -396,15 +398,81 @@ test "the download has the files that need review, and no others" {
   })
 }
 
-test "a ban doesn't flag an app that only shares an empty file with the component" {
+// Returns each component in the report, with its kind, its folder and how its files compare.
+fn findings(reviewer: TestClient, app: Str) -> List<(Text, Text, Text, Tally)> {
+  report = json.decode<Report>(reviewer.get("/reviews/{app}").body)
+  report.components.map(it => (it.component_id, Text(it.kind.name), it.folder, it.files))
+}
+
+const one_identical = Tally { identical: 1, changed: 0, missing: 0, extra: 0 }
+const two_identical = Tally { ..one_identical, identical: 2 }
+
+test "an empty file is never banned and flags no app, but still counts in a comparison" {
   with_server(() => {
     (ann, sam) = (sign_up("ann"), hire("sam", :senior))
     tracker = add_component(sam, "track.py=spy() py.typed=", "pending")
-    _ = add_component(sam, "map.py=draw() py.typed=", "approved")
+    maps = add_component(sam, "map.py=draw() py.typed=", "approved")
+
+    // This app only shares empty files with the banned component.
     notes = submit_app(ann, "main.py=start() util/py.typed= geo/map.py=draw() geo/py.typed=")
     expect apps_in(set_verdict(sam, tracker, "banned")) == []
     expect counts(sam, notes) == (2, 0, 2)
     expect remaining(sam, notes) == "main.py=start() util/py.typed="
+    expect findings(sam, notes) == [(maps, "whole", "geo/", two_identical)]
+
+    // Even in a whole copy of it, the empty file isn't banned.
+    whole = submit_app(ann, "t/track.py=spy() t/py.typed=")
+    expect counts(sam, whole) == (0, 1, 1)
+    expect sam.get("/reviews/{whole}").text_at("banned.0.path") == "t/track.py"
+    expect findings(sam, whole) == [(tracker, "whole", "t/", two_identical)]
+    expect apps_in(sam.get("/components/{tracker}/apps")) == [(whole, 1)]
+
+    // Its other file is still banned under any name.
+    renamed = submit_app(ann, "logo.png=spy() blank=")
+    expect counts(sam, renamed) == (0, 1, 1) and findings(sam, renamed) == []
+    expect apps_in(sam.get("/components/{tracker}/apps")) == [(whole, 1), (renamed, 1)]
+
+    // An empty file that's extra or missing keeps a copy from being cleared.
+    altered = submit_app(ann, "geo/map.py=draw() geo/py.typed= geo/.keep=")
+    expect counts(sam, altered) == (0, 0, 3)
+    expect findings(sam, altered)
+      == [(maps, "altered", "geo/", Tally { ..two_identical, extra: 1 })]
+    partial = submit_app(ann, "geo/map.py=draw()")
+    expect counts(sam, partial) == (0, 0, 1)
+    expect findings(sam, partial)
+      == [(maps, "partial", "geo/", Tally { ..one_identical, missing: 1 })]
+
+    // A component of only empty files can't be banned, and is only found whole.
+    marker = add_component(sam, "__init__.py=", "approved")
+    refused = set_verdict(sam, marker, "banned")
+    expect refused.status() == 409 and refused.text_at("error") == "nothing_to_ban"
+    expect sam.get("/components/{marker}").text_at("component.verdict") == "approved"
+    marked = submit_app(ann, "a/__init__.py= b/__init__.py= b/x.py=x")
+    expect counts(sam, marked) == (1, 0, 2)
+    expect findings(sam, marked) == [(marker, "whole", "a/", one_identical)]
+
+    // A file of one newline isn't empty.
+    line = add_component(sam, "line.txt=\n", "pending")
+    blank_line = submit_app(ann, "notes.md=\n")
+    expect apps_in(set_verdict(sam, line, "banned")) == [(blank_line, 1)]
+    expect counts(sam, blank_line) == (0, 1, 0)
+  })
+}
+
+test "a stock license is banned with its component, unless just the offending file is" {
+  with_server(() => {
+    (ann, sam) = (sign_up("ann"), hire("sam", :senior))
+    _ = add_component(sam, "map.py=draw() LICENSE=stock", "approved")
+    tracker = add_component(sam, "track.py=spy() LICENSE=stock", "pending")
+    unrelated = submit_app(ann, "geo/map.py=draw() geo/LICENSE=stock")
+    tracking = submit_app(ann, "t/track.py=spy() t/LICENSE=stock")
+    expect apps_in(set_verdict(sam, tracker, "banned")) == [(unrelated, 1), (tracking, 2)]
+    expect counts(sam, unrelated) == (1, 1, 0)
+
+    offending = add_component(sam, "track.py=spy()", "pending")
+    expect apps_in(set_verdict(sam, offending, "banned")) == [(tracking, 1)]
+    expect set_verdict(sam, tracker, "pending").status() == 200
+    expect counts(sam, unrelated) == (2, 0, 0) and counts(sam, tracking) == (0, 1, 1)
   })
 }
 

@@ -8,7 +8,7 @@ import ./file_sets { Digest, FileSet }
 pub fn digest_of(contents: [u8]) -> Digest { codec.hex(sha256.sha256(contents)) }
 
 pub fn contents_of(listing: Str) -> List<(Text, Text)> {
-  listing.words().map(word => {
+  listing.split(' ').filter(word => word != "").map(word => {
     (path, contents) = word.cut('=')
     (Text(path), Text(contents else panic("a file needs contents")))
   })
