@@ -39,6 +39,16 @@ try:
     _, ban = catalog(admin, {"spy.js": b"1"}, "banned")
     assert [(it["submission"]["id"], it["matching_files"]) for it in ban["apps"]] == [(app, 5_000)]
 
+    # The largest component of empty files can be banned only once its last file has something in it.
+    empty = dict.fromkeys(largest, b"")
+    empty_app = submit(ann, empty)
+    markers, _ = catalog(admin, empty, "approved")
+    refusal = call(admin, "PUT", f"/components/{markers}/verdict", {"verdict": "banned"}, 409)
+    assert refusal["error"] == "nothing_to_ban"
+    _, ban = catalog(admin, empty | {longest_path(MAX_FILES - 1): b"spy"}, "banned")
+    assert ban["apps"] == []
+    assert call(admin, "GET", f"/reviews/{empty_app}")["counts"]["cleared"] == MAX_FILES
+
     unsent = listing(dict.fromkeys(largest, b"unsent"))
     discarded = call(ann, "POST", "/submissions", too_many | {"files": unsent}, 201)["id"]
     assert call(ann, "GET", f"/submissions/{discarded}")["missing"] == list(unsent)
