@@ -1,15 +1,7 @@
 # Notes
 
 ## Open questions
-- **Is an approved component "extra" inside another one?** Here it is. The inner one is cleared, and
-  the outer one isn't, unless it was catalogued with those files. For the same reason, a component
-  of one file is only cleared when it has a folder to itself.
-- **What is a manifest?** Here it's the app's name, its version, and each file's path and SHA-256.
-  A platform's own manifest, such as Info.plist, is a file like any other.
-- **Do reviewers rule on single files, or on whole apps?** The spec only gives verdicts to
-  components, so nothing else has one.
-- **Do reviewers need the remaining files as one archive?** Here they get a list of links, and
-  download file by file. Reading uploads into an archive takes server/blobs, which this kit leaves out.
+None.
 
 ## Rules that must always hold
 1. A file is cleared only as part of an approved component whose files all match exactly, with
@@ -24,6 +16,8 @@
 7. A developer never sees or changes another developer's app.
 
 ## Other rules
+- A manifest is the app's name, its version, and each file's path and SHA-256. A platform's own
+  manifest, such as Info.plist, is a file like any other.
 - A manifest or a component is refused if one path is both a file and a folder, or if two files or
   folders differ only in case or Unicode form. Unpacking those could hide a file from a reviewer.
 - A path is refused if it has a backslash, a control character or an empty part, or if `.` or `..`
@@ -35,6 +29,10 @@
   extra.
 - A report has every whole copy, and otherwise only the closest component for each file: the one
   with the most identical files there, then the smallest, then the oldest.
+- An approved component is extra inside another one. The inner one is cleared, and the outer one
+  isn't, unless it was catalogued with those files. For the same reason, a component of one file is
+  only cleared when it has a folder to itself.
+- Only components have verdicts. Reviewers don't rule on single files or on whole apps.
 - A ban beats an approval. If an approved copy has a banned file, that file is banned and the rest
   are cleared.
 - If several banned components have a file, the report names the one that was catalogued first.
@@ -42,6 +40,8 @@
   verdict can be changed, and only the latest is kept.
 - A component of only empty files that's already stored as banned keeps that verdict until a senior
   changes it. It bans no file and lists no app, and banning it again is refused.
+- Reviewers get the remaining files as a list of links, and download them one by one. There's no
+  archive.
 - Reviewers don't see drafts, and a ban doesn't list them until they're submitted.
 - Developers don't see reports or the catalog, since those would help them to get around a ban.
 - Staff may submit apps too, and nothing stops a senior from approving a component in their own.
