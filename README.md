@@ -91,15 +91,17 @@ in up to 64 MiB of JSON. A file may be 2 GiB. A developer may store 50 GiB in 50
 - The search behind a ban's list finds exactly the submitted apps that have one of its files that
   isn't empty, and counts just those files.
 
-Files are compared by SHA-256, and the proofs trust the storage library. They cover the answers that
-are given, and not whether a request finishes within the server's limits.
+Files are compared by SHA-256, and one counts as empty if it has the SHA-256 of zero bytes. The
+proofs trust the storage library. They cover the answers that are given, and not whether a request
+finishes within the server's limits.
 
 **Checked on every change,** which is refused if it breaks one of these: an upload has the digest
 that it's kept under, a submitted app has all of its files and never changes, only its developer
 changes a submission, only a senior changes the catalog, and a component keeps its files.
 
-**Only tested:** locating components, and so that every approved copy does get cleared (against a
-plain model); whether a copy is called whole, partial or altered; the routes that pass these results
-on, and who may call them; downloads; the checks on paths; and crashes, full disks and races.
+**Only tested:** locating components, and so that every approved copy does get cleared and that
+empty files alone make no partial or altered copy (against plain models); whether a copy is called
+whole, partial or altered; the refusal of a ban that would cover nothing; the routes that pass these
+results on, and who may call them; downloads; the checks on paths; and crashes, full disks and races.
 test/largest.py runs the largest manifest through the built server, and slow/busy_store.py adds the
 largest file, a full quota of listed files and 2,000 components.
