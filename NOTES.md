@@ -19,7 +19,8 @@ None.
 - A manifest is the app's name, its version, and each file's path and SHA-256. A platform's own
   manifest, such as Info.plist, is a file like any other.
 - A manifest or a component is refused if one path is both a file and a folder, or if two files or
-  folders differ only in case or Unicode form. Unpacking those could hide a file from a reviewer.
+  folders differ only in case (counting `ß` as `ss`), in Unicode form, in invisible characters, or in
+  dots and spaces at the end of a name. Unpacking those could hide a file from a reviewer.
 - A path is refused if it has a backslash, a control character or an empty part, or if `.` or `..`
   stands alone between slashes or semicolons, as in `../a` or `..;a`.
 - A folder is a partial or altered copy only if a file that isn't empty is unchanged there, at its

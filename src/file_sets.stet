@@ -68,11 +68,7 @@ pub fn check_usable(files: FileSet) {
 // would land inside an approved sdk/.
 fn clashing_path(files: FileSet) -> Text? {
   // With a separator that sorts first, each path is followed by those that would be inside it.
-  keyed = files
-    .map(
-      (path, _) => (unicode.nfc(unicode.fold_simple(unicode.nfc(path))).replace("/", "\n"), path)
-    )
-    .sorted()
+  keyed = files.map((path, _) => (path.split('/').map(disk_key).join("\n"), path)).sorted()
   for at in 1..keyed.size {
     ((first_key, first), (second_key, second)) = (keyed[at - 1], keyed[at])
     shared = leading_parts_shared(first_key, second_key, '\n')
@@ -82,6 +78,24 @@ fn clashing_path(files: FileSet) -> Text? {
   }
 
   none
+}
+
+const dropped_by_windows = ascii_set(". ")
+
+// Names that some disk takes for the same have the same key. Disks ignore case and Unicode form,
+// some skip invisible characters, and Windows drops the dots and spaces at the end of a name.
+fn disk_key(name: Str) -> Text {
+  if name.bytes.is_ascii() { return name.trim_end_chars(dropped_by_windows).lower_ascii() }
+
+  var visible = ""
+  for char in name.chars {
+    // Folding keeps a dotless i apart from i, though both have the capital I.
+    if not unicode.is_default_ignorable(char) {
+      visible.push_char(if char == 'ı' { 'i' } else { char })
+    }
+  }
+
+  unicode.nfd(unicode.fold_full(unicode.nfd(visible.trim_end_chars(dropped_by_windows))))
 }
 
 fn leading_parts_shared(first: Str, second: Str, separator: u8) -> Int {

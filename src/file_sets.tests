@@ -1,5 +1,11 @@
 import ./samples { digest_of, files_of }
 
+fn files_at(paths: [Text]) -> FileSet {
+  var files = FileSet()
+  for path in paths { files[path] = digest_of("a") }
+  files
+}
+
 test "a path is relative, and has one spelling" {
   expect is_path(each("a", "lib/a.js", ".hidden/a..b", "naïve/50% off?.png"))
   expect not is_path(
@@ -28,8 +34,72 @@ test "paths that one disk couldn't keep apart clash" {
   expect clashing_path(files_of(listing)) is not none
 }
 
+test "names that some disk merges clash, as files or as folders" {
+  (first, second) = each(
+    ("\u{df}", "ss"),
+    ("\u{1e9e}", "SS"),
+    ("\u{fb01}le", "file"),
+    ("\u{131}", "i"),
+    ("\u{1fb4}", "\u{3b1}\u{345}\u{301}"),
+    ("sdk.", "sdk"),
+    ("sdk ", "sdk"),
+    ("sdk. .", "SDK "),
+    ("s\u{200c}dk", "sdk"),
+    ("sdk.\u{feff}", "sdk"),
+    ("e\u{200d}\u{301}", "\u{e9}"),
+  )
+  for (ours, theirs) in [("", ""), ("/x", "/y"), ("", "/y"), ("/x", "")] {
+    expect clashing_path(files_at(["lib/{first}{ours}", "lib/{second}{theirs}"])) is not none
+  }
+}
+
+test "a letter has one key, in each of its cases and forms" {
+  for code in 0..0x2_0000 {
+    char = Char.of(u32(code)) else continue
+    letter = "{char}"
+    for other in [unicode.upper(letter), unicode.lower(letter), unicode.nfd(letter)] {
+      if other != letter { expect disk_key(other) == disk_key(letter) }
+    }
+  }
+}
+
 test "paths that only look alike don't clash" {
   expect clashing_path(files_of("a/b=1 a.js=2 ab/b=3 a/B.js=4 a/c/d=5 A2/b=6")) is none
+  expect clashing_path(files_at(["a./x", "a./y", ".a", " a", "a.b", "ab", "\u{e9}", "e"])) is none
+}
+
+// The names in a family are the same on some disk.
+table Name | spelling: Str | family: Int {
+  plain    | "ss"          | 0
+  sharp    | "\u{df}"      | 0
+  dotted   | "SS."         | 0
+  longer   | "ss.js"       | 1
+  spaced   | "ss js"       | 2
+  composed | "\u{e9}"      | 3
+  combined | "E\u{301} "   | 3
+}
+
+data SmallPath { top: Name, below: [Name?; 2] }
+
+fn SmallPath.names(self) -> List<Name> { [@top] + @below.filter_map(name => name) }
+
+// Whether one would land on the other, inside it, or in a folder that it spells another way.
+fn overlap(ours: [Name], theirs: [Name]) -> Bool {
+  for at in 0..min(ours.size, theirs.size) {
+    if ours[at] != theirs[at] { return ours[at].family == theirs[at].family }
+  }
+
+  ours.size != theirs.size
+}
+
+test "a clash is found exactly when some pair of paths overlaps" (generated: [SmallPath; 5]) {
+  var paths = List<List<Name>>()
+  for path in generated {
+    paths.push(path.names())
+    files = files_at(paths.map(names => names.map(name => name.spelling).join("/")))
+    expect (clashing_path(files) is not none)
+      == paths.any(ours => paths.any(theirs => overlap(ours, theirs)))
+  }
 }
 
 test "a set has at most 20,000 files" {
