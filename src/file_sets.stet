@@ -55,29 +55,29 @@ pub fn within(files: FileSet, folder: Folder) -> FileSet {
   inside
 }
 
-// Refuses a set that's empty or too large, or that couldn't be unpacked as it's listed.
+// Refuses a set that's empty or too large, or that couldn't be unpacked as it's listed. These
+// checks aren't part of FilePath, since rows that were saved before one was added have to load.
 pub fn check_usable(files: FileSet) {
   error.check(1 <= files.size <= max_files, "List 1 to 20,000 files.", code: "file_count")
-  if clashing_path(files) is some(path) {
+  keyed = in_disk_order(files)
+  for (key, path) in keyed {
+    if key.split('\n').any(part => is_reserved(part)) {
+      reserved =
+        error.bad_request("Some disks can't hold a file at this path.", code: "path_reserved")
+      fail error.with_field(reserved, "files.{path}")
+    }
+  }
+
+  if clashing_path(keyed) is some(path) {
     clash = error.bad_request("This path would overlap another when unpacked.", code: "path_clash")
     fail error.with_field(clash, "files.{path}")
   }
 }
 
-// On a disk that ignores case, A.js would overwrite a.js before a reviewer saw it, and SDK/extra.js
-// would land inside an approved sdk/.
-fn clashing_path(files: FileSet) -> Text? {
-  // With a separator that sorts first, each path is followed by those that would be inside it.
-  keyed = files.map((path, _) => (path.split('/').map(disk_key).join("\n"), path)).sorted()
-  for at in 1..keyed.size {
-    ((first_key, first), (second_key, second)) = (keyed[at - 1], keyed[at])
-    shared = leading_parts_shared(first_key, second_key, '\n')
-    if shared == first.split('/').count() or shared != leading_parts_shared(first, second, '/') {
-      return second
-    }
-  }
-
-  none
+// Returns each path after the keys of its parts. Those are joined by a separator that sorts first,
+// so each path is followed by those that would be inside it.
+fn in_disk_order(files: FileSet) -> List<(Text, Str)> {
+  files.map((path, _) => (path.split('/').map(disk_key).join("\n"), path[..])).sorted()
 }
 
 const dropped_by_windows = ascii_set(". ")
@@ -96,6 +96,45 @@ fn disk_key(name: Str) -> Text {
   }
 
   unicode.nfd(unicode.fold_full(unicode.nfd(visible.trim_end_chars(dropped_by_windows))))
+}
+
+// Whether some disk takes a name with this key for something other than a new file or folder. On
+// Windows a colon makes it a drive, as in C:/x, or a hidden stream of another file, as in a.js:x.
+fn is_reserved(key: Str) -> Bool {
+  key.is_empty() or key.has(':') or is_device(key) or is_short_name(key)
+}
+
+// Windows opens the device in any folder, and with any extension, so the bytes would be lost.
+fn is_device(key: Str) -> Bool {
+  stem = key.cut('.').0.trim_end()
+  if (stem.strip_prefix("com") else stem.strip_prefix("lpt")) is some(number) {
+    return number is "1" | "2" | "3" | "4" | "5" | "6" | "7" | "8" | "9" | "¹" | "²" | "³"
+  }
+
+  stem is "con" | "prn" | "aux" | "nul" | "conin$" | "conout$"
+}
+
+// Windows gives a long name a second one, so VENDOR~1/extra.js could land inside vendor-sdk/.
+fn is_short_name(key: Str) -> Bool {
+  (stem, extension) = key.cut('.')
+  stem.cut_last('~').1 is some(number)
+    and number.parse_digits(10) is not none
+    and stem.char_count() <= 8
+    and (extension else "").char_count() <= 3
+}
+
+// On a disk that ignores case, A.js would overwrite a.js before a reviewer saw it, and SDK/extra.js
+// would land inside an approved sdk/.
+fn clashing_path(keyed: [(Text, Str)]) -> Text? {
+  for at in 1..keyed.size {
+    ((first_key, first), (second_key, second)) = (keyed[at - 1], keyed[at])
+    shared = leading_parts_shared(first_key, second_key, '\n')
+    if shared == first.split('/').count() or shared != leading_parts_shared(first, second, '/') {
+      return second
+    }
+  }
+
+  none
 }
 
 fn leading_parts_shared(first: Str, second: Str, separator: u8) -> Int {

@@ -6,6 +6,8 @@ fn files_at(paths: [Text]) -> FileSet {
   files
 }
 
+fn clash_in(files: FileSet) -> Text? { clashing_path(in_disk_order(files)) }
+
 test "a path is relative, and has one spelling" {
   expect is_path(each("a", "lib/a.js", ".hidden/a..b", "naïve/50% off?.png"))
   expect not is_path(
@@ -31,7 +33,7 @@ test "paths that one disk couldn't keep apart clash" {
     "sdk/a=1 sdk/z=2 SDK/extra=3",
     "caf\u{e9}=1 cafe\u{301}=2",
   )
-  expect clashing_path(files_of(listing)) is not none
+  expect clash_in(files_of(listing)) is not none
 }
 
 test "names that some disk merges clash, as files or as folders" {
@@ -49,7 +51,7 @@ test "names that some disk merges clash, as files or as folders" {
     ("e\u{200d}\u{301}", "\u{e9}"),
   )
   for (ours, theirs) in [("", ""), ("/x", "/y"), ("", "/y"), ("/x", "")] {
-    expect clashing_path(files_at(["lib/{first}{ours}", "lib/{second}{theirs}"])) is not none
+    expect clash_in(files_at(["lib/{first}{ours}", "lib/{second}{theirs}"])) is not none
   }
 }
 
@@ -64,8 +66,8 @@ test "a letter has one key, in each of its cases and forms" {
 }
 
 test "paths that only look alike don't clash" {
-  expect clashing_path(files_of("a/b=1 a.js=2 ab/b=3 a/B.js=4 a/c/d=5 A2/b=6")) is none
-  expect clashing_path(files_at(["a./x", "a./y", ".a", " a", "a.b", "ab", "\u{e9}", "e"])) is none
+  expect clash_in(files_of("a/b=1 a.js=2 ab/b=3 a/B.js=4 a/c/d=5 A2/b=6")) is none
+  expect clash_in(files_at(["a./x", "a./y", ".a", " a", "a.b", "ab", "\u{e9}", "e"])) is none
 }
 
 // The names in a family are the same on some disk.
@@ -97,9 +99,45 @@ test "a clash is found exactly when some pair of paths overlaps" (generated: [Sm
   for path in generated {
     paths.push(path.names())
     files = files_at(paths.map(names => names.map(name => name.spelling).join("/")))
-    expect (clashing_path(files) is not none)
+    expect (clash_in(files) is not none)
       == paths.any(ours => paths.any(theirs => overlap(ours, theirs)))
   }
+}
+
+test "a drive, a stream, a device, a short name or a name of only dots is refused" {
+  path = each(
+    "C:/x",
+    "c:x",
+    "sdk/C:/x",
+    "main.js::$DATA",
+    ".../a",
+    ".. /a",
+    "a/ ",
+    ".\u{200c}./a",
+    "NUL",
+    "lib/Con .tar.gz",
+    "aux./a",
+    "COM1.js",
+    "lpt\u{b9}",
+    "VENDOR~1/extra.js",
+    "lib/a1b2c~12.js.",
+  )
+  expect check_usable(files_at(["main.js", path])) fails error.Error { status: 400, .. }
+}
+
+test "names that only resemble those are accepted" {
+  path = each(
+    "...a/a.",
+    "null.js",
+    "com/example/Console.class",
+    "com10",
+    "a.con",
+    "Icon~ipad.png",
+    "backup~",
+    "vendors~12.js",
+    "a~1.json",
+  )
+  expect check_usable(files_at(["main.js", path])) succeeds
 }
 
 test "a set has at most 20,000 files" {

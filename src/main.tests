@@ -492,11 +492,32 @@ test "a component whose files are all empty can't be banned, and trying changes 
 test "no name keeps a file from being uploaded or downloaded" {
   with_server(() => {
     names = [
-      "%2e%2e/a", "a%2Fb", "%00", "%", "..a;.b", ".../a", ".git/a", "a.", "a?b#c", "a+b", "c:/*",
+      "%2e%2e/a", "a%2Fb", "%00", "%", "..a;.b", "...a/a", ".git/a", "a.", "a?b#c", "a+b", "c/*",
       "é",
     ]
     listing = names.map(name => "{name}={name}").join(" ")
     expect remaining(hire("rae", :reviewer), submit_app(sign_up("ann"), listing)) == listing
+  })
+}
+
+test "neither a manifest nor a component can list paths that wouldn't unpack as they're listed" {
+  with_server(() => {
+    sam = hire("sam", :senior)
+    for (listing, code, path) in [
+      ("ss=1 ß=2", "path_clash", "ß"),
+      ("sdk./x=1 sdk/y=2", "path_clash", "sdk/y"),
+      ("C:/x=1", "path_reserved", "C:/x"),
+      ("c:/*=1", "path_reserved", "c:/*"),
+      (".../a=1", "path_reserved", ".../a"),
+    ] {
+      for reply in [
+        post_manifest(sam, json.encode(files_of(listing))),
+        post_component(sam, listing),
+      ] {
+        expect reply.status() == 400 and reply.text_at("error") == code
+        expect reply.text_at("field") == "files.{path}"
+      }
+    }
   })
 }
 
