@@ -14,6 +14,13 @@ pub type Reviewer = http.Staff<Text>
 pub type Senior = verbs.HasRole<Text, 2>
 expect Role.senior.rank == 2
 
+// Each change to the catalog calls this, since a proof can't see which callers its route lets in.
+pub fn check_senior(rank: Int) {
+  claim succeeds == (rank >= Role.senior.rank)
+
+  if rank < Role.senior.rank { fail error.forbidden() }
+}
+
 pub fn permission_to_set_roles(caller: Reviewer) -> members.Permission {
   claim succeeds == (caller.role >= Role.admin.rank)
 

@@ -82,6 +82,8 @@ fn add_from_folder(senior: Senior, request: Request, id: Str, new: ComponentInAp
 }
 
 fn add(edit state: State, edit tx: Tx, component: Component) -> Response {
+  access.check_senior(tx.role)
+
   // A second entry could keep these files approved after the first one's approval was withdrawn.
   if state.components.all().any(row => row.value().files == component.files) {
     fail error.conflict("These files are already in the catalog.", code: "already_catalogued")
@@ -99,6 +101,7 @@ data Ruled is Json { component: Entry, apps: List<AppWithComponent>? }
 
 fn set_verdict(senior: Senior, request: Request, id: Str, new: NewVerdict) -> Response {
   saved = database.write(request, senior.caller, (state, tx) => {
+    access.check_senior(tx.role)
     tx.allow_when_full()  // A ban can't wait for more disk.
     component = error.found(state.components.get(id))
     if new.verdict is :banned and component.files.all((_, digest) => digest == empty_digest) {

@@ -87,25 +87,30 @@ pub State is saved_state.Stored {
         row => row.developer,
         id => id == tx.user_id,
       )
-    tx.guard_rule("only its developer changes a submission", only_own)
+    kept_only_own = tx.keeps_rule("only its developer changes a submission", only_own)
+    proved require kept_only_own
 
     own_uploads = contents.all_changes(before.contents, ((owner, _), _, _) => owner == tx.user_id)
-    tx.guard_rule("only its developer adds or removes an upload", own_uploads)
+    kept_own_uploads = tx.keeps_rule("only its developer adds or removes an upload", own_uploads)
+    proved require kept_own_uploads
 
     true_digests = contents.all_changes(before.contents, ((_, digest), _, new_file) => {
       new_file is not some(file) or file.sha256 == digest
     })
 
-    tx.guard_rule("an upload is kept under its own digest", true_digests)
+    kept_true_digests = tx.keeps_rule("an upload is kept under its own digest", true_digests)
+    proved require kept_true_digests
 
     is_final = submissions.all_old_rows(before.submissions, row => row.submitted_at is none)
-    tx.guard_rule("a submitted app never changes or disappears", is_final)
+    kept_is_final = tx.keeps_rule("a submitted app never changes or disappears", is_final)
+    proved require kept_is_final
 
     is_complete = submissions.all_changes(before.submissions, (_, _, new_row) => {
       new_row is not some(row) or row.submitted_at is none or after.missing_paths(row).is_empty()
     })
 
-    tx.guard_rule("an app is submitted with all of its files", is_complete)
+    kept_is_complete = tx.keeps_rule("an app is submitted with all of its files", is_complete)
+    proved require kept_is_complete
 
     var removed = Set<Text>()
     _ = contents.all_changes(before.contents, ((_, digest), _, new_file) => {
@@ -125,12 +130,14 @@ pub State is saved_state.Stored {
     )
 
     by_senior = components.all_changes(before.components, (_, _, _) => tx.role >= Role.senior.rank)
-    tx.guard_rule("only a senior reviewer changes the catalog", by_senior)
+    kept_by_senior = tx.keeps_rule("only a senior reviewer changes the catalog", by_senior)
+    proved require kept_by_senior
 
     same_files = components.all_changes(before.components, (_, old_row, new_row) => {
       old_row is not some(was) or (new_row is some(now) and now.files == was.files)
     })
 
-    tx.guard_rule("a component keeps its files for good", same_files)
+    kept_same_files = tx.keeps_rule("a component keeps its files for good", same_files)
+    proved require kept_same_files
   }
 }
