@@ -3,7 +3,7 @@ import server/attachments
 import server/saved_state { Tx }
 import server/store
 import ./components { Catalog, Component }
-import ./file_sets { FileSet, Label }
+import ./file_sets { FileSet, Label, has_contents }
 import ./roles { Role }
 
 // One version of an app, which is a draft until it's submitted. Its files are Frozen so that
@@ -60,15 +60,104 @@ pub fn State.upload_of(self, app: Submission, digest: Str) -> attachments.File {
   @contents.get((app.developer, digest)) else panic("a submitted app has all of its files")
 }
 
+// Whether one of the developer's submissions has a file with these contents.
+spec fn State.lists(self, developer: Str, digest: Str) -> Bool {
+  any id: Text {
+    @submissions.row(id) is some(submission)
+      and submission.developer == developer
+      and has_contents(submission.files, digest)
+  }
+}
+
 // Returns those of `digests` that none of the developer's submissions lists.
-pub fn State.unlisted(self, developer: Str, take digests: Set<Text>) -> Set<Text> {
+fn State.unlisted(self, developer: Str, take digests: Set<Text>) -> Set<Text> {
+  claim every digest: Text {
+    result.has(digest) == ((old digests).has(digest) and not @lists(developer, digest))
+  }
+
   for row in @submissions.all_with_key(it => it.developer, developer) {
+    invariant every id, left in _rest.rows_left() {
+      @submissions.row(id) is some(stored)
+        and identical(stored, left)
+        and left.developer == developer
+    }
+
+    invariant every digest in digests { (old digests).has(digest) }
+    invariant every digest in old digests { digests.has(digest) or @lists(developer, digest) }
+    invariant every id: Text {
+      if @submissions.row(id) is some(done)
+          and done.developer == developer
+          and not _rest.rows_left().has(id) {
+        every digest in digests { not has_contents(done.files, digest) }
+      }
+    }
+
     if digests.is_empty() { break }
     submission = row.value()
-    for _, digest in submission.files { _ = digests.swap_remove(digest) }
+    remove_contents(edit digests, submission.files)
   }
 
   digests
+}
+
+fn remove_contents(edit digests: Set<Text>, files: FileSet) {
+  claim every digest: Text {
+    digests.has(digest) == ((old digests).has(digest) and not has_contents(files, digest))
+  }
+
+  for _, digest in files { _ = digests.swap_remove(digest) }
+}
+
+// Removes each of these uploads, unless one of the developer's submissions lists it.
+pub fn State.remove_unlisted(edit self, developer: Str, take digests: Set<Text>) {
+  claim every owner: Text {
+    every digest: Text {
+      if owner == developer
+          and (old digests).has(digest)
+          and not (old self).lists(developer, digest) {
+        @contents.row((owner, digest)) is none
+      } else {
+        identical(@contents.row((owner, digest)), (old @contents).row((owner, digest)))
+      }
+    }
+  }
+
+  unlisted = @unlisted(developer, digests)
+  for digest in unlisted {
+    invariant every owner: Text {
+      every other: Text {
+        if owner == developer and unlisted.has(other) and not _rest.has(other) {
+          @contents.row((owner, other)) is none
+        } else {
+          identical(@contents.row((owner, other)), (old @contents).row((owner, other)))
+        }
+      }
+    }
+
+    @contents.remove((developer, digest))
+  }
+}
+
+// Returns the digests of the developer's uploads that this change has removed.
+fn State.uploads_removed_since(self, before: State, developer: Str) -> Set<Text> {
+  claim every digest in result {
+    before.contents.row((developer, digest)) is not none
+      and @contents.row((developer, digest)) is none
+  }
+
+  var removed = Set<Text>()
+  _ = @contents.all_changes(before.contents, ((_, digest), _, _) => {
+    invariant every gone in removed {
+      before.contents.row((developer, gone)) is not none
+        and @contents.row((developer, gone)) is none
+    }
+
+    key = (developer, digest)
+    if before.contents.has(key) and not @contents.has(key) { removed.add(digest) }
+    true
+  })
+
+  removed
 }
 
 pub const database = saved_state.Database<State>.new()
@@ -112,16 +201,10 @@ pub State is saved_state.Stored {
     kept_is_complete = tx.keeps_rule("an app is submitted with all of its files", is_complete)
     proved require kept_is_complete
 
-    var removed = Set<Text>()
-    _ = contents.all_changes(before.contents, ((_, digest), _, new_file) => {
-      if new_file is none { removed.add(digest) }
-      true
-    })
-
-    tx.guard_rule(
-      "an upload stays while it's listed",
-      after.unlisted(tx.user_id, removed) == removed,
-    )
+    removed = after.uploads_removed_since(before, tx.user_id)
+    none_listed = after.unlisted(tx.user_id, removed).has_all(removed)
+    kept_none_listed = tx.keeps_rule("an upload stays while it's listed", none_listed)
+    proved require kept_none_listed
 
     tx.guard_rule(
       "a developer lists at most 1,000,000 files",

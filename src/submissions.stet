@@ -138,10 +138,7 @@ fn discard(caller: SignedIn<Text>, request: Request, id: Str) -> Response {
     draft = access.own_draft(state, tx.user_id, id)
     state.submissions.remove(id)
     digests = Set.of(draft.files.map((_, digest) => Text(digest)))
-    for digest in state.unlisted(tx.user_id, digests) {
-      state.contents.remove((tx.user_id, digest))
-    }
-
+    state.remove_unlisted(tx.user_id, digests)
     http.empty(204)
   })
 }
