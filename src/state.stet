@@ -160,6 +160,43 @@ fn State.uploads_removed_since(self, before: State, developer: Str) -> Set<Text>
   removed
 }
 
+// What `upload_of` relies on: a reviewer can download each file, and gets the bytes that the
+// manifest names.
+spec fn State.has_every_submitted_file(self) -> Bool {
+  every id: Text {
+    if @submissions.row(id) is some(app) and app.submitted_at is not none {
+      every _, digest in app.files { @contents.row((app.developer, digest)) is not none }
+    }
+  }
+}
+
+spec fn State.has_true_digests(self) -> Bool {
+  every owner: Text {
+    every digest: Text {
+      if @contents.row((owner, digest)) is some(file) { file.sha256 == digest }
+    }
+  }
+}
+
+// A second entry could keep a component's files approved after its approval was withdrawn.
+spec fn State.has_no_duplicate_component(self) -> Bool {
+  every first: Text {
+    every second: Text {
+      if first != second
+          and @components.row(first) is some(one)
+          and @components.row(second) is some(other) {
+        one.files != other.files
+      }
+    }
+  }
+}
+
+pub proof fn new_state_is_valid() {
+  claim State {}.has_every_submitted_file()
+  claim State {}.has_true_digests()
+  claim State {}.has_no_duplicate_component()
+}
+
 pub const database = saved_state.Database<State>.new()
 
 pub State is saved_state.Stored {
@@ -222,5 +259,12 @@ pub State is saved_state.Stored {
 
     kept_same_files = tx.keeps_rule("a component keeps its files for good", same_files)
     proved require kept_same_files
+
+    // The rules above look at one change. These say what then holds of all the rows.
+    if not tx.skips_proof {
+      proved require if before.has_every_submitted_file() { after.has_every_submitted_file() }
+      proved require if before.has_true_digests() { after.has_true_digests() }
+      proved require if before.has_no_duplicate_component() { after.has_no_duplicate_component() }
+    }
   }
 }
