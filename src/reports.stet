@@ -4,7 +4,7 @@ import ./bundles { Bundle }
 import ./components { Catalog, Component, Verdict }
 import ./file_sets { FileSet, empty_digest, has_contents }
 import ./locating { Kind, Placement, Tally }
-import ./triage { is_banned, is_exact_copy }
+import ./triage { bans_as, is_banned, is_exact_copy }
 
 pub data Report {
   counts: Counts,
@@ -33,6 +33,12 @@ spec fn is_listed_as_banned(report: Report, path: Str) -> Bool {
   any file in report.banned { file.path == path }
 }
 
+// The component that's named is banned, and has the file's contents at the path that's named.
+spec fn is_explained(file: BannedFile, files: FileSet, catalog: Catalog) -> Bool {
+  files.get(file.path) is some(digest)
+    and bans_as(catalog, file.component_id, file.catalogued_as, digest)
+}
+
 spec fn is_shown(report: Report, path: Str) -> Bool {
   report.needs_review.has(path) or is_listed_as_banned(report, path)
 }
@@ -50,6 +56,17 @@ pub fn report_on(files: FileSet, catalog: Catalog) -> Report {
   claim result.counts.banned == result.banned.size
   claim result.counts.needs_review == result.needs_review.size
   claim every path in result.needs_review { not is_listed_as_banned(result, path) }
+
+  // The lists have only the app's files, once each.
+  claim every path in result.needs_review {
+    files.has(path) and result.needs_review.count(it => it == path) == 1
+  }
+
+  claim every file in result.banned {
+    files.has(file.path) and result.banned.count(it => it.path == file.path) == 1
+  }
+
+  claim every file in result.banned { is_explained(file, files, catalog) }
   claim every path, digest in files {
     is_listed_as_banned(result, path) == is_banned(catalog, digest)
   }
@@ -94,6 +111,7 @@ fn finding_at(bundle: Bundle, catalog: Catalog, placement: Placement) -> Finding
 
 fn explain_bans(files: FileSet, catalog: Catalog, paths: [Text]) -> List<BannedFile> {
   claim result.size == paths.size and every at in 0..paths.size { result[at].path == paths[at] }
+  claim every file in result { is_explained(file, files, catalog) }
 
   bans = triage.banned_contents(catalog)
   paths.map(path => {

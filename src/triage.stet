@@ -75,9 +75,19 @@ pub fn sort_files(bundle: Bundle, catalog: Catalog, placements: [Placement]) -> 
 // Where the catalog has a banned file.
 pub data Origin { component_id: Str, path: Str }
 
+// Whether that component is banned, and has these contents at that path.
+pub spec fn bans_as(catalog: Catalog, component_id: Str, path: Str, digest: Str) -> Bool {
+  catalog.get(component_id) is some(component)
+    and component.verdict is :banned
+    and component.files.get(path) == digest
+}
+
 // Returns the digest of each banned file. If several components have one, it gives the oldest.
 pub fn banned_contents(catalog: Catalog) -> Map<Str, Origin> {
   claim every digest: Text { result.has(digest) == is_banned(catalog, digest) }
+  claim every digest, origin in result {
+    bans_as(catalog, origin.component_id, origin.path, digest)
+  }
 
   var bans = Map<Str, Origin>()
   for component_id, component in catalog {

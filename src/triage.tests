@@ -39,6 +39,12 @@ test "a banned file is found under any name, even inside an approved component" 
     == Triage { banned: ["logo.png", "x/a"], cleared: ["x/c"] }
 }
 
+test "a banned file is traced to the oldest banned component that has it" {
+  catalog = catalog_of([("a=1", :approved), ("x=2 b=1", :banned), ("c=1", :banned)])
+  origin = banned_contents(catalog)[digest_of("1")]
+  expect origin.component_id == "1" and origin.path == "b"
+}
+
 test "a file in two nested components is counted once" {
   expect sorted("x/a=1 x/lib/b=2", [(sdk, :approved), ("b=2", :approved)])
     == Triage { cleared: ["x/a", "x/lib/b"] }
