@@ -4,6 +4,11 @@ import ./file_sets { FileSet, is_folder }
 pub type Bundle { pub readonly files: read FileSet, by_folder: Map<Str, List<Str>> }
   claim lists_only_its_files(@by_folder, @files)
   claim every path, _ in @files { is_listed(@by_folder, path, path.size) }
+  claim has_no_repeats(@by_folder)
+
+spec fn has_no_repeats(by_folder: Map<Str, List<Str>>) -> Bool {
+  every _, paths in by_folder { paths.all_distinct(path => path) }
+}
 
 spec fn lists_only_its_files(by_folder: Map<Str, List<Str>>, files: FileSet) -> Bool {
   every folder, paths in by_folder {
@@ -27,12 +32,24 @@ pub fn Bundle.new(files: FileSet) -> Bundle {
   for path, _ in files {
     invariant lists_only_its_files(by_folder, files)
     invariant every done, _ in files { _rest.has(done) or is_listed(by_folder, done, done.size) }
+    invariant has_no_repeats(by_folder)
+    invariant every _, paths in by_folder {
+      every listed in paths { not _rest.has(listed) }
+    }
 
     spec earlier = by_folder
     by_folder.get_or_insert("", []).push(path)
     for at, byte in path.bytes {
       invariant lists_only_its_files(by_folder, files)
       invariant is_listed(by_folder, path, at)
+      invariant has_no_repeats(by_folder)
+      invariant every folder, paths in by_folder {
+        every listed in paths {
+          (listed == path and folder.size <= at)
+            or (earlier.get(folder) is some(then) and then.has(listed))
+        }
+      }
+
       invariant every folder, paths in earlier {
         by_folder.get(folder) is some(now) and every listed in paths { now.has(listed) }
       }
@@ -46,6 +63,7 @@ pub fn Bundle.new(files: FileSet) -> Bundle {
 
 // Returns the whole paths of the files that are in `folder`, at any depth.
 pub fn Bundle.paths_in(self, folder: Str) -> [Str] {
+  claim result.all_distinct(path => path)
   claim every path in result { @files.has(path) and path.starts_with(folder) }
   claim every path, _ in @files {
     if is_folder(folder) and path.starts_with(folder) { result.has(path) }

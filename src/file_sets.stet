@@ -45,6 +45,15 @@ pub spec fn has_contents(files: FileSet, digest: Str) -> Bool {
   any _, listed in files { listed == digest }
 }
 
+// The folder has each of the component's files, unchanged, and nothing else at any depth.
+pub spec fn is_exact_copy(files: FileSet, folder: Str, component: FileSet) -> Bool {
+  (folder == "" or folder.ends_with("/"))
+    and (every path, digest in component { files.get("{folder}{path}") == digest })
+    and every path, _ in files {
+      if path.starts_with(folder) { component.has(path[folder.size..]) }
+    }
+}
+
 // Returns the files that are in `folder` at any depth, by their paths from there.
 pub fn within(files: FileSet, folder: Folder) -> FileSet {
   var inside = FileSet()

@@ -2,9 +2,9 @@
 import json { Json }
 import ./bundles { Bundle }
 import ./components { Catalog, Component, Verdict }
-import ./file_sets { FileSet, empty_digest, has_contents }
-import ./locating { Kind, Placement, Tally }
-import ./triage { bans_as, is_banned, is_exact_copy }
+import ./file_sets { FileSet, empty_digest, has_contents, is_exact_copy }
+import ./locating { Kind, Placement, Tally, kind_of }
+import ./triage { bans_as, is_banned }
 
 pub data Report {
   counts: Counts,
@@ -25,6 +25,15 @@ pub data Finding {
   folder: Text,
   kind: Kind,
   files: Tally,
+}
+
+spec fn is_accurate(finding: Finding, files: FileSet, catalog: Catalog) -> Bool {
+  catalog.get(finding.component_id) is some(component)
+    and finding.name == component.name
+    and finding.version == component.version
+    and finding.verdict == component.verdict
+    and finding.kind == kind_of(files, finding.folder, component.files)
+    and finding.files.is_of(files, finding.folder, component.files)
 }
 
 pub data BannedFile { path: Text, component_id: Text, catalogued_as: Text }
@@ -75,6 +84,8 @@ pub fn report_on(files: FileSet, catalog: Catalog) -> Report {
     is_shown(result, path) or is_in_approved_copy(path, files, catalog)
   }
 
+  claim every finding in result.components { is_accurate(finding, files, catalog) }
+
   // The harm, whatever the folders are: bytes that nobody approved get past the reviewer unseen.
   claim every path, digest in files {
     is_shown(result, path) or any _, component in catalog {
@@ -103,6 +114,9 @@ pub fn report_on(files: FileSet, catalog: Catalog) -> Report {
 }
 
 fn finding_at(bundle: Bundle, catalog: Catalog, placement: Placement) -> Finding {
+  claim result.folder == placement.folder and result.component_id == placement.component_id
+  claim is_accurate(result, bundle.files, catalog)
+
   Placement { folder, component_id } = placement
   Component { name, version, verdict, files, .. } = catalog[component_id]
   tally = locating.tally(bundle, folder, files)

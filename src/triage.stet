@@ -2,7 +2,7 @@
 // of verdict applies at once to every app, whenever it was submitted.
 import ./bundles { Bundle }
 import ./components { Catalog }
-import ./file_sets { FileSet, empty_digest, has_contents, is_folder }
+import ./file_sets { FileSet, empty_digest, has_contents, is_exact_copy, is_folder }
 import ./locating { Placement }
 
 pub data Triage { cleared: List<Text> = [], banned: List<Text> = [], needs_review: List<Text> = [] }
@@ -11,15 +11,6 @@ pub spec fn is_banned(catalog: Catalog, digest: Str) -> Bool {
   digest != empty_digest and any _, component in catalog {
     component.verdict is :banned and has_contents(component.files, digest)
   }
-}
-
-// The folder has each of the component's files, unchanged, and nothing else at any depth.
-pub spec fn is_exact_copy(files: FileSet, folder: Str, component: FileSet) -> Bool {
-  (folder == "" or folder.ends_with("/"))
-    and (every path, digest in component { files.get("{folder}{path}") == digest })
-    and every path, _ in files {
-      if path.starts_with(folder) { component.has(path[folder.size..]) }
-    }
 }
 
 spec fn approves(placement: Placement, files: FileSet, catalog: Catalog) -> Bool {
