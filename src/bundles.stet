@@ -1,4 +1,4 @@
-// An app's files, arranged so that a folder's can be found without looking at all of them.
+// An app's files, arranged so that some can be found without looking at all of them.
 import ./file_sets { FileSet, is_folder }
 
 pub type Bundle { pub readonly files: read FileSet, by_folder: Map<Str, List<Str>> }
@@ -70,4 +70,39 @@ pub fn Bundle.paths_in(self, folder: Str) -> [Str] {
   }
 
   if @by_folder.get(folder) is some(paths) { paths } else { [] }
+}
+
+pub type DigestIndex { pub readonly files: read FileSet, by_digest: Map<Str, List<Str>> }
+  claim has_no_repeats(@by_digest)
+  claim every digest, paths in @by_digest {
+    every path in paths { @files.get(path) == digest }
+  }
+  claim every path, digest in @files { @by_digest.get(digest) is some(paths) and paths.has(path) }
+
+pub fn DigestIndex.new(files: FileSet) -> DigestIndex {
+  claim identical(result.files, files)
+
+  var by_digest = Map<Str, List<Str>>()
+  for path, digest in files {
+    invariant has_no_repeats(by_digest)
+    invariant every known, paths in by_digest {
+      every listed in paths { files.get(listed) == known and not _rest.has(listed) }
+    }
+
+    invariant every done, known in files {
+      _rest.has(done) or (by_digest.get(known) is some(paths) and paths.has(done))
+    }
+
+    by_digest.get_or_insert(digest, []).push(path)
+  }
+
+  DigestIndex { files, by_digest }
+}
+
+// Returns the paths of the files that have these contents.
+pub fn DigestIndex.paths_with(self, digest: Str) -> [Str] {
+  claim result.all_distinct(path => path)
+  claim every path: Text { result.has(path) == (@files.get(path) == digest) }
+
+  if @by_digest.get(digest) is some(paths) { paths } else { [] }
 }

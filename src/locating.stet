@@ -2,7 +2,7 @@
 part proofs/locating
 
 import json { Json }
-import ./bundles { Bundle }
+import ./bundles { Bundle, DigestIndex }
 import ./components { Catalog }
 import ./file_sets { FileSet, Folder, empty_digest, is_exact_copy, is_folder }
 
@@ -187,50 +187,193 @@ type Candidate { folder: Str, component_id: Str, is_whole: Bool, identical: Size
 
 fn Candidate.rank(self) -> (Bool, Int, Int) { (@is_whole, @identical, -@size) }
 
+// No route catalogs a component without files, of which every unused name would be a copy.
+pub spec fn is_whole_copy(files: FileSet, folder: Str, component: FileSet) -> Bool {
+  component.size > 0 and is_exact_copy(files, folder, component)
+}
+
+spec fn has_telling_file(files: FileSet, folder: Str, component: FileSet) -> Bool {
+  any path, digest in component {
+    digest != empty_digest and files.get("{folder}{path}") == digest
+  }
+}
+
+pub spec fn is_copy(files: FileSet, catalog: Catalog, folder: Str, component_id: Str) -> Bool {
+  catalog.get(component_id) is some(component)
+    and (is_exact_copy(files, folder, component.files)
+      or has_telling_file(files, folder, component.files))
+}
+
 // Returns every whole copy, and each other placement that's the best explanation of some file.
 // Otherwise one library would be reported once for each of its catalogued versions, and a stock
 // license once for every component that has it.
 pub fn locate(bundle: Bundle, catalog: Catalog) -> List<Placement> {
-  var paths_by_digest = Map<Str, List<Str>>()
-  for path, digest in bundle.files { paths_by_digest.get_or_insert(digest, []).push(path) }
+  claim every component_id, component in catalog {
+    every folder: Text {
+      if is_whole_copy(bundle.files, folder, component.files) {
+        any placement in result {
+          placement.folder == folder and placement.component_id == component_id
+        }
+      }
+    }
+  }
 
+  claim every placement in result {
+    is_copy(bundle.files, catalog, placement.folder, placement.component_id)
+  }
+
+  index = DigestIndex(bundle.files)
+  spec files = bundle.files
   var found = Set<(Str, Str)>(), best = Map<Str, Candidate>()
   for component_id, component in catalog {
+    invariant are_copies(found, best, files, catalog)
+    invariant every id, done in catalog {
+      every folder: Text {
+        if not _rest.has(id) and is_whole_copy(files, folder, done.files) {
+          found.has((folder, id))
+        }
+      }
+    }
+
     size = component.files.size
-    for folder, matches in identical_by_folder(paths_by_digest, component.files) {
+    by_folder = identical_by_folder(index, component.files)
+    spec earlier = found
+    prove every folder: Text {
+      if is_whole_copy(files, folder, component.files) { by_folder.has(folder) }
+    } by {
+      whole_by_counts(bundle.paths_in(folder), files, folder, component.files)
+    }
+
+    for folder, matches in by_folder {
+      invariant are_copies(found, best, files, catalog)
+      invariant every place in earlier { found.has(place) }
+      invariant every done, _ in by_folder {
+        if not _rest.has(done) and is_exact_copy(files, done, component.files) {
+          found.has((done, component_id))
+        }
+      }
+
       Matches { paths, are_all_empty } = matches
       is_whole = paths.size == size and bundle.paths_in(folder).size == size
+      proof whole_by_counts(bundle.paths_in(folder), files, folder, component.files)
+      prove is_whole == is_exact_copy(files, folder, component.files)
       if are_all_empty and not is_whole { continue }
+      prove is_copy(files, catalog, folder, component_id)
       if is_whole { found.add((folder, component_id)) }
       candidate = Candidate { folder, component_id, is_whole, identical: paths.size, size }
       for path in paths {
+        invariant are_copies(found, best, files, catalog)
+
         edit leader = best.get_or_insert(path, candidate)
         if candidate.rank() > leader.rank() { leader = candidate }
       }
     }
   }
 
-  for _, candidate in best { found.add((candidate.folder, candidate.component_id)) }
+  spec whole = found
+  for _, candidate in best {
+    invariant are_copies(found, best, files, catalog)
+    invariant every place in whole { found.has(place) }
+
+    found.add((candidate.folder, candidate.component_id))
+  }
+
+  in_order(found)
+}
+
+spec fn are_copies(
+  found: Set<(Str, Str)>,
+  best: Map<Str, Candidate>,
+  files: FileSet,
+  catalog: Catalog,
+) -> Bool {
+  (every place in found { is_copy(files, catalog, place.0, place.1) })
+    and every _, candidate in best {
+      is_copy(files, catalog, candidate.folder, candidate.component_id)
+    }
+}
+
+fn in_order(found: Set<(Str, Str)>) -> List<Placement> {
+  claim every placement in result { found.has((placement.folder, placement.component_id)) }
+  claim every place in found {
+    any placement in result {
+      placement.folder == place.0 and placement.component_id == place.1
+    }
+  }
+
   found.keys().sorted().map(((folder, component_id)) => Placement { folder, component_id })
 }
 
 type Matches { paths: List<Str> = [], are_all_empty: Bool = true }
 
+spec fn matched_in(by_folder: Map<Str, Matches>, folder: Str) -> Int {
+  if by_folder.get(folder) is some(matches) { matches.paths.size } else { 0 }
+}
+
+spec fn are_sound(by_folder: Map<Str, Matches>, files: FileSet, component: FileSet) -> Bool {
+  every folder, matches in by_folder {
+    is_folder(folder) and (matches.are_all_empty or has_telling_file(files, folder, component))
+  }
+}
+
 // Returns each folder that the component might be in, with the app's paths that match it there.
-fn identical_by_folder(
-  paths_by_digest: Map<Str, List<Str>>,
-  component: FileSet,
-) -> Map<Str, Matches> {
-  var by_folder = Map<Str, Matches>()
-  for relative, digest in component {
-    for path in paths_by_digest.get(digest) else continue {
-      if path.strip_suffix(relative) is some(folder) and is_folder(folder) {
-        edit matches = by_folder.get_or_insert(folder, Matches {})
-        matches.paths.push(path)
-        if digest != empty_digest { matches.are_all_empty = false }
-      }
+fn identical_by_folder(index: DigestIndex, component: FileSet) -> Map<Str, Matches> {
+  claim are_sound(result, index.files, component)
+  claim every folder: Text {
+    if is_folder(folder) {
+      matched_in(result, folder)
+        == component.count((path, digest) => index.files.get("{folder}{path}") == digest)
     }
   }
 
+  var by_folder = Map<Str, Matches>()
+  for relative, digest in component {
+    invariant are_sound(by_folder, index.files, component)
+    invariant every folder: Text {
+      if is_folder(folder) {
+        matched_in(by_folder, folder)
+            + _rest.entry_list().count(it => index.files.get("{folder}{it.key}") == it.value)
+          == component.count((path, listed) => index.files.get("{folder}{path}") == listed)
+      }
+    }
+
+    add_matches(edit by_folder, index, relative, digest)
+  }
+
   by_folder
+}
+
+// Adds each file that has these contents, to the folder that has it at `relative`.
+fn add_matches(edit by_folder: Map<Str, Matches>, index: DigestIndex, relative: Str, digest: Str) {
+  from index
+
+  claim every folder: Text {
+    if is_folder(folder) {
+      matched_in(by_folder, folder)
+        == matched_in(old by_folder, folder) + Int(index.files.get("{folder}{relative}") == digest)
+    }
+  }
+
+  claim every folder, matches in by_folder {
+    ((old by_folder).has(folder) or is_folder(folder))
+      and (matches.are_all_empty
+        or (old by_folder).get(folder)?.are_all_empty == false
+        or (digest != empty_digest and index.files.get("{folder}{relative}") == digest))
+  }
+
+  paths = index.paths_with(digest)
+  for at, path in paths {
+    invariant every folder: Text {
+      if is_folder(folder) {
+        matched_in(by_folder, folder)
+          == matched_in(old by_folder, folder) + Int(paths[..at].has("{folder}{relative}"))
+      }
+    }
+
+    if path.strip_suffix(relative) is some(folder) and is_folder(folder) {
+      edit matches = by_folder.get_or_insert(folder, Matches {})
+      matches.paths.push(path)
+      if digest != empty_digest { matches.are_all_empty = false }
+    }
+  }
 }

@@ -3,7 +3,7 @@ import json { Json }
 import ./bundles { Bundle }
 import ./components { Catalog, Component, Verdict }
 import ./file_sets { FileSet, empty_digest, has_contents, is_exact_copy }
-import ./locating { Kind, Placement, Tally, kind_of }
+import ./locating { Kind, Placement, Tally, is_copy, is_whole_copy, kind_of }
 import ./triage { bans_as, is_banned }
 
 pub data Report {
@@ -84,7 +84,23 @@ pub fn report_on(files: FileSet, catalog: Catalog) -> Report {
     is_shown(result, path) or is_in_approved_copy(path, files, catalog)
   }
 
+  // Each exact copy of an approved component is cleared, apart from any file that's banned.
+  claim every path in result.needs_review { not is_in_approved_copy(path, files, catalog) }
+
   claim every finding in result.components { is_accurate(finding, files, catalog) }
+  claim every finding in result.components {
+    is_copy(files, catalog, finding.folder, finding.component_id)
+  }
+
+  claim every component_id, component in catalog {
+    every folder: Text {
+      if is_whole_copy(files, folder, component.files) {
+        any finding in result.components {
+          finding.folder == folder and finding.component_id == component_id
+        }
+      }
+    }
+  }
 
   // The harm, whatever the folders are: bytes that nobody approved get past the reviewer unseen.
   claim every path, digest in files {
@@ -101,6 +117,13 @@ pub fn report_on(files: FileSet, catalog: Catalog) -> Report {
   bundle = Bundle(files)
   placements = locating.locate(bundle, catalog)
   sorted = triage.sort_files(bundle, catalog, placements)
+
+  // The placements miss no approved copy, so checking just those clears the same files.
+  prove every path, _ in files {
+    triage.is_approved(path, files, catalog, placements)
+      == is_in_approved_copy(path, files, catalog)
+  }
+
   Report {
     counts: Counts {
       cleared: sorted.cleared.size,

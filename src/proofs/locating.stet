@@ -166,3 +166,24 @@ proof fn tally_gives_kind(counted: Tally, files: FileSet, folder: Str, component
     if path.starts_with(folder) { component.get(path[folder.size..]) == digest }
   }
 }
+
+// A folder is an exact copy if each of the component's files is unchanged, and it has no more
+// files.
+proof fn whole_by_counts(inside: [Str], files: FileSet, folder: Str, component: FileSet) {
+  require is_folder(folder), is_listing(inside, files, folder)
+  claim is_exact_copy(files, folder, component)
+    == (component.count((path, digest) => files.get("{folder}{path}") == digest) == component.size
+      and inside.size == component.size)
+
+  shared_from_either_side(inside, files, folder, component, false)
+  prove (component.count((path, digest) => files.get("{folder}{path}") == digest) == component.size)
+    == every path, digest in component { files.get("{folder}{path}") == digest }
+  prove if every path, digest in component { files.get("{folder}{path}") == digest } {
+    inside.count(path => is_catalogued(files, folder, component, path, false)) == component.size
+  }
+
+  prove (inside.count(path => is_catalogued(files, folder, component, path, false)) == inside.size)
+    == every path, _ in files {
+      if path.starts_with(folder) { component.has(path[folder.size..]) }
+    }
+}
