@@ -4,6 +4,7 @@ import tasks
 import server/access_test { Customer }
 import server/request_search
 import server/scenarios { Reply, TestClient, anonymous, as_user, power_loss, start, wait }
+import server/two_worlds
 import ./locating { Tally }
 import ./reports { Report }
 import ./samples { contents_of, digest_of, files_of }
@@ -625,4 +626,50 @@ test "each route keeps developers apart, and to their role" {
 test "no sequence of requests breaks a rule" (seed: request_search.Seed) {
   set_time_limit(120s)
   request_search.run(with_server, seed, set_up_developer)
+}
+
+// Bo has the bytes that each secret is about, and tries them on each of a developer's routes.
+// two_worlds compares these replies, and then those of calls that it makes up.
+fn probe(bo: TestClient, draft: Str, submitted: Str) {
+  _ = bo.get("/submissions/{submitted}")
+  _ = catalog_folder(bo, submitted, "")
+  _ = missing(bo, draft)
+  _ = bo.post("/submissions/{draft}/submit", "")
+  _ = bo.delete("/submissions/{draft}")
+  _ = bo.get("/submissions/{submit_app(bo, "sdk/a=1 sdk/b=2")}")
+  _ = bo.delete("/submissions/{upload_app(bo, "c=3 d=4")}")
+  _ = missing(bo, start_draft(bo, "c=3 d=4"))
+  _ = bo.get("/submissions?limit=1")
+}
+
+test "a developer can't tell what another has drafted, uploaded, submitted or discarded" {
+  set_time_limit(5m)
+  two_worlds.run(with_server, worlds => {
+    (ann, bo) = (sign_up("ann"), sign_up("bo"))
+    discarded = upload_app(ann, "d=4")
+    (draft, submitted) = (start_draft(bo, "a=1 c=3 d=4"), submit_app(bo, "b=2"))
+    _ = worlds.secretly(owner: ann, outsiders: [bo, anonymous()], () => {
+      _ = submit_app(ann, "sdk/a=1 sdk/b=2")
+      _ = upload_app(ann, "c=3")
+      expect ann.delete("/submissions/{discarded}").status() == 204
+      post_manifest(ann, json.encode(files_of("e=5")))
+    })
+
+    probe(bo, draft, submitted)
+  })
+}
+
+test "a developer can't tell what's been catalogued, approved or banned" {
+  set_time_limit(5m)
+  verdict = each("approved", "banned")
+  two_worlds.run(with_server, worlds => {
+    (bo, sam) = (sign_up("bo"), hire("sam", :senior))
+    (draft, submitted) = (start_draft(bo, "a=1 c=3 d=4"), submit_app(bo, "b=2"))
+    _ = worlds.secretly(owner: sam, outsiders: [bo, anonymous()], () => {
+      _ = add_component(sam, "a=1 b=2", verdict)
+      set_verdict(sam, catalog_folder(sam, submitted, "").text_at("id"), verdict)
+    })
+
+    probe(bo, draft, submitted)
+  })
 }
