@@ -11,6 +11,7 @@ import server/members
 import server/saved_state
 import ./accounts
 import ./catalog
+import ./privacy
 import ./reviews
 import ./roles { Role }
 import ./state { database }

@@ -50,6 +50,11 @@ pub fn State.catalog(self) -> Catalog {
 
 // Returns the paths in the manifest whose contents haven't been uploaded yet.
 pub fn State.missing_paths(self, submission: Submission) -> List<Text> {
+  claim result
+    == submission.files.entry_list()
+      .filter(it => @contents.row((submission.developer, it.value)) is none)
+      .map(it => Text(it.key))
+
   submission.files.filter_map((path, digest) => {
     if @contents.has((submission.developer, digest)) { none } else { Text(path) }
   })

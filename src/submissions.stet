@@ -1,4 +1,5 @@
-// The routes by which a developer submits an app.
+// The routes by which a developer submits an app. Each gets its reply or its refusal from a
+// function that privacy.stet covers, so put any new logic in those.
 import error
 import json { Json }
 import server/attachments
@@ -59,22 +60,28 @@ fn create(caller: SignedIn<Text>, request: Request, manifest: Manifest) -> Respo
 }
 
 fn list(caller: SignedIn<Text>, request: Request, wanted: Wanted) -> Page<Summary> {
-  database.read(request, state => {
-    own = state.submissions.all_with_key(it => it.developer, caller.id)
-    pages.of(own.page(wanted.from, wanted.limit, (id, submission) => summary_of(id, submission)))
-  })
+  database.read(request, state => own_page(state, caller.id, wanted))
+}
+
+pub fn own_page(state: State, developer: Str, wanted: Wanted) -> Page<Summary> {
+  claim every item in result.items { item.developer == developer }
+
+  own = state.submissions.all_with_key(it => it.developer, developer)
+  pages.of(own.page(wanted.from, wanted.limit, (id, submission) => summary_of(id, submission)))
 }
 
 data Progress is Json { submission: Summary, files: FileSet, missing: List<Text> }
 
 fn show(caller: SignedIn<Text>, request: Request, id: Str) -> Response {
-  database.read(request, state => {
-    submission = access.own_submission(state, caller.id, id)
-    http.json_of(200, Progress {
-      submission: summary_of(id, submission),
-      files: submission.files,
-      missing: state.missing_paths(submission),
-    })
+  database.read(request, state => progress(state, caller.id, id))
+}
+
+pub fn progress(state: State, developer: Str, id: Str) -> Response {
+  submission = access.own_submission(state, developer, id)
+  http.json_of(200, Progress {
+    submission: summary_of(id, submission),
+    files: submission.files,
+    missing: state.missing_paths(submission),
   })
 }
 
@@ -115,22 +122,26 @@ fn upload(
   )
 }
 
-fn listed_digest(state: State, developer: Str, id: Str, path: Str) -> Text {
+pub fn listed_digest(state: State, developer: Str, id: Str, path: Str) -> Text {
   draft = access.own_draft(state, developer, id)
   error.found(draft.files.get(path))
 }
 
 fn submit(caller: SignedIn<Text>, request: Request, id: Str) -> Response {
   database.write(request, caller, (state, tx) => {
-    draft = access.own_draft(state, tx.user_id, id)
-    if not state.missing_paths(draft).is_empty() {
-      fail error.conflict("Some files haven't been uploaded.", code: "files_missing")
-    }
-
-    submitted = Submission { ..draft, submitted_at: tx.now }
+    submitted = Submission { ..complete_draft(state, tx.user_id, id), submitted_at: tx.now }
     state.submissions.put(id, submitted)
     http.json_of(200, summary_of(id, submitted))
   })
+}
+
+pub fn complete_draft(state: State, developer: Str, id: Str) -> Submission {
+  draft = access.own_draft(state, developer, id)
+  if not state.missing_paths(draft).is_empty() {
+    fail error.conflict("Some files haven't been uploaded.", code: "files_missing")
+  }
+
+  draft
 }
 
 fn discard(caller: SignedIn<Text>, request: Request, id: Str) -> Response {

@@ -1,0 +1,103 @@
+// Proves that what a developer is told doesn't depend on other developers' submissions and uploads,
+// or on the catalog. Nothing calls this code.
+import error
+import server/attachments
+import server/http { Response }
+import ./access
+import ./components { Component }
+import ./pages { Page, Wanted }
+import ./state { State, Submission }
+import ./submissions { Summary }
+
+// Each of a developer's routes that reads the state. Add a case for each new one.
+pub type Call =
+  | list(Wanted)
+  | show(id: Text)
+  | upload(id: Text, path: Text)
+  | submit(id: Text)
+  | discard(id: Text)
+
+// What the route reads, and makes its reply from.
+type Outcome =
+  | page(Page<Summary>)
+  | response(Response)
+  | digest(Text)
+  | draft(Submission)
+  | refused(error.Error)
+
+fn read_for(state: State, developer: Str, call: Call) -> Outcome {
+  match call {
+    :list(wanted) => :page(submissions.own_page(state, developer, wanted))
+    :show(id) => :response(submissions.progress(state, developer, id))
+    :upload(id, path) => :digest(submissions.listed_digest(state, developer, id, path))
+    :submit(id) => :draft(submissions.complete_draft(state, developer, id))
+    :discard(id) => :draft(access.own_draft(state, developer, id))
+  }
+}
+
+fn outcome_of(state: State, developer: Str, call: Call) -> Outcome {
+  read_for(state, developer, call) catch refusal { :refused(refusal) }
+}
+
+pub fn catalog_is_hidden(
+  edit state: State,
+  developer: Str,
+  call: Call,
+  id: Str,
+  component: Component,
+) -> ProofOnly<Bool> fails nothing {
+  claim result
+
+  before = outcome_of(state, developer, call)
+  state.components.put(id, component)
+  after = outcome_of(state, developer, call)
+  proof_only(identical(before, after))
+}
+
+pub fn others_uploads_are_hidden(
+  edit state: State,
+  developer: Str,
+  call: Call,
+  owner: Str,
+  digest: Str,
+  file: attachments.File?,
+) -> ProofOnly<Bool> fails nothing {
+  claim result
+
+  if owner == developer { return proof_only(true) }
+  before = outcome_of(state, developer, call)
+  if file is some(added) {
+    state.contents.put((owner, digest), added)
+  } else {
+    state.contents.remove((owner, digest))
+  }
+
+  after = outcome_of(state, developer, call)
+  proof_only(identical(before, after))
+}
+
+// A proof can't tell which rows are on a page, so `own_page` only claims that all are the caller's.
+pub fn others_submissions_are_hidden(
+  edit state: State,
+  developer: Str,
+  call: Call,
+  id: Str,
+  submission: Submission?,
+) -> ProofOnly<Bool> fails nothing {
+  claim result
+
+  if call is :list(_) { return proof_only(true) }
+  for row in [state.submissions.get(id), submission] {
+    if row is some(it) and it.developer == developer { return proof_only(true) }
+  }
+
+  before = outcome_of(state, developer, call)
+  if submission is some(saved) {
+    state.submissions.put(id, saved)
+  } else {
+    state.submissions.remove(id)
+  }
+
+  after = outcome_of(state, developer, call)
+  proof_only(identical(before, after))
+}
