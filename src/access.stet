@@ -34,6 +34,12 @@ pub fn submitted_app(state: State, rank: Int, id: Str) -> Submission {
     rank >= Role.reviewer.rank and result.submitted_at is not none
   }
 
+  claim if rank >= Role.reviewer.rank
+      and state.submissions.row(id) is some(app)
+      and app.submitted_at is not none {
+    succeeds and identical(result, app)
+  }
+
   if rank < Role.reviewer.rank { fail error.forbidden() }
   submission = error.found(state.submissions.get(id))
   if submission.submitted_at is none { fail error.not_found() }
@@ -43,6 +49,9 @@ pub fn submitted_app(state: State, rank: Int, id: Str) -> Submission {
 // Someone else's submission gets 404, as if it didn't exist.
 pub fn own_submission(state: State, developer: Str, id: Str) -> Submission {
   claim if succeeds { result.developer == developer }
+  claim if state.submissions.row(id) is some(own) and own.developer == developer {
+    succeeds and identical(result, own)
+  }
 
   submission = error.found(state.submissions.get(id))
   if submission.developer != developer { fail error.not_found() }
@@ -52,6 +61,12 @@ pub fn own_submission(state: State, developer: Str, id: Str) -> Submission {
 pub fn own_draft(state: State, developer: Str, id: Str) -> Submission {
   claim if succeeds {
     result.developer == developer and result.submitted_at is none
+  }
+
+  claim if state.submissions.row(id) is some(own)
+      and own.developer == developer
+      and own.submitted_at is none {
+    succeeds and identical(result, own)
   }
 
   submission = own_submission(state, developer, id)

@@ -14,6 +14,9 @@ import ./submissions { Summary, summary_of }
 import ./usage
 
 pub fn add_routes(edit router: http.Router<Text>) {
+  // The routes that write take a Senior, and `State.rules` has the proof for those.
+  claim before http.Router.adds(_, route, _) { route.entry is :staff or route.writes }
+
   router.read("GET /components", list)
   router.with(limits.long_read, group => {
     group.read("GET /components/:id", show)

@@ -56,8 +56,15 @@ pub spec fn is_exact_copy(files: FileSet, folder: Str, component: FileSet) -> Bo
 
 // Returns the files that are in `folder` at any depth, by their paths from there.
 pub fn within(files: FileSet, folder: Folder) -> FileSet {
+  claim is_exact_copy(files, folder, result)
+
   var inside = FileSet()
   for path, digest in files {
+    invariant every relative, listed in inside { files.get("{folder}{relative}") == listed }
+    invariant every done, _ in files {
+      if not _rest.has(done) and done.starts_with(folder) { inside.has(done[folder.size..]) }
+    }
+
     if path.strip_prefix(folder) is some(relative) { inside[relative] = digest }
   }
 

@@ -15,6 +15,8 @@ import ./state { database }
 import ./submissions { Summary, summary_of }
 
 pub fn add_routes(edit router: http.Router<Text>) {
+  claim before http.Router.adds(_, route, _) { route.entry is :staff }
+
   router.read("GET /reviews", list)
   router.stream("GET /reviews/:id/files/*", download_file)
   router.with(limits.long_read, group => {

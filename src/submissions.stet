@@ -136,6 +136,12 @@ fn submit(caller: SignedIn<Text>, request: Request, id: Str) -> Response {
 }
 
 pub fn complete_draft(state: State, developer: Str, id: Str) -> Submission {
+  claim if state.submissions.row(id) is some(own)
+      and own.developer == developer
+      and own.submitted_at is none {
+    succeeds == every _, digest in own.files { state.contents.row((developer, digest)) is not none }
+  }
+
   draft = access.own_draft(state, developer, id)
   if not state.missing_paths(draft).is_empty() {
     fail error.conflict("Some files haven't been uploaded.", code: "files_missing")
