@@ -67,10 +67,6 @@ pub fn compare(bundle: Bundle, folder: Folder, component: FileSet) -> Comparison
 
   inside = bundle.paths_in(folder)
   for at, path in inside {
-    invariant every it in comparison.extra {
-      not component.has(it) and bundle.files.has("{folder}{it}")
-    }
-
     invariant every done in inside[..at] {
       component.has(done[folder.size..]) or comparison.extra.has(done[folder.size..])
     }
@@ -328,7 +324,6 @@ fn identical_by_folder(index: DigestIndex, component: FileSet) -> Map<Str, Match
 
   var by_folder = Map<Str, Matches>()
   for relative, digest in component {
-    invariant are_sound(by_folder, index.files, component)
     invariant every folder: Text {
       if is_folder(folder) {
         matched_in(by_folder, folder)

@@ -124,6 +124,11 @@ pub fn report_on(files: FileSet, catalog: Catalog) -> Report {
       == is_in_approved_copy(path, files, catalog)
   }
 
+  // A file that needs review is in neither of the other lists.
+  prove every path in sorted.needs_review {
+    files.has(path) and not sorted.banned.has(path) and not sorted.cleared.has(path)
+  }
+
   Report {
     counts: Counts {
       cleared: sorted.cleared.size,

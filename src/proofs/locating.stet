@@ -39,7 +39,6 @@ proof fn count_at_most<T: Exact, U: Exact, K: Exact>(
   filter_stays_distinct(items, key, test)
   filter_is(items, test)
   filter_is(others, other_test)
-  map_is(others.filter(other_test), other_key)
   pigeonhole(items.filter(test), key, others.filter(other_test).map(other_key))
 }
 
@@ -178,12 +177,4 @@ proof fn whole_by_counts(inside: [Str], files: FileSet, folder: Str, component: 
   shared_from_either_side(inside, files, folder, component, false)
   prove (component.count((path, digest) => files.get("{folder}{path}") == digest) == component.size)
     == every path, digest in component { files.get("{folder}{path}") == digest }
-  prove if every path, digest in component { files.get("{folder}{path}") == digest } {
-    inside.count(path => is_catalogued(files, folder, component, path, false)) == component.size
-  }
-
-  prove (inside.count(path => is_catalogued(files, folder, component, path, false)) == inside.size)
-    == every path, _ in files {
-      if path.starts_with(folder) { component.has(path[folder.size..]) }
-    }
 }
