@@ -125,6 +125,10 @@ test "a drive, a stream, a device, a short name or a name of only dots is refuse
   expect check_usable(files_at(["main.js", path])) fails error.Error { status: 400, .. }
 }
 
+test "a row that was saved with such a path still loads" {
+  expect is_path(each("C:/x", "NUL", ".../a", "VENDOR~1/extra.js"))
+}
+
 test "names that only resemble those are accepted" {
   path = each(
     "...a/a.",

@@ -47,6 +47,11 @@ test "only the closest version is reported" {
   expect located("x/a=1 x/b=2 x/c=9", versions) == ["altered 1 in /x/"]
 }
 
+test "of two versions that are equally close, the older is reported" {
+  versions = each(["a=1 b=2", "a=1 b=3"], ["a=1 b=3", "a=1 b=2"])
+  expect located("x/a=1 x/b=9", versions) == ["altered 0 in /x/"]
+}
+
 test "components that are nested, or mixed in one folder, are each reported" {
   expect located("x/a=1 x/y/b=2", ["a=1 y/b=2", "b=2"]) == ["whole 0 in /x/", "whole 1 in /x/y/"]
   expect located("x/a=1 x/b=2", ["a=1", "b=2"]) == ["altered 0 in /x/", "altered 1 in /x/"]

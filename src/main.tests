@@ -194,6 +194,15 @@ test "only an admin gives a role, or takes it away" {
   })
 }
 
+test "an admin can make another admin, but can't lower one" {
+  with_server(() => {
+    admin = log_in("admin")
+    id = anonymous().post("/join", credentials("abe"), :form).text_at("id")
+    expect set_role(admin, id, :admin).status() == 204
+    expect set_role(admin, id, :senior).status() == 403
+  })
+}
+
 test "a reviewer lists submitted apps and downloads their files, but sees no drafts" {
   with_server(() => {
     (ann, rae) = (sign_up("ann"), hire("rae", :reviewer))

@@ -12,12 +12,15 @@ fn submitted(listing: Str) -> Submission {
 }
 
 // Returns whether the rules let `user_id` make this edit, starting from a State in which Ann has
-// a draft that lacks its file, and a submitted app, and the catalog has one component.
+// a draft that lacks its file, and a submitted app, Cy has a complete draft, and the catalog has
+// one component.
 fn is_allowed(user_id: Str, make_edit: fn(edit State), role: Role = :developer) -> Bool {
   var before = State {}
   before.submissions.put("draft", submission_by("ann"))
   before.submissions.put("sent", submitted("sent.js=sent"))
   add_upload(edit before, "ann", "sent")
+  before.submissions.put("uploaded", submission_by("cy"))
+  add_upload(edit before, "cy", "a")
   before.components.put("sdk", component_of("a=1"))
   var after = copy before, tx = saved_state.fake_tx(user_id, Moment.epoch(), role: role.rank)
   make_edit(edit after)
@@ -30,6 +33,8 @@ test "only its developer changes a submission" {
   expect not is_allowed("bo", state => state.submissions.remove("draft"))
   expect is_allowed("bo", state => state.submissions.put("new", submission_by("bo")))
   expect not is_allowed("bo", state => state.submissions.put("new", submission_by("ann")))
+  expect not is_allowed("bo", state => state.submissions.put("draft", submission_by("bo")))
+  expect not is_allowed("ann", state => state.submissions.put("draft", submission_by("bo")))
 }
 
 fn add_upload(edit state: State, developer: Str, contents: Str) {
@@ -39,6 +44,7 @@ fn add_upload(edit state: State, developer: Str, contents: Str) {
 test "only its developer adds or removes an upload" {
   expect is_allowed("ann", state => add_upload(edit state, "ann", "a"))
   expect not is_allowed("bo", state => add_upload(edit state, "ann", "a"))
+  expect not is_allowed("bo", state => state.contents.remove(("ann", digest_of("sent"))))
 }
 
 test "an upload is kept under its own digest" {
@@ -58,6 +64,13 @@ test "an app is submitted with all of its files" {
 
 test "an upload stays while it's listed" {
   expect not is_allowed("ann", state => state.contents.remove(("ann", digest_of("sent"))))
+  expect not is_allowed("cy", state => state.contents.remove(("cy", digest_of("a"))))
+
+  // Ann's draft lists the same contents, but doesn't use Cy's upload.
+  expect is_allowed("cy", state => {
+    state.submissions.remove("uploaded")
+    state.contents.remove(("cy", digest_of("a")))
+  })
 }
 
 fn add_drafts_of_a_thousand(edit state: State, count: Int) {
