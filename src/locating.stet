@@ -188,7 +188,7 @@ pub spec fn is_whole_copy(files: FileSet, folder: Str, component: FileSet) -> Bo
   component.size > 0 and is_exact_copy(files, folder, component)
 }
 
-spec fn has_telling_file(files: FileSet, folder: Str, component: FileSet) -> Bool {
+spec fn shares_nonempty_file(files: FileSet, folder: Str, component: FileSet) -> Bool {
   any path, digest in component {
     digest != empty_digest and files.get("{folder}{path}") == digest
   }
@@ -197,7 +197,7 @@ spec fn has_telling_file(files: FileSet, folder: Str, component: FileSet) -> Boo
 pub spec fn is_copy(files: FileSet, catalog: Catalog, folder: Str, component_id: Str) -> Bool {
   catalog.get(component_id) is some(component)
     and (is_exact_copy(files, folder, component.files)
-      or has_telling_file(files, folder, component.files))
+      or shares_nonempty_file(files, folder, component.files))
 }
 
 // Returns every whole copy, and each other placement that's the best explanation of some file.
@@ -308,7 +308,7 @@ spec fn matched_in(by_folder: Map<Str, Matches>, folder: Str) -> Int {
 
 spec fn are_sound(by_folder: Map<Str, Matches>, files: FileSet, component: FileSet) -> Bool {
   every folder, matches in by_folder {
-    is_folder(folder) and (matches.are_all_empty or has_telling_file(files, folder, component))
+    is_folder(folder) and (matches.are_all_empty or shares_nonempty_file(files, folder, component))
   }
 }
 
