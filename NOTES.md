@@ -1,11 +1,13 @@
 # Notes
 
 ## Open questions
-None.
+- Do reviewers unpack apps on Windows? The rules on paths below assume that they may, and so refuse a
+  few names that are fine elsewhere, such as `aux.js` and `Foo::Bar.3`.
 
 ## Rules that must always hold
 1. A file is cleared only as part of an approved component whose files all match exactly, with
-   nothing extra inside its folder. That goes for empty files too.
+   nothing extra inside its folder. That goes for empty files too. Every file of such a copy is
+   cleared, unless it's banned.
 2. A banned component's file that isn't empty is reported as banned, whatever it's called and
    wherever it's put. An empty file, which has zero bytes, is never banned.
 3. Each submitted file is counted once: as cleared, as banned or as needing review.
@@ -13,7 +15,8 @@ None.
 5. What reviewers see is what was submitted: each file has the bytes that its manifest names, and a
    submitted app never changes or disappears.
 6. Only senior reviewers change the catalog, and a verdict stays with the files that it was given for.
-7. A developer never sees or changes another developer's app.
+7. A developer never sees or changes another developer's app, and their replies don't depend on other
+   developers' apps or uploads, or on the catalog.
 
 ## Other rules
 - A manifest is the app's name, its version, and each file's path and SHA-256. A platform's own

@@ -80,28 +80,67 @@ An app or a component has up to 20,000 files, with paths of up to 1,024 bytes an
 in up to 64 MiB of JSON. A file may be 2 GiB. A developer may store 50 GiB in 500,000 files, and list
 1,000,000 in all manifests.
 
+Reviewers have to be able to unpack an app on any disk. So paths that some disk would merge, such as
+`ß` and `ss` or `sdk./x` and `sdk/y`, get 400 with the error `path_clash`. One that Windows would take
+for something else, such as `C:/x` or `NUL`, gets `path_reserved`. NOTES.md has the exact rules.
+
 ## How far it's checked
 
-**Proved,** for any manifest and catalog:
-- A file is left out of a report's lists only if it's inside an exact copy of an approved component,
-  with nothing extra in that folder. So bytes that nobody approved are always shown.
+**Proved of a report,** for any manifest and catalog:
+- A file is cleared exactly when it isn't banned and is inside an exact copy of an approved
+  component, with nothing extra in that folder. So each such copy is cleared, and bytes that nobody
+  approved are always shown.
 - A file is reported as banned exactly when it isn't empty and a banned component has its contents,
-  under any name.
-- Each file is counted once, as cleared, banned or needing review.
+  under any name. The component that's named for it is banned, and has it at the path that's named.
+- Each file is counted once, as cleared, banned or needing review. The lists have only the app's
+  files, once each.
+- Every whole copy of a component is reported, and any other copy that's reported has an unchanged
+  file that isn't empty. Each is rightly called whole, partial or altered, and has the right counts
+  of identical, changed, missing and extra files. A comparison lists just those files.
 - The search behind a ban's list finds exactly the submitted apps that have one of its files that
   isn't empty, and counts just those files.
+- A folder is an exact copy of the set of files that's taken from it for the catalog.
+
+These proofs stop at the functions that work out the answers. The routes that call them and write
+the JSON are only tested.
+
+**Proved of the saved data,** for every route. These are also checked on each change, which is
+refused if it breaks one:
+- Only its developer changes a submission, or adds or removes an upload.
+- A submitted app never changes or disappears, and it's submitted with all of its files.
+- An upload is kept under the SHA-256 that the storage library found for it, and stays for as long as
+  one of its developer's submissions lists it.
+- Only a senior or an admin changes the catalog. A component is never removed, and keeps its files.
+
+It's also proved, of data that starts out empty, that every submitted app always has all of its
+uploads, and that no two components ever have the same files. Nothing checks the stored rows for
+those as the server runs.
+
+**Proved of who sees what:**
+- Other developers' submissions and uploads, and the catalog, make no difference to what a developer
+  is shown of a submission, or to the checks that may refuse an upload, a submit or a discard.
+- A developer's list has only their own submissions, and doesn't depend on others' uploads or the
+  catalog. That others' submissions don't change its paging is only tested.
+- Those checks let a developer reach their own submission and submit a complete draft, and let a
+  reviewer reach any submitted app.
+- The routes in src/reviews.stet, and those that read the catalog, are only open to staff. That staff
+  means reviewers and above is only tested.
+
+The first two cover the functions that src/privacy.stet lists, and trust each handler to pass them
+the real caller. They leave out the rest of a write, such as its quotas and new ids. A test covers
+whole replies, by running the server with and without a secret and comparing what another developer
+is sent. Neither covers how long a reply takes, or a full disk, and anyone can learn that an account's
+name is taken.
 
 Files are compared by SHA-256, and one counts as empty if it has the SHA-256 of zero bytes. The
-proofs trust the storage library. They cover the answers that are given, and not whether a request
-finishes within the server's limits.
+proofs trust the storage library, and sign-in to say who is calling and in what role. They cover the
+answers that are given, and not whether a request finishes within the server's limits.
 
-**Checked on every change,** which is refused if it breaks one of these: an upload has the digest
-that it's kept under, a submitted app has all of its files and never changes, only its developer
-changes a submission, only a senior changes the catalog, and a component keeps its files.
+**Only checked at run time:** the quotas.
 
-**Only tested:** locating components, and so that every approved copy does get cleared and that
-empty files alone make no partial or altered copy (against plain models); whether a copy is called
-whole, partial or altered; the refusal of a ban that would cover nothing; the routes that pass these
-results on, and who may call them; downloads; the checks on paths; and crashes, full disks and races.
-test/largest.py runs the largest manifest through the built server, and slow/busy_store.py adds the
-largest file, a full quota of listed files and 2,000 components.
+**Only tested:** that partial and altered copies are found, and which is the closest (against a plain
+model); that the oldest banned component is the one that's named; the refusal of a ban that would
+cover nothing; that a valid request is saved and answered; giving out roles; downloads; the checks on
+paths (against a plain model, and not on real Windows or Mac disks); and crashes, full disks and
+races. test/largest.py runs the largest manifest through the built server, and slow/busy_store.py
+adds the largest file, a full quota of listed files and 2,000 components.
