@@ -124,6 +124,15 @@ pub fn report_on(files: FileSet, catalog: Catalog) -> Report {
       == is_in_approved_copy(path, files, catalog)
   }
 
+  // An exact copy has no contents but the component's.
+  prove every path, digest in files {
+    if is_in_approved_copy(path, files, catalog) {
+      any _, component in catalog {
+        component.verdict is :approved and has_contents(component.files, digest)
+      }
+    }
+  }
+
   // A file that needs review is in neither of the other lists.
   prove every path in sorted.needs_review {
     files.has(path) and not sorted.banned.has(path) and not sorted.cleared.has(path)

@@ -165,6 +165,18 @@ fn State.uploads_removed_since(self, before: State, developer: Str) -> Set<Text>
   removed
 }
 
+// This would fail if `uploads_removed_since` missed an upload that a route had wrongly removed.
+spec fn State.keeps_listed_uploads(self, before: State) -> Bool {
+  every owner: Text {
+    every digest: Text {
+      if before.contents.row((owner, digest)) is not none
+          and @contents.row((owner, digest)) is none {
+        not @lists(owner, digest)
+      }
+    }
+  }
+}
+
 // What `upload_of` relies on: a reviewer can download each file, and gets the bytes that the
 // manifest names.
 spec fn State.has_every_submitted_file(self) -> Bool {
@@ -265,8 +277,9 @@ pub State is saved_state.Stored {
     kept_same_files = tx.keeps_rule("a component keeps its files for good", same_files)
     proved require kept_same_files
 
-    // The rules above look at one change. These say what then holds of all the rows.
+    // The rules above look at the rows that changed. These say what then holds of all the rows.
     if not tx.skips_proof {
+      proved require after.keeps_listed_uploads(before)
       proved require if before.has_every_submitted_file() { after.has_every_submitted_file() }
       proved require if before.has_true_digests() { after.has_true_digests() }
       proved require if before.has_no_duplicate_component() { after.has_no_duplicate_component() }
