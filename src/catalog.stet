@@ -21,10 +21,10 @@ pub fn add_routes(edit router: http.Router<Text>) {
   router.with(limits.long_read, group => {
     group.read("GET /components/:id", show)
     group.read("GET /components/:id/apps", list_apps)
+    group.write("PUT /components/:id/verdict", set_verdict)  // A ban reads the same list.
   })
 
   router.with(limits.long_write, group => {
-    group.write("PUT /components/:id/verdict", set_verdict)
     group.write("POST /reviews/:id/components", add_from_folder)
     group.with(limits.large_body, large => large.write("POST /components", add_from_list))
   })

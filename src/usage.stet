@@ -29,21 +29,29 @@ pub fn apps_containing(state: State, component: FileSet) -> List<Usage> {
 
   digests = digests_to_match(component)
   var found = List<Usage>()
-  apps = state.submissions.all().to_list()
-  for at, (submission_id, app) in apps {
-    invariant every usage in found {
-      state.submissions.row(usage.submission_id) is some(row) and contains(row, component)
+  for row in state.submissions.all() {
+    invariant every id, left in _rest.rows_left() {
+      state.submissions.row(id) is some(stored) and identical(stored, left)
     }
 
-    invariant every done in 0..at {
-      if contains(apps[done].1, component) {
-        found.any(usage => usage.submission_id == apps[done].0)
+    invariant every usage in found {
+      state.submissions.row(usage.submission_id) is some(listed) and contains(listed, component)
+    }
+
+    invariant every id: Text {
+      if state.submissions.row(id) is some(done)
+          and contains(done, component)
+          and not _rest.rows_left().has(id) {
+        found.any(usage => usage.submission_id == id)
       }
     }
 
+    app = row.value()
     if app.submitted_at is none { continue }
     matching_files = count_matching(app.files, digests)
-    if matching_files > 0 { found.push(Usage { submission_id, matching_files }) }
+    if matching_files > 0 {
+      found.push(Usage { submission_id: row.key(), matching_files })
+    }
   }
 
   found
