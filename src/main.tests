@@ -381,6 +381,18 @@ test "an app that's submitted during a ban is caught either way" {
   })
 }
 
+test "a ban that's repeated after an approval gets its first reply, and isn't done again" {
+  with_server(() => {
+    sam = hire("sam", :senior)
+    id = post_component(sam, "a=1").text_at("id")
+    retrying = sam.with_header("idempotency-key", "ban")
+    first = set_verdict(retrying, id, "banned")
+    expect set_verdict(sam, id, "approved").status() == 200
+    expect set_verdict(retrying, id, "banned").body == first.body
+    expect sam.get("/components/{id}").text_at("component.verdict") == "approved"
+  })
+}
+
 // Downloads each file that needs review, and returns their listing.
 fn remaining(reviewer: TestClient, app: Str) -> Text {
   listed = reviewer.get("/reviews/{app}/remaining")
