@@ -393,6 +393,22 @@ test "a ban that's repeated after an approval gets its first reply, and isn't do
   })
 }
 
+test "each of several verdicts that are given at once is answered with its own" {
+  with_server(() => {
+    sam = hire("sam", :senior)
+    id = post_component(sam, "a=1").text_at("id")
+    verdicts = ["banned", "approved", "pending", "banned", "pending", "approved"]
+    replies = simulate(only: [], () => {
+      tasks.map_index(verdicts.size, at => set_verdict(sam, id, verdicts[at]))
+    })
+
+    for at, reply in replies {
+      expect reply.text_at("component.verdict") == verdicts[at]
+      expect reply.contains(`"apps"`) == (verdicts[at] == "banned")
+    }
+  })
+}
+
 // Downloads each file that needs review, and returns their listing.
 fn remaining(reviewer: TestClient, app: Str) -> Text {
   listed = reviewer.get("/reviews/{app}/remaining")
