@@ -112,17 +112,20 @@ fn set_verdict(senior: Senior, request: Request, id: Str, new: NewVerdict) -> Re
     }
 
     ruling = Ruling { by: tx.user_id, at: tx.now, reason: new.reason }
-    state.components.put(id, Component { ..component, verdict: new.verdict, ruling })
-    http.empty(204)
+    ruled = Component { ..component, verdict: new.verdict, ruling }
+    state.components.put(id, ruled)
+    http.json_of(200, Ruled { component: entry_of(id, ruled), apps: none })
   })
 
-  if saved.status != 204 { return saved }
+  if saved.status != 200 or new.verdict is not :banned { return saved }
 
-  // The search reads every app, so it's kept out of the change, which other writers wait for.
+  // The search reads every app, so it's kept out of the change, which other writers wait for. The
+  // component may have a later verdict by then, so only its files are read again.
+  body = saved.bytes() else panic("the change's reply has a body")
+  reply = json.decode<Ruled>(body) catch _ { panic("the change replies with a Ruled") }
   database.read(request, state => {
-    component = error.found(state.components.get(id))
-    apps = if new.verdict is :banned { some(apps_with(state, component)) } else { none }
-    http.json_of(200, Ruled { component: entry_of(id, component), apps })
+    component = state.components.get(id) else panic("a component is never removed")
+    http.json_of(200, Ruled { ..reply, apps: apps_with(state, component) })
   })
 }
 
