@@ -540,13 +540,14 @@ test "no name keeps a file from being uploaded or downloaded" {
 
 test "neither a manifest nor a component can list paths that wouldn't unpack as they're listed" {
   with_server(() => {
-    sam = hire("sam", :senior)
+    (sam, long_name) = (hire("sam", :senior), "n".repeat(256))
     for (listing, code, path) in [
       ("ss=1 ß=2", "path_clash", "ß"),
       ("sdk./x=1 sdk/y=2", "path_clash", "sdk/y"),
       ("C:/x=1", "path_reserved", "C:/x"),
       ("c:/*=1", "path_reserved", "c:/*"),
       (".../a=1", "path_reserved", ".../a"),
+      ("{long_name}=1", "path_reserved", long_name),
     ] {
       for reply in [
         post_manifest(sam, json.encode(files_of(listing))),
