@@ -125,8 +125,20 @@ test "a drive, a stream, a device, a short name or a name of only dots is refuse
   expect check_usable(files_at(["main.js", path])) fails error.Error { status: 400, .. }
 }
 
+test "a file or a folder is refused exactly when its name is over 255 bytes" {
+  (letter, size) = (each("n", "N", "é", "각", "😀", "\u{200d}", ".", " "), each(254..=257))
+  filling = letter.repeat((size - 1) / letter.size)
+  name = "n".repeat(size - filling.size) + filling
+  files = files_at(["main.js", each(name, "lib/{name}", "{name}/a", "{name}/{name}/{name}")])
+  if size <= 255 {
+    expect check_usable(files) succeeds
+  } else {
+    expect check_usable(files) fails error.Error { status: 400, .. }
+  }
+}
+
 test "a row that was saved with such a path still loads" {
-  expect is_path(each("C:/x", "NUL", ".../a", "VENDOR~1/extra.js"))
+  expect is_path(each("C:/x", "NUL", ".../a", "VENDOR~1/extra.js", "n".repeat(256)))
 }
 
 test "names that only resemble those are accepted" {
