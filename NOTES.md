@@ -28,7 +28,8 @@
   stands alone between slashes or semicolons, as in `../a` or `..;a`.
 - A new path is also refused if Windows would take it for something else: if it has a colon, as `C:/x`
   does, or a part that's a device (`NUL`, `aux.js`), a short name (`VENDOR~1`), or only dots, spaces
-  and invisible characters. Drafts, apps and components that are already stored keep their paths.
+  and invisible characters. So is one with a part of over 255 bytes, which Linux can't store. Drafts,
+  apps and components that are already stored keep their paths.
 - A folder is a partial or altered copy only if a file that isn't empty is unchanged there, at its
   own relative path. A copy with every such file changed isn't recognized, so it all needs review.
   A whole copy is reported even if all of its files are empty.

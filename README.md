@@ -82,7 +82,8 @@ in up to 64 MiB of JSON. A file may be 2 GiB. A developer may store 50 GiB in 50
 
 Reviewers have to be able to unpack an app on any disk. So paths that some disk would merge, such as
 `ß` and `ss` or `sdk./x` and `sdk/y`, get 400 with the error `path_clash`. One that Windows would take
-for something else, such as `C:/x` or `NUL`, gets `path_reserved`. NOTES.md has the exact rules.
+for something else, such as `C:/x` or `NUL`, gets `path_reserved`, and so does a file or folder name
+of over 255 bytes. NOTES.md has the exact rules.
 
 ## How far it's checked
 

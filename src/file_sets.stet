@@ -7,6 +7,7 @@ import unicode
 const max_files = 20_000
 const max_path_bytes = 1_024
 const max_path_parts = 32
+const max_name_bytes = 255  // Linux can't store a longer name.
 
 // The name or the version of an app or a component.
 pub type Label = Text where 1 <= it.char_count() <= 200
@@ -77,7 +78,8 @@ pub fn check_usable(files: FileSet) {
   error.check(1 <= files.size <= max_files, "List 1 to 20,000 files.", code: "file_count")
   keyed = in_disk_order(files)
   for (key, path) in keyed {
-    if key.split('\n').any(part => is_reserved(part)) {
+    if key.split('\n').any(part => is_reserved(part))
+        or path.split('/').any(name => name.size > max_name_bytes) {
       reserved =
         error.bad_request("Some disks can't hold a file at this path.", code: "path_reserved")
       fail error.with_field(reserved, "files.{path}")
