@@ -357,6 +357,10 @@ fn add_matches(edit by_folder: Map<Str, Matches>, index: DigestIndex, relative: 
   }
 
   paths = index.paths_with(digest)
+
+  // No time goes on a file that isn't a match, however many have these contents.
+  prove every path in paths { path.strip_suffix(relative) is some(folder) and is_folder(folder) }
+
   for at, path in paths {
     invariant every folder: Text {
       if is_folder(folder) {
