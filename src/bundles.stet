@@ -72,37 +72,83 @@ pub fn Bundle.paths_in(self, folder: Str) -> [Str] {
   if @by_folder.get(folder) is some(paths) { paths } else { [] }
 }
 
-pub type DigestIndex { pub readonly files: read FileSet, by_digest: Map<Str, List<Str>> }
-  claim has_no_repeats(@by_digest)
-  claim every digest, paths in @by_digest {
-    every path in paths { @files.get(path) == digest }
+// Lists each file under its digest and its path from each folder that it's in. Thousands of files
+// may have the same contents, so a digest alone would find too many.
+pub type DigestIndex { pub readonly files: read FileSet, by_ending: Map<(Str, Str), List<Str>> }
+  claim lists_only_matches(@by_ending, @files)
+  claim every path, digest in @files { is_indexed(@by_ending, path, digest, path.size) }
+
+// Whether `relative` is the path from one of the folders that this file is in.
+spec fn is_ending(relative: Str, path: Str) -> Bool {
+  path.strip_suffix(relative) is some(folder) and is_folder(folder)
+}
+
+spec fn lists_only_matches(by_ending: Map<(Str, Str), List<Str>>, files: FileSet) -> Bool {
+  every key, paths in by_ending {
+    paths.all_distinct(path => path)
+      and every path in paths { files.get(path) == key.0 and is_ending(key.1, path) }
   }
-  claim every path, digest in @files { @by_digest.get(digest) is some(paths) and paths.has(path) }
+}
+
+// Whether `path` is listed for each of its folders that has at most `size` bytes.
+spec fn is_indexed(
+  by_ending: Map<(Str, Str), List<Str>>,
+  path: Str,
+  digest: Str,
+  size: Int,
+) -> Bool {
+  every relative: Text {
+    if is_ending(relative, path) and path.size - relative.size <= size {
+      by_ending.get((digest, relative)) is some(paths) and paths.has(path)
+    }
+  }
+}
 
 pub fn DigestIndex.new(files: FileSet) -> DigestIndex {
   claim identical(result.files, files)
 
-  var by_digest = Map<Str, List<Str>>()
+  var by_ending = Map<(Str, Str), List<Str>>()
   for path, digest in files {
-    invariant has_no_repeats(by_digest)
-    invariant every known, paths in by_digest {
-      every listed in paths { files.get(listed) == known and not _rest.has(listed) }
-    }
-
+    invariant lists_only_matches(by_ending, files)
     invariant every done, known in files {
-      _rest.has(done) or (by_digest.get(known) is some(paths) and paths.has(done))
+      _rest.has(done) or is_indexed(by_ending, done, known, done.size)
     }
 
-    by_digest.get_or_insert(digest, []).push(path)
+    invariant every _, paths in by_ending {
+      every listed in paths { not _rest.has(listed) }
+    }
+
+    spec earlier = by_ending
+    by_ending.get_or_insert((digest, path), []).push(path)
+    for at, byte in path.bytes {
+      invariant lists_only_matches(by_ending, files)
+      invariant is_indexed(by_ending, path, digest, at)
+      invariant every key, paths in by_ending {
+        every listed in paths {
+          (listed == path and path.size - key.1.size <= at)
+            or (earlier.get(key) is some(then) and then.has(listed))
+        }
+      }
+
+      invariant every key, paths in earlier {
+        by_ending.get(key) is some(now) and every listed in paths { now.has(listed) }
+      }
+
+      if byte == '/' {
+        by_ending.get_or_insert((digest, path[at + 1..]), []).push(path)
+      }
+    }
   }
 
-  DigestIndex { files, by_digest }
+  DigestIndex { files, by_ending }
 }
 
-// Returns the paths of the files that have these contents.
-pub fn DigestIndex.paths_with(self, digest: Str) -> [Str] {
+// Returns the whole paths of the files that have these contents, at `relative` in some folder.
+pub fn DigestIndex.paths_with(self, digest: Str, relative: Str) -> [Str] {
   claim result.all_distinct(path => path)
-  claim every path: Text { result.has(path) == (@files.get(path) == digest) }
+  claim every path: Text {
+    result.has(path) == (@files.get(path) == digest and is_ending(relative, path))
+  }
 
-  if @by_digest.get(digest) is some(paths) { paths } else { [] }
+  if @by_ending.get((digest, relative)) is some(paths) { paths } else { [] }
 }

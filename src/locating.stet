@@ -356,11 +356,7 @@ fn add_matches(edit by_folder: Map<Str, Matches>, index: DigestIndex, relative: 
         or (digest != empty_digest and index.files.get("{folder}{relative}") == digest))
   }
 
-  paths = index.paths_with(digest)
-
-  // No time goes on a file that isn't a match, however many have these contents.
-  prove every path in paths { path.strip_suffix(relative) is some(folder) and is_folder(folder) }
-
+  paths = index.paths_with(digest, relative)
   for at, path in paths {
     invariant every folder: Text {
       if is_folder(folder) {
@@ -369,10 +365,8 @@ fn add_matches(edit by_folder: Map<Str, Matches>, index: DigestIndex, relative: 
       }
     }
 
-    if path.strip_suffix(relative) is some(folder) and is_folder(folder) {
-      edit matches = by_folder.get_or_insert(folder, Matches {})
-      matches.paths.push(path)
-      if digest != empty_digest { matches.are_all_empty = false }
-    }
+    edit matches = by_folder.get_or_insert(path.trim_suffix(relative), Matches {})
+    matches.paths.push(path)
+    if digest != empty_digest { matches.are_all_empty = false }
   }
 }
