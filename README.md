@@ -99,7 +99,7 @@ of over 255 bytes. NOTES.md has the exact rules.
   file that isn't empty. Each is rightly called whole, partial or altered, and has the right counts
   of identical, changed, missing and extra files. A comparison lists just those files.
 - The search behind a ban's list finds exactly the submitted apps that have one of its files that
-  isn't empty, and counts just those files.
+  isn't empty, once each, and counts just those files.
 - A folder is an exact copy of the set of files that's taken from it for the catalog.
 
 These proofs stop at the functions that work out the answers. The routes that call them and write

@@ -62,6 +62,8 @@ pub fn State.missing_paths(self, submission: Submission) -> List<Text> {
 
 // Returns one of a submitted app's files.
 pub fn State.upload_of(self, app: Submission, digest: Str) -> attachments.File {
+  claim if @has_true_digests() { result.sha256 == digest }
+
   @contents.get((app.developer, digest)) else panic("a submitted app has all of its files")
 }
 

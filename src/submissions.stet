@@ -142,6 +142,10 @@ pub fn complete_draft(state: State, developer: Str, id: Str) -> Submission {
     succeeds == every _, digest in own.files { state.contents.row((developer, digest)) is not none }
   }
 
+  claim if succeeds {
+    state.submissions.row(id) is some(own) and identical(result, own)
+  }
+
   draft = access.own_draft(state, developer, id)
   if not state.missing_paths(draft).is_empty() {
     fail error.conflict("Some files haven't been uploaded.", code: "files_missing")

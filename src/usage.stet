@@ -27,6 +27,8 @@ pub fn apps_containing(state: State, component: FileSet) -> List<Usage> {
       and usage.matching_files == app.files.count((_, digest) => is_match(component, digest))
   }
 
+  claim result.all_distinct(usage => usage.submission_id)
+
   digests = digests_to_match(component)
   var found = List<Usage>()
   for row in state.submissions.all() {
@@ -45,6 +47,9 @@ pub fn apps_containing(state: State, component: FileSet) -> List<Usage> {
         found.any(usage => usage.submission_id == id)
       }
     }
+
+    invariant found.all_distinct(usage => usage.submission_id)
+    invariant every usage in found { not _rest.rows_left().has(usage.submission_id) }
 
     app = row.value()
     if app.submitted_at is none { continue }
