@@ -2,7 +2,21 @@
 
 ## Open questions
 - Do reviewers unpack apps on Windows? The rules on paths below assume that they may, and so refuse a
-  few names that are fine elsewhere, such as `aux.js` and `Foo::Bar.3`.
+  few names that are fine elsewhere, such as `aux.js` and `Foo::Bar.3`. They still accept
+  `< > " | ? *`, which Windows can't store. If reviewers do use it, those should be refused too.
+- Should a developer's submissions be capped? Only the 1,000,000 listed files limit them. By 350,000
+  one-file apps with long names, one account makes the list too large to send for any component that
+  has that file: a ban is saved but gets 500, and the list gets 507. With 900,000 drafts, each discard
+  holds up all other writes for 0.4 s. A cap would limit both, and pages would mend the list.
+- Should anyone be able to join? Quotas are for each account, which may take over 1 GB of memory and
+  50 GiB of disk, and nobody can remove an account or its apps. So a stranger with enough accounts can
+  stop all new submissions. The alternative is for an admin to admit developers, or to remove them.
+- Should a ban's list have copies in which every file was changed? One byte added to each file keeps
+  an app off it, and its report shows those files as needing review, with no hint of the component.
+  Matching by path would find more of them, and some unrelated apps too.
+- Should withdrawing an approval reach other entries with the same files? If `vendor/` and
+  `vendor/sdk/` are both approved, and the second is set back to pending, the first still clears the
+  SDK in a whole copy of `vendor/`. Only a ban overrides another entry.
 
 ## Rules that must always hold
 1. A file is cleared only as part of an approved component whose files all match exactly, with

@@ -9,7 +9,8 @@ reviewed before, and shows reviewers only what still needs their attention.
     ADMIN_NAME=admin ADMIN_PASSWORD='a long password' tmp/main
 
 It listens on 127.0.0.1:8080 (`HOST`, `PORT`) and keeps everything in data/ (`DATA`). Files are on
-disk. Manifests and the catalog are also in memory, at about 200 bytes for each file that they list.
+disk. Manifests and the catalog are also in memory, at about 200 bytes for each file that they list,
+or over 1 KB if it has the longest path.
 
 With the server running, this submits an app, approves one of its folders, fetches what's left, and
 then bans that folder's component. It needs bash, curl and jq.
@@ -80,10 +81,15 @@ An app or a component has up to 20,000 files, with paths of up to 1,024 bytes an
 in up to 64 MiB of JSON. A file may be 2 GiB. A developer may store 50 GiB in 500,000 files, and list
 1,000,000 in all manifests.
 
-Reviewers have to be able to unpack an app on any disk. So paths that some disk would merge, such as
-`ß` and `ss` or `sdk./x` and `sdk/y`, get 400 with the error `path_clash`. One that Windows would take
-for something else, such as `C:/x` or `NUL`, gets `path_reserved`, and so does a file or folder name
-of over 255 bytes. NOTES.md has the exact rules.
+A report or a ban's list gets 60 s and 1 GiB, and has no pages. A report's time grows with the
+matches between the app's files and the catalog's. A license that's in 20,000 folders and in 2,000
+components takes about 1 s, or 15 s with the longest paths.
+
+Reviewers unpack apps on their own disks. So paths that some disk would merge, such as `ß` and `ss`
+or `sdk./x` and `sdk/y`, get 400 with the error `path_clash`. One that Windows would take for
+something else, such as `C:/x` or `NUL`, gets `path_reserved`, and so does a file or folder name of
+over 255 bytes. A name with one of `< > " | ? *` is accepted, though Windows can't store it. NOTES.md
+has the exact rules.
 
 ## How far it's checked
 
@@ -143,5 +149,10 @@ answers that are given, and not whether a request finishes within the server's l
 model); that the oldest banned component is the one that's named; the refusal of a ban that would
 cover nothing; that a valid request is saved and answered; giving out roles; downloads; the checks on
 paths (against a plain model, and not on real Windows or Mac disks); and crashes, full disks and
-races. test/largest.py runs the largest manifest through the built server, and slow/busy_store.py
-adds the largest file, a full quota of listed files and 2,000 components.
+races.
+
+These scripts run the built server:
+- test/largest.py: the largest manifest.
+- test/equal_files.py: many files with the same contents, in both an app and the catalog.
+- slow/busy_store.py: the largest file, a full quota of listed files and 2,000 components.
+- slow/crowded_store.py: a ban among 260,000 small submissions.
