@@ -8,15 +8,6 @@
   one-file apps with long names, one account makes the list too large to send for any component that
   has that file: a ban is saved but gets 500, and the list gets 507. With 900,000 drafts, each discard
   holds up all other writes for 0.4 s. A cap would limit both, and pages would mend the list.
-- Should anyone be able to join? Quotas are for each account, which may take over 1 GB of memory and
-  50 GiB of disk, and nobody can remove an account or its apps. So a stranger with enough accounts can
-  stop all new submissions. The alternative is for an admin to admit developers, or to remove them.
-- Should a ban's list have copies in which every file was changed? One byte added to each file keeps
-  an app off it, and its report shows those files as needing review, with no hint of the component.
-  Matching by path would find more of them, and some unrelated apps too.
-- Should withdrawing an approval reach other entries with the same files? If `vendor/` and
-  `vendor/sdk/` are both approved, and the second is set back to pending, the first still clears the
-  SDK in a whole copy of `vendor/`. Only a ban overrides another entry.
 
 ## Rules that must always hold
 1. A file is cleared only as part of an approved component whose files all match exactly, with
@@ -55,6 +46,10 @@
   isn't, unless it was catalogued with those files. For the same reason, a component of one file is
   only cleared when it has a folder to itself.
 - Only components have verdicts. Reviewers don't rule on single files or on whole apps.
+- A ban goes by contents alone. A copy with every file changed isn't listed, and all of it needs
+  review.
+- Setting a component back to pending withdraws only its own approval. Another approved entry that
+  holds those files still clears them. Only a ban overrides that.
 - A ban beats an approval. If an approved copy has a banned file, that file is banned and the rest
   are cleared.
 - If several banned components have a file, the report names the one that was catalogued first.
@@ -66,5 +61,7 @@
   archive.
 - Reviewers don't see drafts, and a ban doesn't list them until they're submitted.
 - Developers don't see reports or the catalog, since those would help them to get around a ban.
+- Anyone who can reach the service may join, and quotas are for each account. Whoever runs it must
+  control who can reach it.
 - Staff may submit apps too, and nothing stops a senior from approving a component in their own.
 - An admin can make another admin, but can't lower one. Accounts can't be deleted.

@@ -12,6 +12,10 @@ It listens on 127.0.0.1:8080 (`HOST`, `PORT`) and keeps everything in data/ (`DA
 disk. Manifests and the catalog are also in memory, at about 200 bytes for each file that they list,
 or over 1 KB if it has the longest path.
 
+Control who can reach it. Anyone who can may join, and quotas are for each account. One account may
+take over 1 GB of memory and 50 GiB of disk, and nobody can remove it or its apps. So a stranger with
+enough accounts could fill the server, and stop all new submissions.
+
 With the server running, this submits an app, approves one of its folders, fetches what's left, and
 then bans that folder's component. It needs bash, curl and jq.
 
@@ -76,6 +80,13 @@ app that has it, even inside an approved component, and so is a file that an app
 shares. To ban less, catalog just the offending files as a component and ban that. If the larger one
 is already banned, set it back to `pending`. Banning a component whose files are all empty gets 409
 with the error `nothing_to_ban`, and changes nothing.
+
+A ban goes by contents alone. So one byte added to each of a copy's files keeps its app off the list.
+All of those files then need review, and the report gives no hint of the component.
+
+Setting a component back to `pending` withdraws only its own approval. If `vendor/` and `vendor/sdk/`
+are both approved, and the second is set back, the first still clears the SDK in a whole copy of
+`vendor/`. Only a ban overrides another entry.
 
 An app or a component has up to 20,000 files, with paths of up to 1,024 bytes and 32 parts, listed
 in up to 64 MiB of JSON. A file may be 2 GiB. A developer may store 50 GiB in 500,000 files, and list

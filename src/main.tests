@@ -514,6 +514,28 @@ test "a stock license is banned with its component, unless just the offending fi
   })
 }
 
+test "a copy with every file changed isn't on a ban's list, and all of it needs review" {
+  with_server(() => {
+    sam = hire("sam", :senior)
+    id = add_component(sam, "a=1 b=2", "approved")
+    app = submit_app(sign_up("ann"), "sdk/a=1; sdk/b=2;")
+    expect apps_in(set_verdict(sam, id, "banned")) == []
+    expect remaining(sam, app) == "sdk/a=1; sdk/b=2;" and findings(sam, app) == []
+  })
+}
+
+test "withdrawing an approval leaves another entry's, which only a ban overrides" {
+  with_server(() => {
+    sam = hire("sam", :senior)
+    _ = add_component(sam, "index=0 sdk/a=1", "approved")
+    sdk = add_component(sam, "a=1", "approved")
+    app = submit_app(sign_up("ann"), "vendor/index=0 vendor/sdk/a=1 alone/a=1")
+    expect set_verdict(sam, sdk, "pending").status() == 200
+    expect counts(sam, app) == (2, 0, 1) and remaining(sam, app) == "alone/a=1"
+    expect set_verdict(sam, sdk, "banned").status() == 200 and counts(sam, app) == (1, 2, 0)
+  })
+}
+
 test "a component whose files are all empty can't be banned, and trying changes nothing" {
   (listing, verdict) = (each("__init__.py=", "a= lib/b="), each("approved", "pending"))
   with_server(() => {
