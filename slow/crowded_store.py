@@ -1,57 +1,51 @@
 #!/usr/bin/env python3
-"""Has one developer fill the store with small submissions, and then bans a component.
+"""Has many developers fill the store with small submissions, and reads a ban's whole list.
 Run it in an empty folder, with the built server's path in PROGRAM and a free port in PORT."""
-import json
+import multiprocessing
 import os
 import sys
-from concurrent.futures import ThreadPoolExecutor
 
 sys.path.insert(0, os.path.join(os.path.dirname(__file__), "..", "test"))
-from client import call, catalog, connect, listing, sign_in, start, submit
+from client import MAX_SUBMISSIONS, call, catalog, join, pages_from, sign_in, start
+from client import start_drafts, submit, submit_many
 
-CALLERS = 16
-
-
-def post_all(token, requests):
-    """Sends each path and body, over connections that stay open, and returns the replies' ids."""
-
-    def post_share(caller):
-        headers = {"Authorization": f"Bearer {token}", "Content-Type": "application/json"}
-        connection, ids = connect(), []
-        for path, body in requests[caller::CALLERS]:
-            connection.request("POST", path, body, headers)
-            ids.append(json.load(connection.getresponse())["id"])
-        connection.close()
-        return ids
-
-    with ThreadPoolExecutor(CALLERS) as pool:
-        return sum(pool.map(post_share, range(CALLERS)), [])
+PAGE = 10_000
 
 
-def start_drafts(developer, count, label):
-    manifest = json.dumps({"app": label, "version": label, "files": listing({"a": b"spy"})})
-    return post_all(developer, [("/submissions", manifest)] * count)
+def submit_as(name):
+    # This label makes the longest reply, since JSON escapes it.
+    return submit_many(join(name), MAX_SUBMISSIONS, "\x01" * 200, b"track")
 
 
-def check_ban(senior, component, apps):
-    ban = call(senior, "PUT", f"/components/{component}/verdict", {"verdict": "banned"})
-    assert [it["submission"]["id"] for it in ban["apps"]] == sorted(apps)
-    assert call(senior, "GET", f"/components/{component}/apps")["apps"] == ban["apps"]
+def draft_as(name):
+    # This one takes the most memory.
+    start_drafts(join(name), MAX_SUBMISSIONS, "😀" * 200, b"spy")
+
+
+def for_developers(count, work):
+    """Uses several processes, since one Python is much slower than the server."""
+    with multiprocessing.get_context("fork").Pool(4) as pool:
+        return pool.map(work, [f"{work.__name__}{number}" for number in range(count)], 1)
+
+
+def check_ban(senior, contents, apps):
+    component, ban = catalog(senior, {"sdk.js": contents}, "banned")
+    assert ban.pop("component")["verdict"] == "banned"
+    assert call(senior, "GET", f"/components/{component}/apps") == ban
+    pages = []
+    for page in pages_from(senior, component, ban):
+        assert page["total"] == len(apps)
+        pages.append([it["submission"]["id"] for it in page["apps"]])
+    assert pages == [apps[at : at + PAGE] for at in range(0, len(apps), PAGE)]
 
 
 server = start()
 try:
     admin, ann = sign_in()
-    spy, _ = catalog(admin, {"spy.js": b"spy"}, "pending")
+    check_ban(admin, b"track", sorted(sum(for_developers(35, submit_as), [])))
+
     app = submit(ann, {"logo.png": b"spy"})
-
-    # This label takes the most memory.
-    start_drafts(ann, 160_000, "😀" * 200)
-    check_ban(admin, spy, [app])
-
-    # This one makes the longest reply, since JSON escapes it.
-    drafts = start_drafts(ann, 100_000, "\x01" * 200)
-    post_all(ann, [(f"/submissions/{draft}/submit", None) for draft in drafts])
-    check_ban(admin, spy, [app] + drafts)
+    for_developers(16, draft_as)
+    check_ban(admin, b"spy", [app])
 finally:
     server.kill()

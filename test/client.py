@@ -6,8 +6,11 @@ import os
 import subprocess
 import time
 import urllib.parse
+from concurrent.futures import ThreadPoolExecutor
 
 MAX_FILES = 20_000
+MAX_SUBMISSIONS = 10_000
+CALLERS = 16
 
 
 def start():
@@ -21,13 +24,14 @@ def connect():
     return http.client.HTTPConnection("127.0.0.1", int(os.environ["PORT"]), timeout=120)
 
 
-def call(token, method, path, body=None, status=200):
+def call(token, method, path, body=None, status=200, query=None):
     headers = {"Authorization": f"Bearer {token}"} if token else {}
     if isinstance(body, dict):
         body, headers["Content-Type"] = json.dumps(body), "application/json"
     began = time.monotonic()
     connection = connect()
-    connection.request(method, urllib.parse.quote(path), body, headers)
+    url = urllib.parse.quote(path) + (f"?{urllib.parse.urlencode(query)}" if query else "")
+    connection.request(method, url, body, headers)
     reply = connection.getresponse()
     content = reply.read()
     connection.close()
@@ -50,6 +54,42 @@ def submit(developer, files):
     return app
 
 
+def post_all(token, requests):
+    """Sends each path and body, over connections that stay open, and returns the replies' ids."""
+
+    def post_share(caller):
+        headers = {"Authorization": f"Bearer {token}", "Content-Type": "application/json"}
+        connection, ids = connect(), []
+        for path, body in requests[caller::CALLERS]:
+            connection.request("POST", path, body, headers)
+            ids.append(json.load(connection.getresponse())["id"])
+        connection.close()
+        return ids
+
+    with ThreadPoolExecutor(CALLERS) as pool:
+        return sum(pool.map(post_share, range(CALLERS)), [])
+
+
+def start_drafts(developer, count, label, contents):
+    """Starts drafts of one file, which is named `a`, and returns their ids."""
+    manifest = json.dumps({"app": label, "version": label, "files": listing({"a": contents})})
+    return post_all(developer, [("/submissions", manifest)] * count)
+
+
+def submit_many(developer, count, label, contents):
+    drafts = start_drafts(developer, count, label, contents)
+    call(developer, "PUT", f"/submissions/{drafts[0]}/files/a", contents, 204)
+    return post_all(developer, [(f"/submissions/{draft}/submit", None) for draft in drafts])
+
+
+def pages_from(reviewer, component, page):
+    """Yields this page of a component's apps, and then each that follows it."""
+    yield page
+    while page["next"] is not None:
+        page = call(reviewer, "GET", f"/components/{component}/apps", query={"from": page["next"]})
+        yield page
+
+
 def catalog(senior, files, verdict):
     component = {"name": "sdk", "version": "1", "files": listing(files)}
     added = call(senior, "POST", "/components", component, 201)["id"]
@@ -70,8 +110,12 @@ def remaining(reviewer, app):
     return files
 
 
+def join(name):
+    """Returns a new developer's token."""
+    return call(None, "POST", "/join", {"name": name, "password": f"{name}'s password"})["token"]
+
+
 def sign_in():
     """Returns the tokens of the admin and of a new developer."""
     admin = call(None, "POST", "/login", {"name": "admin", "password": "a long password"})
-    developer = call(None, "POST", "/join", {"name": "ann", "password": "ann's password"})
-    return admin["token"], developer["token"]
+    return admin["token"], join("ann")
