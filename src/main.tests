@@ -361,6 +361,119 @@ test "a ban lists every submitted app that has any of the component, however it'
   })
 }
 
+fn ids_in(reply: Reply) -> List<Text> { apps_in(reply).map(((id, _)) => id) }
+
+fn is_last(page: Reply) -> Bool { page.json_at("next") == "null" }
+
+test "a ban's list comes whole by default, or in pages of the size that's asked for" {
+  with_server(() => {
+    (ann, sam) = (sign_up("ann"), hire("sam", :senior))
+    id = post_component(sam, "spy=1").text_at("id")
+    apps = List.filled_by(3, _ => submit_app(ann, "a=1"))
+    _ = upload_app(ann, "a=1")
+    _ = submit_app(ann, "a=2")
+    ban = set_verdict(sam, id, "banned")
+    expect ids_in(ban) == apps and ban.int_at("total") == 3 and is_last(ban)
+
+    list = "/components/{id}/apps"
+    first = sam.get("{list}?limit=2")
+    expect ids_in(first) == apps[..2] and first.int_at("total") == 3
+    second = sam.get("{list}?limit=2&from={first.text_at("next")}")
+    expect ids_in(second) == apps[2..] and second.int_at("total") == 3 and is_last(second)
+    for query in ["", "?limit=3", "?limit=10000"] {
+      whole = sam.get("{list}{query}")
+      expect ids_in(whole) == apps and is_last(whole)
+    }
+
+    for limit in ["0", "10001", "-1", "1.5", "all"] {
+      expect sam.get("{list}?limit={limit}").status() == 400
+    }
+
+    for verdict in ["approved", "pending"] {
+      reply = set_verdict(sam, id, verdict)
+      expect reply.body == `{"component":` + reply.json_at("component") + "}"
+    }
+  })
+}
+
+test "an older draft that's submitted between pages is counted, and makes no app repeat" {
+  with_server(() => {
+    (ann, sam) = (sign_up("ann"), hire("sam", :senior))
+    (id, draft) = (add_component(sam, "spy=1", "banned"), upload_app(ann, "a=1"))
+    apps = List.filled_by(3, _ => submit_app(ann, "a=1"))
+    _ = submit_app(ann, "a=2")
+    first = sam.get("/components/{id}/apps?limit=2")
+    expect ann.post("/submissions/{draft}/submit", "").status() == 200
+    second = sam.get("/components/{id}/apps?limit=2&from={first.text_at("next")}")
+    expect ids_in(second) == apps[2..] and second.int_at("total") == 4 and is_last(second)
+  })
+}
+
+test "a `from` that no page gave gets the first page, as on the other lists" {
+  with_server(() => {
+    (ann, sam) = (sign_up("ann"), hire("sam", :senior))
+    id = add_component(sam, "spy=1", "banned")
+    for _ in 0..3 { _ = submit_app(ann, "a=1") }
+    for list in ["/reviews?limit=2", "/components/{id}/apps?limit=2"] {
+      first = sam.get(list)
+      for from in ["", "zzz", "%F0%9F%98%80", first.text_at("next") + "!"] {
+        expect sam.get("{list}&from={from}").body == first.body
+      }
+    }
+  })
+}
+
+type Turn = Int where 0 <= it <= 3
+type SmallLimit = Int where 1 <= it <= 3
+
+// A draft, which is submitted or discarded once `turn` pages have been read.
+data Planned { has_component: Bool, is_discarded: Bool, turn: Turn }
+
+test "the pages have each app once, whatever is submitted or discarded between them" (
+  plans: [Planned; 6],
+  limit: SmallLimit,
+) {
+  set_time_limit(120s)
+  with_server(() => {
+    (ann, admin) = (sign_up("ann"), log_in("admin"))
+    list = "/components/{post_component(admin, "spy=1").text_at("id")}/apps?limit={limit}"
+    var matching = List<Text>(), drafts = List<Text>()
+    for plan in plans {
+      drafts.push(upload_app(ann, if plan.has_component { "a=1" } else { "a=2" }))
+      matching.push(submit_app(ann, "a=1"))
+    }
+
+    var at_first = List<Text>(), seen = List<Text>(), from = "", turn = 0
+    loop {
+      for at, plan in plans {
+        if plan.turn != turn { continue }
+        if plan.is_discarded {
+          expect ann.delete("/submissions/{drafts[at]}").status() == 204
+        } else {
+          expect ann.post("/submissions/{drafts[at]}/submit", "").status() == 200
+          if plan.has_component { matching.push(drafts[at]) }
+        }
+      }
+
+      if turn == 0 { at_first = matching }
+      page = admin.get("{list}&from={from}")
+      ids = ids_in(page)
+      expect ids.size <= limit and page.int_at("total") == matching.size
+      for id in ids {
+        expect matching.has(id) and not seen.has(id)
+        seen.push(id)
+      }
+
+      if is_last(page) { break }
+      expect ids.size == limit
+      from = page.text_at("next")
+      turn += 1
+    }
+
+    expect at_first.all(id => seen.has(id)) and seen.is_sorted()
+  })
+}
+
 test "an app that's submitted during a ban is caught either way" {
   with_server(() => {
     (ann, sam) = (sign_up("ann"), hire("sam", :senior))
