@@ -4,10 +4,8 @@
 - Do reviewers unpack apps on Windows? The rules on paths below assume that they may, and so refuse a
   few names that are fine elsewhere, such as `aux.js` and `Foo::Bar.3`. They still accept
   `< > " | ? *`, which Windows can't store. If reviewers do use it, those should be refused too.
-- Should a developer's submissions be capped? Only the 1,000,000 listed files limit them. By 350,000
-  one-file apps with long names, one account makes the list too large to send for any component that
-  has that file: a ban is saved but gets 500, and the list gets 507. With 900,000 drafts, each discard
-  holds up all other writes for 0.4 s. A cap would limit both, and pages would mend the list.
+- Should a developer's submissions be capped? Only the 1,000,000 listed files limit them. With 900,000
+  drafts, each discard holds up all other writes for 0.4 s.
 
 ## Rules that must always hold
 1. A file is cleared only as part of an approved component whose files all match exactly, with
@@ -17,6 +15,9 @@
    wherever it's put. An empty file, which has zero bytes, is never banned.
 3. Each submitted file is counted once: as cleared, as banned or as needing review.
 4. Banning a component lists exactly the submitted apps that have one of its files that isn't empty.
+   Following `next` from the first page to the last gives every app that had the component when the
+   first page was read, exactly once, whatever is submitted or discarded meanwhile. No page has any
+   app without it, or repeats one.
 5. What reviewers see is what was submitted: each file has the bytes that its manifest names, and a
    submitted app never changes or disappears.
 6. Only senior reviewers change the catalog, and a verdict stays with the files that it was given for.

@@ -63,15 +63,20 @@ all that those below it can.
 | | `GET /reviews/:id/files/PATH` | Downloads any one file |
 | | `GET /reviews/:id/components/:component_id?folder=sdk/` | Which files there are identical, changed, missing or extra |
 | | `GET /components`, `GET /components/:id` | The catalog |
-| | `GET /components/:id/apps` | Every submitted app that has one of its files that isn't empty. `matching_files` says how many |
+| | `GET /components/:id/apps` | The submitted `apps` that have one of its files that isn't empty, with `total` and `next`. `matching_files` says how many each has |
 | Senior | `POST /components` | Catalogs `name`, `version` and `files`, with paths from the component's own folder |
 | | `POST /reviews/:id/components` | The same, from a `folder` of a submitted app |
-| | `PUT /components/:id/verdict` | Sets `verdict` to `approved`, `banned` or `pending`, with an optional `reason`. A ban returns the `apps` |
+| | `PUT /components/:id/verdict` | Sets `verdict` to `approved`, `banned` or `pending`, with an optional `reason`. A ban returns the first 10,000 `apps`, with `total` and `next` |
 | Admin | `PUT /members/:id/role` | Sets a member's `role` |
 
-The three paged lists take `limit`, and `from`, which is the previous page's `next`. In a report, a
-component is `whole`, `partial` if it only lacks files, or `altered` if a file is changed or extra.
-Reports use the catalog as it is now, so a new verdict applies to earlier apps too.
+The four paged lists take `limit`, and `from`, which is the previous page's `next`. That's null on
+the last page. A component's list takes a `limit` of 1 to 10,000, which is also its default, and a
+ban's `next` works on it. Its apps are in the order that their drafts were started, and `total` is how
+many match now. So an older draft that's submitted between pages may be counted, but not be listed
+until you start again.
+
+In a report, a component is `whole`, `partial` if it only lacks files, or `altered` if a file is
+changed or extra. Reports use the catalog as it is now, so a new verdict applies to earlier apps too.
 
 A ban covers the contents of each of the component's files, in any app and under any name. Only
 empty files, of zero bytes, are spared: they're cleared inside an exact copy of an approved
@@ -92,7 +97,7 @@ An app or a component has up to 20,000 files, with paths of up to 1,024 bytes an
 in up to 64 MiB of JSON. A file may be 2 GiB. A developer may store 50 GiB in 500,000 files, and list
 1,000,000 in all manifests.
 
-A report or a ban's list gets 60 s and 1 GiB, and has no pages. A report's time grows with the
+A report or a page of a ban's list gets 60 s and 1 GiB. A report's time grows with the
 matches between the app's files and the catalog's. A license that's in 20,000 folders and in 2,000
 components takes about 1 s, or 15 s with the longest paths.
 
@@ -115,8 +120,9 @@ has the exact rules.
 - Every whole copy of a component is reported, and any other copy that's reported has an unchanged
   file that isn't empty. Each is rightly called whole, partial or altered, and has the right counts
   of identical, changed, missing and extra files. A comparison lists just those files.
-- The search behind a ban's list finds exactly the submitted apps that have one of its files that
-  isn't empty, once each, and counts just those files.
+- Between its `from` and its `next`, a page of a ban's list has exactly the submitted apps that have
+  one of the component's files that isn't empty, once each, and counts just those files. It's never
+  longer than its `limit`, and only the last page is shorter.
 - A folder is an exact copy of the set of files that's taken from it for the catalog.
 
 These proofs stop at the functions that work out the answers. The routes that call them and write
@@ -166,4 +172,4 @@ These scripts run the built server:
 - test/largest.py: the largest manifest.
 - test/equal_files.py: many files with the same contents, in both an app and the catalog.
 - slow/busy_store.py: the largest file, a full quota of listed files and 2,000 components.
-- slow/crowded_store.py: a ban among 260,000 small submissions.
+- slow/crowded_store.py: a ban that lists 350,000 apps, and another among 510,000 small submissions.

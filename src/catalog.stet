@@ -1,5 +1,6 @@
 // The routes by which senior reviewers catalog components and give them verdicts.
 import error
+import format { Flat }
 import json { Json }
 import server/http { Created, Reply, Request, Response }
 import server/saved_state { Tx }
@@ -99,8 +100,8 @@ fn add(edit state: State, edit tx: Tx, component: Component) -> Response {
 
 data NewVerdict is Json { verdict: Verdict, reason: Reason = "" }
 
-// Only a ban's reply has `apps`.
-data Ruled is Json { component: Entry, apps: List<AppWithComponent>? }
+data Ruled is Json { component: Entry }
+data Banned is Json { component: Entry, first_page: Flat<Apps> }
 
 fn set_verdict(senior: Senior, request: Request, id: Str, new: NewVerdict) -> Response {
   saved = database.write(request, senior.caller, (state, tx) => {
@@ -114,7 +115,7 @@ fn set_verdict(senior: Senior, request: Request, id: Str, new: NewVerdict) -> Re
     ruling = Ruling { by: tx.user_id, at: tx.now, reason: new.reason }
     ruled = Component { ..component, verdict: new.verdict, ruling }
     state.components.put(id, ruled)
-    http.json_of(200, Ruled { component: entry_of(id, ruled), apps: none })
+    http.json_of(200, Ruled { component: entry_of(id, ruled) })
   })
 
   if saved.status != 200 or new.verdict is not :banned { return saved }
@@ -125,26 +126,33 @@ fn set_verdict(senior: Senior, request: Request, id: Str, new: NewVerdict) -> Re
   reply = json.decode<Ruled>(body) catch _ { panic("the change replies with a Ruled") }
   database.read(request, state => {
     component = state.components.get(id) else panic("a component is never removed")
-    http.json_of(200, Ruled { ..reply, apps: apps_with(state, component) })
+    first_page = Flat(apps_with(state, component, WantedApps {}))
+    http.json_of(200, Banned { component: reply.component, first_page })
   })
 }
+
+data WantedApps is http.Query { from: Text = "", limit: usage.PageSize = usage.max_page_size }
 
 data AppWithComponent is Json { submission: Summary, matching_files: Size }
-data Apps is Json { apps: List<AppWithComponent> }
+data Apps { apps: List<AppWithComponent>, total: Size, next: Text? }
+Apps is Json { writes_null = true }
 
-fn list_apps(_: Reviewer, request: Request, id: Str) -> Response {
+fn list_apps(_: Reviewer, request: Request, id: Str, wanted: WantedApps) -> Response {
   database.read(request, state => {
     component = error.found(state.components.get(id))
-    http.json_of(200, Apps { apps: apps_with(state, component) })
+    http.json_of(200, apps_with(state, component, wanted))
   })
 }
 
-fn apps_with(state: State, component: Component) -> List<AppWithComponent> {
-  usage.apps_containing(state, component.files).map(found => {
+fn apps_with(state: State, component: Component, wanted: WantedApps) -> Apps {
+  page = usage.apps_containing(state, component.files, wanted.from, wanted.limit)
+  apps = page.apps.map(found => {
     app = state.submissions.get(found.submission_id) else panic("it was found in this state")
     AppWithComponent {
       submission: summary_of(found.submission_id, app),
       matching_files: found.matching_files,
     }
   })
+
+  Apps { apps, total: page.total, next: page.next }
 }

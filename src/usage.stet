@@ -6,6 +6,12 @@ import ./state { State, Submission }
 // aren't empty.
 pub data Usage { submission_id: Text, matching_files: Size }
 
+pub const max_page_size = 10_000
+pub type PageSize = Int where 1 <= it <= max_page_size
+
+// `total` counts the apps on all pages. `next` is the id of this page's last, if more follow it.
+pub data UsagePage { apps: List<Usage>, total: Size, next: Text? }
+
 spec fn is_match(component: FileSet, digest: Str) -> Bool {
   digest != empty_digest and has_contents(component, digest)
 }
@@ -14,52 +20,84 @@ spec fn contains(app: Submission, component: FileSet) -> Bool {
   app.submitted_at is not none and any _, digest in app.files { is_match(component, digest) }
 }
 
-// Returns each submitted app that has one of the component's files that isn't empty, under any
-// name. A ban of the component affects exactly these.
-pub fn apps_containing(state: State, component: FileSet) -> List<Usage> {
+spec fn is_affected(state: State, component: FileSet, id: Str) -> Bool {
+  state.submissions.row(id) is some(app) and contains(app, component)
+}
+
+// A cursor is a submitted app's id, so it lasts for good. Any other text gets the first page, as it
+// does on the store's own lists, since skipping apps would be worse than repeating them.
+spec fn is_past(state: State, cursor: Str, id: Str) -> Bool {
+  if state.submissions.row(cursor) is some(app) and app.submitted_at is not none { id > cursor }
+}
+
+// Returns a page of the submitted apps that have one of the component's files that isn't empty,
+// under any name. A ban of the component affects exactly these. Anyone can add apps, so this keeps
+// nothing for those that aren't on the page.
+pub fn apps_containing(state: State, component: FileSet, from: Str, limit: PageSize) -> UsagePage {
   claim every id: Text {
-    result.any(usage => usage.submission_id == id)
-      == (state.submissions.row(id) is some(app) and contains(app, component))
+    result.apps.any(usage => usage.submission_id == id)
+      == (is_affected(state, component, id)
+        and is_past(state, from, id)
+        and (result.next is not some(last) or id <= last))
   }
 
-  claim every usage in result {
+  claim every usage in result.apps {
     state.submissions.row(usage.submission_id) is some(app)
       and usage.matching_files == app.files.count((_, digest) => is_match(component, digest))
   }
 
-  claim result.all_distinct(usage => usage.submission_id)
+  claim result.apps.all_distinct(usage => usage.submission_id)
+  claim result.apps.size <= limit
+  claim if result.next is some(last) {
+    result.apps.size == limit and result.apps[limit - 1].submission_id == last
+  }
 
   digests = digests_to_match(component)
-  var found = List<Usage>()
+  is_first_page = state.submissions.get(from)?.submitted_at is none
+  var found = List<Usage>(), total: Size = 0, has_more = false
   for row in state.submissions.all() {
     invariant every id, left in _rest.rows_left() {
       state.submissions.row(id) is some(stored) and identical(stored, left)
     }
 
     invariant every usage in found {
-      state.submissions.row(usage.submission_id) is some(listed) and contains(listed, component)
+      is_affected(state, component, usage.submission_id)
+        and is_past(state, from, usage.submission_id)
     }
 
+    invariant found.size <= limit and if has_more { found.size == limit }
     invariant every id: Text {
-      if state.submissions.row(id) is some(done)
-          and contains(done, component)
+      if is_affected(state, component, id)
+          and is_past(state, from, id)
           and not _rest.rows_left().has(id) {
         found.any(usage => usage.submission_id == id)
+          or (has_more and id > found[limit - 1].submission_id)
       }
     }
 
     invariant found.all_distinct(usage => usage.submission_id)
-    invariant every usage in found { not _rest.rows_left().has(usage.submission_id) }
+    invariant every usage in found { usage.submission_id <= found[found.size - 1].submission_id }
+    invariant every usage in found {
+      every id, _ in _rest.rows_left() { usage.submission_id < id }
+    }
 
     app = row.value()
     if app.submitted_at is none { continue }
     matching_files = count_matching(app.files, digests)
-    if matching_files > 0 {
-      found.push(Usage { submission_id: row.key(), matching_files })
+    if matching_files == 0 { continue }
+
+    total += 1
+    submission_id = row.key()
+    if not is_first_page and submission_id <= from { continue }
+    if found.size < limit {
+      found.push(Usage { submission_id, matching_files })
+    } else {
+      has_more = true
     }
   }
 
-  found
+  next: Text? = if has_more { found[limit - 1].submission_id } else { none }
+  UsagePage { apps: found, total, next }
 }
 
 fn digests_to_match(component: FileSet) -> Set<Str> {

@@ -21,6 +21,18 @@ test "the search takes no memory for the submissions that it doesn't list" {
 
   component = files_of("spy.js=spy py.typed=")
   limits = tasks.Limits { memory: 512 << 10 }
-  expect tasks.isolated(limits, () => apps_containing(state, component))
+  expect tasks.isolated(limits, () => apps_containing(state, component, "", max_page_size)).apps
     == [Usage { submission_id: "listed", matching_files: 1 }]
+}
+
+test "a page takes no memory for the apps on other pages" {
+  app = app_of("a=spy", Moment.epoch())
+  var state = State {}
+  for number in 10_000..30_000 { state.submissions.put("{number}", app) }
+
+  (from, first) = each(("", 10_000), ("19999", 20_000), ("29998", 29_999))
+  limits = tasks.Limits { memory: 512 << 10 }
+  page = tasks.isolated(limits, () => apps_containing(state, files_of("spy.js=spy"), from, 1))
+  expect page.apps == [Usage { submission_id: "{first}", matching_files: 1 }]
+  expect page.total == 20_000
 }
