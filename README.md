@@ -122,7 +122,9 @@ has the exact rules.
   of identical, changed, missing and extra files. A comparison lists just those files.
 - Between its `from` and its `next`, a page of a ban's list has exactly the submitted apps that have
   one of the component's files that isn't empty, once each, and counts just those files. It's never
-  longer than its `limit`, and only the last page is shorter.
+  longer than its `limit`, and has a `next` only if it's full and more follow. Its `total` is right.
+- Following `next` to the last page gives every app that had the component at the first, and none
+  twice, however drafts are added, submitted or discarded between pages.
 - A folder is an exact copy of the set of files that's taken from it for the catalog.
 
 These proofs stop at the functions that work out the answers. The routes that call them and write

@@ -52,9 +52,17 @@ pub fn apps_containing(state: State, component: FileSet, from: Str, limit: PageS
     result.apps.size == limit and result.apps[limit - 1].submission_id == last
   }
 
+  claim if result.next is some(last) {
+    any id: Text { is_affected(state, component, id) and id > last }
+  }
+
+  claim result.total
+    == state.submissions.contents().filter((_, app) => contains(app, component)).size()
+
   digests = digests_to_match(component)
   is_first_page = state.submissions.get(from)?.submitted_at is none
   var found = List<Usage>(), total: Size = 0, has_more = false
+  spec var counted = SpecMap<Text, Submission>()
   for row in state.submissions.all() {
     invariant every id, left in _rest.rows_left() {
       state.submissions.row(id) is some(stored) and identical(stored, left)
@@ -81,6 +89,17 @@ pub fn apps_containing(state: State, component: FileSet, from: Str, limit: PageS
       every id, _ in _rest.rows_left() { usage.submission_id < id }
     }
 
+    invariant if has_more {
+      any id: Text {
+        is_affected(state, component, id) and id > found[limit - 1].submission_id
+      }
+    }
+
+    invariant total == counted.size()
+    invariant every id: Text {
+      counted.has(id) == (is_affected(state, component, id) and not _rest.rows_left().has(id))
+    }
+
     app = row.value()
     if app.submitted_at is none { continue }
     matching_files = count_matching(app.files, digests)
@@ -88,6 +107,7 @@ pub fn apps_containing(state: State, component: FileSet, from: Str, limit: PageS
 
     total += 1
     submission_id = row.key()
+    spec counted = counted.with_entry(submission_id, app)
     if not is_first_page and submission_id <= from { continue }
     if found.size < limit {
       found.push(Usage { submission_id, matching_files })
@@ -98,6 +118,47 @@ pub fn apps_containing(state: State, component: FileSet, from: Str, limit: PageS
 
   next: Text? = if has_more { found[limit - 1].submission_id } else { none }
   UsagePage { apps: found, total, next }
+}
+
+// What `State.rules` ensures of any later state. Drafts may come, go or be submitted.
+spec fn keeps_submitted_apps(earlier: State, later: State) -> Bool {
+  every id: Text {
+    if earlier.submissions.row(id) is some(app) and app.submitted_at is not none {
+      identical(later.submissions.row(id), some(app))
+    }
+  }
+}
+
+// Follows `next` as a client does, reading each page in the next of `states`, and returns the ids,
+// or none if the states run out first. It's only here to be proved.
+pub fn follow_pages(states: [State], component: FileSet, limit: PageSize) -> List<Text>? {
+  proved require every state in states { state.submissions.row("") is none }  // No id is empty.
+  proved require every at in 1..states.size { keeps_submitted_apps(states[at - 1], states[at]) }
+
+  claim if result is some(ids) {
+    ids.all_distinct(id => id) and every id: Text {
+      if is_affected(states[0], component, id) { ids.has(id) }
+    }
+  }
+
+  var ids = List<Text>(), from = ""
+  for at, state in states {
+    invariant ids.all_distinct(id => id)
+    invariant if at == 0 { from == "" and ids.is_empty() }
+    invariant if at > 0 { is_affected(states[at - 1], component, from) }
+    invariant every id in ids { id <= from }
+    invariant every id: Text {
+      if at > 0 and is_affected(states[0], component, id) {
+        is_affected(states[at - 1], component, id) and (ids.has(id) or id > from)
+      }
+    }
+
+    page = apps_containing(state, component, from, limit)
+    ids += page.apps.map(usage => usage.submission_id)
+    from = page.next else return ids
+  }
+
+  none
 }
 
 fn digests_to_match(component: FileSet) -> Set<Str> {
