@@ -3,11 +3,15 @@ import json
 import tasks
 import server/access_test { Customer }
 import server/request_search
-import server/scenarios { Reply, TestClient, anonymous, as_user, power_loss, start, wait }
+import server/rules
+import server/scenarios {
+  Reply, TestClient, anonymous, as_user, main_host, power_loss, send_sigterm, start, wait,
+}
 import server/two_worlds
 import ./locating { Tally }
 import ./reports { Report }
 import ./samples { contents_of, digest_of, files_of }
+import ./state { Submission }
 
 with scenarios
 
@@ -165,6 +169,64 @@ test "when a draft is submitted and discarded at once, just one of those happens
     } else {
       expect statuses == [404, 204]
     }
+  })
+}
+
+// Signs up a developer who has this many drafts from an earlier release, with the ids "0", "1" and
+// so on. They're put straight in the store, since today's routes may refuse them.
+fn sign_up_with_drafts(name: Str, count: Int, listing: Str) -> TestClient {
+  joined = anonymous().post("/join", credentials(name), :form)
+  (developer, files) = (joined.text_at("id"), Frozen.of(files_of(listing)))
+  draft = Submission { developer, app: "maps", version: "1", files }
+  send_sigterm()
+  main_host().run_function(() => {
+    with saved_state.Store = database.open() {
+      database.change(rules.no_caller(), (state, tx) => {
+        saved_state.act_as(edit tx, developer)
+        for number in 0..count { state.submissions.insert("{number}", draft) }
+      })
+    }
+  })
+
+  start([])
+  as_user(name).with_login(joined)
+}
+
+fn post_one_more(developer: TestClient) -> Reply {
+  post_manifest(developer, json.encode(files_of("b=2")))
+}
+
+fn is_over_cap(reply: Reply) -> Bool {
+  reply.status() == 409 and reply.text_at("error") == "too_many_submissions"
+}
+
+test "a developer may hold 10,000 submissions, and only a discard frees a place" {
+  set_time_limit(120s)
+  with_server(() => {
+    (ann, bo) = (sign_up_with_drafts("ann", 9_999, "a=1"), sign_up("bo"))
+    _ = submit_app(ann, "a=1")
+    expect is_over_cap(post_one_more(ann)) and post_one_more(bo).status() == 201
+    expect ann.post("/submissions/0/submit", "").status() == 200
+    expect is_over_cap(post_one_more(ann))
+
+    expect ann.delete("/submissions/1").status() == 204
+    replies = simulate(only: [], () => tasks.map_index(2, _ => post_one_more(ann)))
+    expect replies.count(reply => reply.status() == 201) == 1 and replies.count(is_over_cap) == 1
+  })
+}
+
+test "a developer who was already over the cap keeps everything, and can do all but add to it" {
+  set_time_limit(120s)
+  with_server(() => {
+    ann = sign_up_with_drafts("ann", 10_002, "a=1")
+    expect upload(ann, "10001", "a", "1").status() == 204
+    expect ann.post("/submissions/10001/submit", "").status() == 200
+    for id in 0..3 {
+      expect is_over_cap(post_one_more(ann))
+      expect ann.delete("/submissions/{id}").status() == 204
+    }
+
+    expect post_one_more(ann).status() == 201
   })
 }
 
