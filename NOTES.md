@@ -4,8 +4,6 @@
 - Do reviewers unpack apps on Windows? The rules on paths below assume that they may, and so refuse a
   few names that are fine elsewhere, such as `aux.js` and `Foo::Bar.3`. They still accept
   `< > " | ? *`, which Windows can't store. If reviewers do use it, those should be refused too.
-- Should a developer's submissions be capped? Only the 1,000,000 listed files limit them. With 900,000
-  drafts, each discard holds up all other writes for 0.4 s.
 
 ## Rules that must always hold
 1. A file is cleared only as part of an approved component whose files all match exactly, with
@@ -23,6 +21,8 @@
 6. Only senior reviewers change the catalog, and a verdict stays with the files that it was given for.
 7. A developer never sees or changes another developer's app, and their replies don't depend on other
    developers' apps or uploads, or on the catalog.
+8. A developer who holds 10,000 submissions, counting drafts and submitted apps together, can't add
+   one. Whether they're refused for that depends only on their own submissions.
 
 ## Other rules
 - A manifest is the app's name, its version, and each file's path and SHA-256. A platform's own

@@ -97,6 +97,10 @@ An app or a component has up to 20,000 files, with paths of up to 1,024 bytes an
 in up to 64 MiB of JSON. A file may be 2 GiB. A developer may store 50 GiB in 500,000 files, and list
 1,000,000 in all manifests.
 
+A developer may hold 10,000 submissions, counting drafts and submitted apps together. One more gets
+409 with the error `too_many_submissions`, and only discarding a draft frees a place. Someone who was
+over the cap before there was one keeps everything, and can still upload, submit and discard.
+
 A report or a page of a ban's list gets 60 s and 1 GiB. A report's time grows with the
 matches between the app's files and the catalog's. A license that's in 20,000 folders and in 2,000
 components takes about 1 s, or 15 s with the longest paths.
@@ -140,20 +144,21 @@ refused if it breaks one:
 
 It's also proved, of data that starts out empty, that every submitted app always has all of its
 uploads, and that no two components ever have the same files. Nothing checks the stored rows for
-those as the server runs.
+those as the server runs. And no route adds a submission that leaves its developer with over 10,000.
 
 **Proved of who sees what:**
 - Other developers' submissions and uploads, and the catalog, make no difference to what a developer
-  is shown of a submission, or to the checks that may refuse an upload, a submit or a discard.
+  is shown of a submission, or to the checks that may refuse an upload, a submit or a discard, or to
+  whether they're at the cap on submissions.
 - A developer's list has only their own submissions, and doesn't depend on others' uploads or the
   catalog. That others' submissions don't change its paging is only tested.
-- Those checks let a developer reach their own submission and submit a complete draft, and let a
-  reviewer reach any submitted app.
+- Those checks let a developer add a submission while under the cap, reach their own and submit a
+  complete draft, and let a reviewer reach any submitted app.
 - The routes in src/reviews.stet, and those that read the catalog, are only open to staff. That staff
   means reviewers and above is only tested.
 
 The first two cover the functions that src/privacy.stet lists, and trust each handler to pass them
-the real caller. They leave out the rest of a write, such as its quotas and new ids. A test covers
+the real caller. They leave out the rest of a write, such as other quotas and new ids. A test covers
 whole replies, by running the server with and without a secret and comparing what another developer
 is sent. Neither covers how long a reply takes, or a full disk, and anyone can learn that an account's
 name is taken.
@@ -173,5 +178,6 @@ races.
 These scripts run the built server:
 - test/largest.py: the largest manifest.
 - test/equal_files.py: many files with the same contents, in both an app and the catalog.
+- test/submission_cap.py: one developer's 10,000 submissions.
 - slow/busy_store.py: the largest file, a full quota of listed files and 2,000 components.
 - slow/crowded_store.py: a ban that lists 350,000 apps, and another among 510,000 small submissions.

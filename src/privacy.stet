@@ -11,6 +11,7 @@ import ./submissions { Summary }
 
 // Each of a developer's routes that reads the state. Add a case for each new one.
 pub type Call =
+  | create
   | list(Wanted)
   | show(id: Text)
   | upload(id: Text, path: Text)
@@ -19,6 +20,7 @@ pub type Call =
 
 // What the route reads, and makes its reply from.
 type Outcome =
+  | has_room(Bool)
   | page(Page<Summary>)
   | response(Response)
   | digest(Text)
@@ -27,6 +29,7 @@ type Outcome =
 
 fn read_for(state: State, developer: Str, call: Call) -> Outcome {
   match call {
+    :create => :has_room(submissions.has_room(state, developer))
     :list(wanted) => :page(submissions.own_page(state, developer, wanted))
     :show(id) => :response(submissions.progress(state, developer, id))
     :upload(id, path) => :digest(submissions.listed_digest(state, developer, id, path))

@@ -179,15 +179,6 @@ spec fn State.keeps_listed_uploads(self, before: State) -> Bool {
   }
 }
 
-// An earlier release had no cap, so this says nothing of a developer who hasn't added a submission.
-spec fn State.adds_within_cap(self, before: State) -> Bool {
-  every id: Text {
-    if @submissions.row(id) is some(added) and before.submissions.row(id) is none {
-      @submissions.rows_with(it => it.developer, added.developer).size() <= 10_000
-    }
-  }
-}
-
 // What `upload_of` relies on: a reviewer can download each file, and gets the bytes that the
 // manifest names.
 spec fn State.has_every_submitted_file(self) -> Bool {
@@ -277,6 +268,17 @@ pub State is saved_state.Stored {
       message: "Your submissions would list more than 1,000,000 files.",
     )
 
+    // An earlier release had no cap, so this is only about a developer who has just added one. It
+    // isn't guarded, so that a scene can save what that release did.
+    within_cap = submissions.all_new_values(
+      before.submissions,
+      row => row.developer,
+      id => submissions.count_by(it => it.developer, id) <= 10_000,
+    )
+    if not tx.skips_proof {
+      proved require within_cap
+    }
+
     by_senior = components.all_changes(before.components, (_, _, _) => tx.role >= Role.senior.rank)
     kept_by_senior = tx.keeps_rule("only a senior reviewer changes the catalog", by_senior)
     proved require kept_by_senior
@@ -290,7 +292,6 @@ pub State is saved_state.Stored {
 
     // The rules above look at the rows that changed. These say what then holds of all the rows.
     if not tx.skips_proof {
-      proved require after.adds_within_cap(before)
       proved require after.keeps_listed_uploads(before)
       proved require if before.has_every_submitted_file() { after.has_every_submitted_file() }
       proved require if before.has_true_digests() { after.has_true_digests() }

@@ -13,6 +13,7 @@ import ./pages { Page, Wanted }
 import ./state { database, State, Submission }
 
 const max_file_bytes = 2 << 30
+const max_submissions = 10_000  // for each developer, counting drafts and submitted apps together
 
 pub fn add_routes(edit router: http.Router<Text>) {
   router.read("GET /submissions", list)
@@ -52,11 +53,21 @@ fn create(caller: SignedIn<Text>, request: Request, manifest: Manifest) -> Respo
   request.compute(() => file_sets.check_usable(files))
   listed = Frozen.of(files)
   database.write(request, caller, (state, tx) => {
+    if not has_room(state, tx.user_id) {
+      fail error.conflict("You can hold at most 10,000 submissions.", code: "too_many_submissions")
+    }
+
     id = tx.new_id()
     submission = Submission { developer: tx.user_id, app, version, files: listed }
     state.submissions.insert(id, submission)
     Created(summary_of(id, submission)).respond()
   })
+}
+
+pub fn has_room(state: State, developer: Str) -> Bool {
+  claim result == (state.submissions.rows_with(it => it.developer, developer).size() < 10_000)
+
+  state.submissions.count_by(it => it.developer, developer) < max_submissions
 }
 
 fn list(caller: SignedIn<Text>, request: Request, wanted: Wanted) -> Page<Summary> {
