@@ -744,6 +744,12 @@ test "neither a manifest nor a component can list paths that wouldn't unpack as 
       ("C:/x=1", "path_reserved", "C:/x"),
       ("c:/*=1", "path_reserved", "c:/*"),
       (".../a=1", "path_reserved", ".../a"),
+      ("a<b.js=1", "path_reserved", "a<b.js"),
+      ("a>b=1", "path_reserved", "a>b"),
+      (`a"b=1`, "path_reserved", `a"b`),
+      ("x|y/z.js=1", "path_reserved", "x|y/z.js"),
+      ("what?.js=1", "path_reserved", "what?.js"),
+      ("*.js=1", "path_reserved", "*.js"),
       ("{long_name}=1", "path_reserved", long_name),
     ] {
       for reply in [
@@ -753,6 +759,18 @@ test "neither a manifest nor a component can list paths that wouldn't unpack as 
         expect reply.status() == 400 and reply.text_at("error") == code
         expect reply.text_at("field") == "files.{path}"
       }
+    }
+  })
+}
+
+test "a manifest and a component can list other punctuation, and a full-width question mark" {
+  with_server(() => {
+    sam = hire("sam", :senior)
+    for name in ["a？.js", "it's [1] #2 (a+b) 100%.js"] {
+      files = json.object().put(name, digest_of("a")).finish()
+      expect post_manifest(sam, files).status() == 201
+      component = `{"name":"sdk","version":"1","files":` + files + "}"
+      expect sam.post("/components", component).status() == 201
     }
   })
 }
