@@ -125,6 +125,26 @@ test "a drive, a stream, a device, a short name or a name of only dots is refuse
   expect check_usable(files_at(["main.js", path])) fails error.Error { status: 400, .. }
 }
 
+fn is_accepted(path: Text) -> Bool {
+  if not is_path(path) { return false }
+  check_usable(files_at([path])) catch _ { return false }
+  true
+}
+
+// This is Microsoft's list, from "Naming Files, Paths, and Namespaces".
+fn windows_forbids(char: Char) -> Bool { Int(char) < 32 or `<>:"/\|?*`.chars.has(char) }
+
+// That includes ≮, though its key has a <.
+test "a character is accepted in any name exactly when Windows stores it and it's safe to print" {
+  (before, after) = each(("", "b"), ("a", "b.js"), ("lib/a", ""), ("a", "b/c"), ("é/é", "é/é"))
+  for code in 0..0x1_0000 {
+    char = Char.of(u32(code)) else continue
+    if char == '/' { continue }
+    is_storable = not windows_forbids(char) and not char.is_unsafe_to_print()
+    expect (char, is_accepted("{before}{char}{after}")) == (char, is_storable)
+  }
+}
+
 test "a file or a folder is refused exactly when its name is over 255 bytes" {
   (letter, size) = (each("n", "N", "é", "각", "😀", "\u{200d}", ".", " "), each(254..=257))
   filling = letter.repeat((size - 1) / letter.size)
@@ -138,7 +158,7 @@ test "a file or a folder is refused exactly when its name is over 255 bytes" {
 }
 
 test "a row that was saved with such a path still loads" {
-  expect is_path(each("C:/x", "NUL", ".../a", "VENDOR~1/extra.js", "n".repeat(256)))
+  expect is_path(each("C:/x", "NUL", ".../a", "VENDOR~1/extra.js", "n".repeat(256), `<>"|?*`))
 }
 
 test "names that only resemble those are accepted" {
