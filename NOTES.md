@@ -1,10 +1,5 @@
 # Notes
 
-## Open questions
-- Do reviewers unpack apps on Windows? The rules on paths below assume that they may, and so refuse a
-  few names that are fine elsewhere, such as `aux.js` and `Foo::Bar.3`. They still accept
-  `< > " | ? *`, which Windows can't store. If reviewers do use it, those should be refused too.
-
 ## Rules that must always hold
 1. A file is cleared only as part of an approved component whose files all match exactly, with
    nothing extra inside its folder. That goes for empty files too. Every file of such a copy is
@@ -34,8 +29,9 @@
   stands alone between slashes or semicolons, as in `../a` or `..;a`.
 - A new path is also refused if Windows would take it for something else: if it has a colon, as `C:/x`
   does, or a part that's a device (`NUL`, `aux.js`), a short name (`VENDOR~1`), or only dots, spaces
-  and invisible characters. So is one with a part of over 255 bytes, which Linux can't store. Drafts,
-  apps and components that are already stored keep their paths.
+  and invisible characters. So is one with a part of over 255 bytes, which Linux can't store, or with
+  any of `< > " | ? *`, which Windows can't. Drafts, apps and components that are already stored keep
+  their paths, and a folder of a stored app can be catalogued whatever its paths are.
 - A folder is a partial or altered copy only if a file that isn't empty is unchanged there, at its
   own relative path. A copy with every such file changed isn't recognized, so it all needs review.
   A whole copy is reported even if all of its files are empty.

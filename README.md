@@ -108,8 +108,8 @@ components takes about 1 s, or 15 s with the longest paths.
 Reviewers unpack apps on their own disks. So paths that some disk would merge, such as `ß` and `ss`
 or `sdk./x` and `sdk/y`, get 400 with the error `path_clash`. One that Windows would take for
 something else, such as `C:/x` or `NUL`, gets `path_reserved`, and so does a file or folder name of
-over 255 bytes. A name with one of `< > " | ? *` is accepted, though Windows can't store it. NOTES.md
-has the exact rules.
+over 255 bytes, or with any of `< > " | ? *`. Such paths that are already stored still upload and
+download, so an older app may have files that Windows can't save. NOTES.md has the exact rules.
 
 ## How far it's checked
 

@@ -79,7 +79,7 @@ pub fn check_usable(files: FileSet) {
   keyed = in_disk_order(files)
   for (key, path) in keyed {
     if key.split('\n').any(part => is_reserved(part))
-        or path.split('/').any(name => name.size > max_name_bytes) {
+        or path.split('/').any(name => not is_storable(name)) {
       reserved =
         error.bad_request("Some disks can't hold a file at this path.", code: "path_reserved")
       fail error.with_field(reserved, "files.{path}")
@@ -114,6 +114,13 @@ fn disk_key(name: Str) -> Text {
   }
 
   unicode.nfd(unicode.fold_full(unicode.nfd(visible.trim_end_chars(dropped_by_windows))))
+}
+
+const refused_by_windows = ascii_set(`<>"|?*`)
+
+// This goes by the name and not its key, since the key of a harmless ≮ has a <.
+fn is_storable(name: Str) -> Bool {
+  name.size <= max_name_bytes and name.find_in(refused_by_windows) is none
 }
 
 // Whether some disk takes a name with this key for something other than a new file or folder. On

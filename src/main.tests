@@ -77,13 +77,13 @@ fn missing(developer: TestClient, id: Str) -> Text {
 test "a file is accepted only with the path and the digest in the manifest" {
   with_server(() => {
     ann = sign_up("ann")
-    id = start_draft(ann, "lib/50%é?.js=one empty=")
+    id = start_draft(ann, "lib/50%é#.js=one empty=")
     expect upload(ann, id, "other.js", "one").status() == 404
-    expect upload(ann, id, "lib/50%é?.js", "two").status() == 422
-    expect missing(ann, id) == `["lib/50%é?.js","empty"]`
+    expect upload(ann, id, "lib/50%é#.js", "two").status() == 422
+    expect missing(ann, id) == `["lib/50%é#.js","empty"]`
 
     for _ in 0..2 {
-      expect upload(ann, id, "lib/50%é?.js", "one").status() == 204
+      expect upload(ann, id, "lib/50%é#.js", "one").status() == 204
     }
 
     expect upload(ann, id, "empty", "").status() == 204
@@ -727,11 +727,25 @@ test "a component whose files are all empty can't be banned, and trying changes 
 test "no name keeps a file from being uploaded or downloaded" {
   with_server(() => {
     names = [
-      "%2e%2e/a", "a%2Fb", "%00", "%", "..a;.b", "...a/a", ".git/a", "a.", "a?b#c", "a+b", "c/*",
+      "%2e%2e/a", "a%2Fb", "%00", "%", "..a;.b", "...a/a", ".git/a", "a.", "a#c", "a+b",
       "é",
     ]
     listing = names.map(name => "{name}={name}").join(" ")
     expect remaining(hire("rae", :reviewer), submit_app(sign_up("ann"), listing)) == listing
+  })
+}
+
+test "a stored path that Windows can't hold still loads, uploads and downloads" {
+  with_server(() => {
+    names = ["a<b.js", "a>b", `a"b`, "x|y/z.js", "lib/50%é?.js", "a?b#c", "*.js", "c/*"]
+    listing = names.map(name => "{name}={name}").join(" ")
+    (ann, sam) = (sign_up_with_drafts("ann", 1, listing), hire("sam", :senior))
+    for name in names { expect upload(ann, "0", name, name).status() == 204 }
+    expect ann.post("/submissions/0/submit", "").status() == 200
+    expect remaining(sam, "0") == listing
+
+    ban = set_verdict(sam, catalog_folder(sam, "0", "").text_at("id"), "banned")
+    expect apps_in(ban) == [("0", names.size)]
   })
 }
 

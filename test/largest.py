@@ -15,7 +15,7 @@ server = start()
 try:
     admin, ann = sign_in()
 
-    odd = {"é/50% off?.png": b"x" * 513, "n" * 101: b"", "a b/large.bin": os.urandom(50_000_000)}
+    odd = {"é/50% off#.png": b"x" * 513, "n" * 101: b"", "a b/large.bin": os.urandom(50_000_000)}
     odd_app = submit(ann, odd)
 
     largest = {longest_path(number): b"%d" % (number % 4) for number in range(MAX_FILES)}
