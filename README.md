@@ -95,7 +95,8 @@ are both approved, and the second is set back, the first still clears the SDK in
 
 An app or a component has up to 20,000 files, with paths of up to 1,024 bytes and 32 parts, listed
 in up to 64 MiB of JSON. A file may be 2 GiB. A developer may store 50 GiB in 500,000 files, and list
-1,000,000 in all manifests.
+1,000,000 in all manifests. An upload past the 50 GiB gets 403 `over_quota`, and one past the 500,000
+files gets 507 `too_many_files`.
 
 A developer may hold 10,000 submissions, counting drafts and submitted apps together. One more gets
 409 with the error `too_many_submissions`, and only discarding a draft frees a place. Someone who was
@@ -167,7 +168,10 @@ Files are compared by SHA-256, and one counts as empty if it has the SHA-256 of 
 proofs trust the storage library, and sign-in to say who is calling and in what role. They cover the
 answers that are given, and not whether a request finishes within the server's limits.
 
-**Only checked at run time:** the quotas.
+**Proved of the start:** the store is opened with quotas of 50 GiB and 500,000 files. That it enforces
+them is only tested, with smaller ones.
+
+**Only checked at run time:** the quota on listed files.
 
 **Only tested:** that partial and altered copies are found, and which is the closest (against a plain
 model); that the oldest banned component is the one that's named; the refusal of a ban that would

@@ -14,7 +14,7 @@ import ./catalog
 import ./privacy
 import ./reviews
 import ./roles { Role }
-import ./state { database }
+import ./state { database, State }
 import ./submissions
 
 const storage = saved_state.Options {
@@ -34,7 +34,17 @@ fn sign_in(request: http.SignInRequest) -> auth.SignIn<Text> {
 }
 
 fn main() {
+  // The tests try smaller quotas, so this checks the real ones.
+  claim before saved_state.Database<State>.open(_, options) {
+    options.files.max_bytes_per_owner == 50 * 1_024 * 1_024 * 1_024
+      and options.files.max_files_per_owner == 500_000
+  }
+
   system.private_file_modes()  // so that this machine's other users can't read what it saves
+  serve(storage)
+}
+
+fn serve(options: saved_state.Options) {
   host = settings.host("HOST") else "127.0.0.1"
   port = settings.port("PORT") else 8080
   http_config = http.Config {
@@ -45,7 +55,7 @@ fn main() {
 
   // Check the settings first, since opening the data may upgrade it, and that can't be undone.
   http_config.validate(host)
-  with saved_state.Store = database.open(storage) {
+  with saved_state.Store = database.open(options) {
     members.add_admin_from_env("ADMIN_NAME", "ADMIN_PASSWORD", database, role: Role.admin.rank)
     cores.each(config.core_count(port), _ => {
       http.serve(

@@ -230,6 +230,28 @@ test "a developer who was already over the cap keeps everything, and can do all 
   })
 }
 
+fn serve_with_small_quotas() -> u8 {
+  files = attachments.Options { ..storage.files, max_bytes_per_owner: 10, max_files_per_owner: 3 }
+  serve(saved_state.Options { ..storage, files }) catch _ { return 1 }
+  0
+}
+
+test "an upload is refused past its developer's quota of bytes or files, and only theirs" {
+  (stored, status, code) =
+    each(("a=12345 b=67890", 403, "over_quota"), ("a=1 b=2 c=3", 507, "too_many_files"))
+  scenarios.run(serve_with_small_quotas, () => {
+    (ann, bo) = (sign_up("ann"), sign_up("bo"))
+    (full, draft) = (upload_app(ann, stored), start_draft(ann, "new=n"))
+    refused = upload(ann, draft, "new", "n")
+    expect refused.status() == status and refused.text_at("error") == code
+    expect missing(ann, draft) == `["new"]`
+    expect upload(bo, start_draft(bo, "new=n"), "new", "n").status() == 204
+
+    expect ann.delete("/submissions/{full}").status() == 204
+    expect upload(ann, draft, "new", "n").status() == 204
+  })
+}
+
 fn set_role(by: TestClient, id: Str, role: Role) -> Reply {
   by.put("/members/{id}/role", json.object().put("role", role.name).finish())
 }
