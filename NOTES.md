@@ -19,6 +19,7 @@
 8. A developer who holds 10,000 submissions, counting drafts and submitted apps together, can't add
    one. Whether they're refused for that depends only on their own submissions.
 9. A developer stores at most 50 GiB in 500,000 files.
+10. The machine's other users can't read submitted apps.
 
 ## Other rules
 - A manifest is the app's name, its version, and each file's path and SHA-256. A platform's own

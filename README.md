@@ -8,9 +8,9 @@ reviewed before, and shows reviewers only what still needs their attention.
     stet build
     ADMIN_NAME=admin ADMIN_PASSWORD='a long password' tmp/main
 
-It listens on 127.0.0.1:8080 (`HOST`, `PORT`) and keeps everything in data/ (`DATA`). Files are on
-disk. Manifests and the catalog are also in memory, at about 200 bytes for each file that they list,
-or over 1 KB if it has the longest path.
+It listens on 127.0.0.1:8080 (`HOST`, `PORT`) and keeps everything in data/ (`DATA`), where the
+machine's other users can't read it. Files are on disk. Manifests and the catalog are also in memory,
+at about 200 bytes for each file that they list, or over 1 KB if it has the longest path.
 
 Control who can reach it. Anyone who can may join, and quotas are for each account. One account may
 take over 1 GB of memory and 50 GiB of disk, and nobody can remove it or its apps. So a stranger with
@@ -175,13 +175,14 @@ them is only tested, with smaller ones.
 
 **Only tested:** that partial and altered copies are found, and which is the closest (against a plain
 model); that the oldest banned component is the one that's named; the refusal of a ban that would
-cover nothing; that a valid request is saved and answered; giving out roles; downloads; the checks on
+cover nothing; that a valid request is saved and answered; giving out roles; downloads; file modes; the checks on
 paths (against a plain model, and not on real Windows or Mac disks); and crashes, full disks and
 races.
 
 These scripts run the built server:
 - test/largest.py: the largest manifest.
 - test/equal_files.py: many files with the same contents, in both an app and the catalog.
+- test/private_files.py: the modes of all that it saves, under a umask of 022.
 - test/submission_cap.py: one developer's 10,000 submissions.
 - slow/busy_store.py: the largest file, a full quota of listed files and 2,000 components.
 - slow/crowded_store.py: a ban that lists 350,000 apps, and another among 510,000 small submissions.

@@ -1,4 +1,6 @@
 // These tests run the real server on a simulated network, disk and clock.
+import file_details
+import io
 import json
 import tasks
 import server/access_test { Customer }
@@ -830,6 +832,24 @@ test "apps, uploads and verdicts outlast a power failure" {
     start([])
     expect counts(sam, app) == (1, 1, 1)
     expect remaining(sam, app) == "main=hello"
+  })
+}
+
+fn main_then_plain_save() -> u8 {
+  exit_code = main()
+  io.make_folders("data/more") catch _ { return 1 }
+  io.save("data/more/copy", "hello") catch _ { return 1 }
+  exit_code
+}
+
+// The store makes its own files private whatever `main` does, so test/private_files.py can't tell.
+test "even a file that the server saves outside the store is private" {
+  scenarios.run(main_then_plain_save, () => {
+    send_sigterm()
+    main_host().run_function(() => {
+      expect file_details.metadata("data/more", follow: false)?.mode == 0o700
+      expect file_details.metadata("data/more/copy", follow: false)?.mode == 0o600
+    })
   })
 }
 
