@@ -20,6 +20,7 @@
    one. Whether they're refused for that depends only on their own submissions.
 9. A developer stores at most 50 GiB in 500,000 files.
 10. The machine's other users can't read submitted apps.
+11. A ban works when the store is full.
 
 ## Other rules
 - A manifest is the app's name, its version, and each file's path and SHA-256. A platform's own

@@ -835,6 +835,33 @@ test "apps, uploads and verdicts outlast a power failure" {
   })
 }
 
+// Fills the disk, and then the part of the store's reserve that any change by staff may use.
+fn fill_store(senior: TestClient) {
+  main_host().edit_disk(disk => disk.free_bytes = 0)
+  for file_count in [1_000, 100, 10, 1] {
+    for version in 0..100 {
+      listing = List.filled_by(file_count, at => "{at}=v{version}").join(" ")
+      if post_component(senior, listing).status() == 507 { break }
+    }
+  }
+
+  expect post_component(senior, "0=last").status() == 507
+}
+
+test "a ban works when the store is full" {
+  set_time_limit(120s)
+  with_server(() => {
+    (ann, sam) = (sign_up("ann"), hire("sam", :senior))
+    (id, app) = (add_component(sam, "spy=1", "approved"), submit_app(ann, "x/spy=1"))
+    fill_store(sam)
+    expect post_one_more(ann).status() == 507
+
+    ban = set_verdict(sam, id, "banned")
+    expect ban.status() == 200 and apps_in(ban) == [(app, 1)]
+    expect sam.get("/reviews/{app}").text_at("banned.0.path") == "x/spy"
+  })
+}
+
 fn main_then_plain_save() -> u8 {
   exit_code = main()
   io.make_folders("data/more") catch _ { return 1 }
