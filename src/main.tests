@@ -840,19 +840,23 @@ fn fill_store(senior: TestClient) {
   main_host().edit_disk(disk => disk.free_bytes = 0)
   for file_count in [1_000, 100, 10, 1] {
     for version in 0..100 {
-      listing = List.filled_by(file_count, at => "{at}=v{version}").join(" ")
-      if post_component(senior, listing).status() == 507 { break }
+      if post_component(senior, listing_of(file_count, "v{version}")).status() == 507 { break }
     }
   }
 
   expect post_component(senior, "0=last").status() == 507
 }
 
+fn listing_of(file_count: Size, contents: Str) -> Text {
+  List.filled_by(file_count, at => "{at}={contents}").join(" ")
+}
+
 test "a ban works when the store is full" {
   set_time_limit(120s)
+  listing = listing_of(each(1, 20_000), "1")
   with_server(() => {
     (ann, sam) = (sign_up("ann"), hire("sam", :senior))
-    (id, app) = (add_component(sam, "spy=1", "approved"), submit_app(ann, "x/spy=1"))
+    (id, app) = (add_component(sam, listing, "approved"), submit_app(ann, "x/spy=1"))
     fill_store(sam)
     expect post_one_more(ann).status() == 507
 
