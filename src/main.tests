@@ -866,6 +866,26 @@ test "a ban works when the store is full" {
   })
 }
 
+fn free_bytes() -> Int { main_host().edit_disk(disk => disk.free_bytes) }
+
+// The reserve has to last for every verdict until the disk is mended.
+test "verdicts take little disk, however large their component is" {
+  set_time_limit(120s)
+  listing = listing_of(each(1, 100, 2_000), "1")
+  with_server(() => {
+    sam = hire("sam", :senior)
+    id = post_component(sam, listing).text_at("id")
+    before = free_bytes()
+    for _ in 0..20 {
+      for verdict in ["approved", "banned", "pending"] {
+        expect set_verdict(sam, id, verdict).status() == 200
+      }
+    }
+
+    expect before - free_bytes() < 100_000
+  })
+}
+
 fn main_then_plain_save() -> u8 {
   exit_code = main()
   io.make_folders("data/more") catch _ { return 1 }
