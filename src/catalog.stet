@@ -6,7 +6,7 @@ import server/http { Created, Reply, Request, Response }
 import server/saved_state { Tx }
 import server/verbs { Verbs }
 import ./access { Reviewer, Senior }
-import ./components { Component, Reason, Ruling, Verdict }
+import ./components { Component, Decision, Reason, Ruling, Verdict }
 import ./file_sets { FileSet, Folder, Label, empty_digest }
 import ./limits
 import ./pages { Page, Wanted }
@@ -42,15 +42,15 @@ data Entry {
 
 Entry is Json { writes_null = true }
 
-fn entry_of(id: Str, component: Component) -> Entry {
-  Component { name, version, files, verdict, ruling } = component
+fn entry_of(state: State, id: Str, stored: Component) -> Entry {
+  Component { name, version, files, verdict, ruling } = stored.after(state.decisions.get(id))
   Entry { id, name, version, file_count: files.size, verdict, ruling }
 }
 
 fn list(_: Reviewer, request: Request, wanted: Wanted) -> Page<Entry> {
   database.read(request, state => {
     all = state.components.all()
-    pages.of(all.page(wanted.from, wanted.limit, (id, component) => entry_of(id, component)))
+    pages.of(all.page(wanted.from, wanted.limit, (id, stored) => entry_of(state, id, stored)))
   })
 }
 
@@ -59,7 +59,7 @@ data Details is Json { component: Entry, files: FileSet }
 fn show(_: Reviewer, request: Request, id: Str) -> Response {
   database.read(request, state => {
     component = error.found(state.components.get(id))
-    http.json_of(200, Details { component: entry_of(id, component), files: component.files })
+    http.json_of(200, Details { component: entry_of(state, id, component), files: component.files })
   })
 }
 
@@ -95,7 +95,7 @@ fn add(edit state: State, edit tx: Tx, component: Component) -> Response {
 
   id = tx.new_id()
   state.components.insert(id, component)
-  Created(entry_of(id, component)).respond()
+  Created(entry_of(state, id, component)).respond()
 }
 
 data NewVerdict is Json { verdict: Verdict, reason: Reason = "" }
@@ -113,9 +113,8 @@ fn set_verdict(senior: Senior, request: Request, id: Str, new: NewVerdict) -> Re
     }
 
     ruling = Ruling { by: tx.user_id, at: tx.now, reason: new.reason }
-    ruled = Component { ..component, verdict: new.verdict, ruling }
-    state.components.put(id, ruled)
-    http.json_of(200, Ruled { component: entry_of(id, ruled) })
+    state.decisions.put(id, Decision { verdict: new.verdict, ruling })
+    http.json_of(200, Ruled { component: entry_of(state, id, component) })
   })
 
   if saved.status != 200 or new.verdict is not :banned { return saved }

@@ -11,6 +11,8 @@ pub type Reason = Text where it.char_count() <= 2_000
 pub data Ruling { by: Text, at: Moment, reason: Reason }
 pub Ruling is Json
 
+pub data Decision { verdict: Verdict, ruling: Ruling }
+
 // The paths are relative to the component's own folder, whatever an app calls that.
 pub data Component {
   name: Label,
@@ -18,6 +20,12 @@ pub data Component {
   files: Frozen<FileSet>,
   verdict: Verdict = :pending,
   ruling: Ruling? = none,
+}
+
+// With no decision, a component keeps its own verdict, which is where earlier releases saved it.
+pub fn Component.after(self, decision: Decision?) -> Component {
+  Decision { verdict, ruling } = decision else return self
+  Component { ..self, verdict, ruling }
 }
 
 // Components by id, with the oldest first.

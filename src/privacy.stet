@@ -4,7 +4,7 @@ import error
 import server/attachments
 import server/http { Response }
 import ./access
-import ./components { Component }
+import ./components { Component, Decision }
 import ./pages { Page, Wanted }
 import ./state { State, Submission }
 import ./submissions { Summary }
@@ -48,11 +48,13 @@ pub fn catalog_is_hidden(
   call: Call,
   id: Str,
   component: Component,
+  decision: Decision?,
 ) -> ProofOnly<Bool> fails nothing {
   claim result
 
   before = outcome_of(state, developer, call)
   state.components.put(id, component)
+  if decision is some(given) { state.decisions.put(id, given) }
   after = outcome_of(state, developer, call)
   proof_only(identical(before, after))
 }

@@ -2,7 +2,7 @@
 import server/attachments
 import server/saved_state { Tx }
 import server/store
-import ./components { Catalog, Component }
+import ./components { Catalog, Component, Decision }
 import ./file_sets { FileSet, Label, has_contents }
 import ./roles { Role }
 
@@ -37,15 +37,24 @@ pub type State {
   // aren't shared between developers, who could then submit a file knowing only its digest.
   pub contents: store.Table<(Text, Text), attachments.File> = store.Table(),
 
+  // A row's own verdict may be out of date, so only read that from `Component.after` its decision.
   pub components: store.Table<Text, Component> = store.Table(),
+
+  // Each component's latest verdict. A change saves whole rows, so these are kept apart from the
+  // lists of files, for which a full store has no room.
+  pub decisions: store.Table<Text, Decision> = store.Table(),
 }
 
 pub State is store.Tables
 
 pub fn State.catalog(self) -> Catalog {
-  claim every id: Text { identical(result.get(id), @components.row(id)) }
+  claim every id: Text {
+    identical(result.get(id), @components.row(id).map(stored => stored.after(@decisions.row(id))))
+  }
 
-  @components.all().to_map()
+  var catalog = Catalog()
+  for id, stored in @components.all().to_map() { catalog[id] = stored.after(@decisions.get(id)) }
+  catalog
 }
 
 // Returns the paths in the manifest whose contents haven't been uploaded yet.
@@ -224,7 +233,7 @@ pub State is saved_state.Stored {
 
   fn rules(before: State, after: State, edit tx: Tx) {
     // A new table won't compile until it's listed here.
-    State { submissions, contents, components } = after
+    State { submissions, contents, components, decisions } = after
 
     only_own = submissions.all_old_rows(before.submissions, row => row.developer == tx.user_id)
       and submissions.all_new_values(
@@ -280,6 +289,7 @@ pub State is saved_state.Stored {
     }
 
     by_senior = components.all_changes(before.components, (_, _, _) => tx.role >= Role.senior.rank)
+      and decisions.all_changes(before.decisions, (_, _, _) => tx.role >= Role.senior.rank)
     kept_by_senior = tx.keeps_rule("only a senior reviewer changes the catalog", by_senior)
     proved require kept_by_senior
 

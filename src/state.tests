@@ -1,5 +1,6 @@
 // These tests break each rule in `State.rules` on purpose. The routes never do, so nothing else
 // would notice if a rule were weakened or removed.
+import ./components { Ruling, Verdict }
 import ./samples { component_of, digest_of, files_of }
 
 fn submission_by(developer: Str) -> Submission {
@@ -93,9 +94,25 @@ test "only a senior reviewer changes the catalog" {
   approved = component_of("a=1", :approved)
   expect is_allowed("sam", state => state.components.put(id, approved), role)
     == (role is :senior | :admin)
+
+  ban = Decision { verdict: :banned, ruling: Ruling { by: "sam", at: Moment.epoch(), reason: "" } }
+  expect is_allowed("sam", state => state.decisions.put("sdk", ban), role)
+    == (role is :senior | :admin)
 }
 
 test "a component keeps its files for good" {
   expect not is_allowed("sam", state => state.components.put("sdk", component_of("a=2")), :senior)
   expect not is_allowed("sam", state => state.components.remove("sdk"), :senior)
+}
+
+test "a verdict that an earlier release saved stands until there's a new one" {
+  (earlier, later) = (each(Verdict.all), each(Verdict.all))
+  var state = State {}
+  for id in ["other", "sdk"] { state.components.put(id, component_of("{id}=1", earlier)) }
+  expect state.catalog()["sdk"].verdict == earlier
+
+  ruling = Ruling { by: "sam", at: Moment.epoch(), reason: "we read it" }
+  state.decisions.put("sdk", Decision { verdict: later, ruling })
+  expect state.catalog().values()
+    == [component_of("other=1", earlier), Component { ..component_of("sdk=1", later), ruling }]
 }
