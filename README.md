@@ -106,6 +106,11 @@ A report or a page of a ban's list gets 60 s and 1 GiB. A report's time grows wi
 matches between the app's files and the catalog's. A license that's in 20,000 folders and in 2,000
 components takes about 1 s, or 15 s with the longest paths.
 
+When the disk or memory is full, new manifests get 507, but a ban still works. Give the server at
+least 4 GB (`STET_MEMORY`), since a full one has only about 2% left for requests, and 10,000 apps with
+the longest names make a page of 26 MB. If that doesn't fit, the ban is saved but gets 500, and its
+list has to be read with a smaller `limit`.
+
 Reviewers unpack apps on their own disks. So paths that some disk would merge, such as `ß` and `ss`
 or `sdk./x` and `sdk/y`, get 400 with the error `path_clash`. One that Windows would take for
 something else, such as `C:/x` or `NUL`, gets `path_reserved`, and so does a file or folder name of
@@ -186,3 +191,4 @@ These scripts run the built server:
 - test/submission_cap.py: one developer's 10,000 submissions.
 - slow/busy_store.py: the largest file, a full quota of listed files and 2,000 components.
 - slow/crowded_store.py: a ban that lists 350,000 apps, and another among 510,000 small submissions.
+- slow/full_memory.py: a ban with the longest page, when 4 GB of memory is full.

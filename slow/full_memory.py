@@ -1,6 +1,7 @@
 #!/usr/bin/env python3
-"""Fills a small server's memory, and bans a component whose first page is the longest possible.
+"""Fills the server's memory, and bans a component whose first page is the longest possible.
 Run it in an empty folder, with the built server's path in PROGRAM and a free port in PORT."""
+import itertools
 import json
 import os
 import sys
@@ -9,13 +10,14 @@ sys.path.insert(0, os.path.join(os.path.dirname(__file__), "..", "test"))
 from client import MAX_SUBMISSIONS, call, catalog, connect, join, listing, sign_in, start, submit_many
 
 
-def fill_memory(developer):
-    headers = {"Authorization": f"Bearer {developer}", "Content-Type": "application/json"}
+def fill_memory():
+    developers = itertools.cycle([join(f"filler{number}") for number in range(4)])
     deep = "/".join(["d" * 250] * 4)
     for file_count in [200, 20, 1]:
         files = listing({f"{deep}/{at}": b"" for at in range(file_count)})
         manifest, status = json.dumps({"app": "maps", "version": "1", "files": files}), 201
         while status == 201:
+            headers = {"Authorization": f"Bearer {next(developers)}", "Content-Type": "application/json"}
             connection = connect()
             connection.request("POST", "/submissions", manifest, headers)
             status = connection.getresponse().status
@@ -23,19 +25,17 @@ def fill_memory(developer):
     assert status == 507, status
 
 
-os.environ["STET_MEMORY"] = "512M"
+os.environ["STET_MEMORY"] = "4G"  # what README.md asks for
 server = start()
 try:
     admin, ann = sign_in()
     spy, _ = catalog(admin, {"spy.js": b"spy"}, "pending")
     apps = sorted(submit_many(ann, MAX_SUBMISSIONS, "\x01" * 200, b"spy"))
-    fill_memory(join("bo"))
+    fill_memory()
 
-    pages = [call(admin, "PUT", f"/components/{spy}/verdict", {"verdict": "banned"})]
-    while (cursor := pages[-1]["next"]) is not None:
-        pages.append(call(admin, "GET", f"/components/{spy}/apps", query={"from": cursor, "limit": 100}))
-    assert [it["submission"]["id"] for page in pages for it in page["apps"]] == apps
-    assert all(page["total"] == len(apps) for page in pages)
+    ban = call(admin, "PUT", f"/components/{spy}/verdict", {"verdict": "banned"})
+    assert [it["submission"]["id"] for it in ban["apps"]] == apps
+    assert call(admin, "GET", f"/components/{spy}/apps")["apps"] == ban["apps"]
     assert call(admin, "GET", f"/reviews/{apps[0]}")["counts"]["banned"] == 1
 finally:
     server.kill()
