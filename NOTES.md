@@ -20,7 +20,8 @@
    one. Whether they're refused for that depends only on their own submissions.
 9. A developer stores at most 50 GiB in 500,000 files.
 10. The machine's other users can't read submitted apps.
-11. A ban works when the store is full.
+11. A ban works when the store is full, however large its component is. README.md says how much
+    memory its longest reply needs.
 
 ## Other rules
 - A manifest is the app's name, its version, and each file's path and SHA-256. A platform's own

@@ -180,13 +180,14 @@ them is only tested, with smaller ones.
 
 **Only tested:** that partial and altered copies are found, and which is the closest (against a plain
 model); that the oldest banned component is the one that's named; the refusal of a ban that would
-cover nothing; that a valid request is saved and answered; giving out roles; downloads; file modes; the checks on
-paths (against a plain model, and not on real Windows or Mac disks); and crashes, full disks and
-races.
+cover nothing; that a valid request is saved and answered; that a report uses each component's latest
+verdict; giving out roles; downloads; file modes; the checks on paths (against a plain model, and not
+on real Windows or Mac disks); and crashes, races and full disks, including a ban on one.
 
 These scripts run the built server:
 - test/largest.py: the largest manifest.
 - test/equal_files.py: many files with the same contents, in both an app and the catalog.
+- test/longest_page.py: a ban of 10,001 apps with the longest names.
 - test/private_files.py: the modes of all that it saves, under a umask of 022.
 - test/submission_cap.py: one developer's 10,000 submissions.
 - slow/busy_store.py: the largest file, a full quota of listed files and 2,000 components.
