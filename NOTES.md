@@ -1,9 +1,10 @@
 # Notes
 
 ## Rules that must always hold
-1. A file is cleared only as part of an approved component whose files all match exactly, with
-   nothing extra inside its folder. That goes for empty files too. Every file of such a copy is
-   cleared, unless it's banned.
+1. A file is cleared exactly when it isn't banned, and either is in an exact copy of an approved
+   component, or is signed, with the same path and contents, in a currently accepted submission of
+   the same developer's same app. An exact copy has all of the component's files unchanged, with
+   nothing extra inside its folder. That goes for empty files too.
 2. A banned component's file that isn't empty is reported as banned, whatever it's called and
    wherever it's put. An empty file, which has zero bytes, is never banned.
 3. Each submitted file is counted once: as cleared, as banned or as needing review.
@@ -15,13 +16,17 @@
    submitted app never changes or disappears.
 6. Only senior reviewers change the catalog, and a verdict stays with the files that it was given for.
 7. A developer never sees or changes another developer's app, and their replies don't depend on other
-   developers' apps or uploads, or on the catalog.
+   developers' apps or uploads, or on the catalog. They aren't told who decided on their app, or
+   which files were signed.
 8. A developer who holds 10,000 submissions, counting drafts and submitted apps together, can't add
    one. Whether they're refused for that depends only on their own submissions.
 9. A developer stores at most 50 GiB in 500,000 files.
 10. The machine's other users can't read submitted apps.
 11. A ban works when the store is full, however large its component is. README.md says how much
     memory its longest reply needs.
+12. At the moment an acceptance is saved, the app has no banned file and none left to review,
+    whatever else is happening.
+13. Only a reviewer or above decides on an app, and never on their own.
 
 ## Other rules
 - A manifest is the app's name, its version, and each file's path and SHA-256. A platform's own
@@ -46,13 +51,20 @@
 - An approved component is extra inside another one. The inner one is cleared, and the outer one
   isn't, unless it was catalogued with those files. For the same reason, a component of one file is
   only cleared when it has a folder to itself.
-- Only components have verdicts. Reviewers don't rule on single files or on whole apps.
+- Any decision on an app can be replaced, and only the latest is kept, with only its own signatures.
+- Only listed paths are signed, so accepting doesn't sign what a component or another version had
+  cleared.
+- Signatures carry to earlier versions as well as later ones, whatever their status, but only under
+  exactly the same `app` name.
+- If several accepted versions sign a file, the report names the one whose draft was started first.
+- Only a reviewer changes a decision. An accepted app stays accepted when its report changes, and a
+  fully cleared one waits until someone accepts it.
 - A ban goes by contents alone. A copy with every file changed isn't listed, and all of it needs
   review.
 - Setting a component back to pending withdraws only its own approval. Another approved entry that
   holds those files still clears them. Only a ban overrides that.
-- A ban beats an approval. If an approved copy has a banned file, that file is banned and the rest
-  are cleared.
+- A ban beats an approval or a signature. If an approved copy has a banned file, that file is banned
+  and the rest are cleared.
 - If several banned components have a file, the report names the one that was catalogued first.
 - The same set of files can be catalogued only once. A component can't be edited or removed, but any
   verdict can be changed, and only the latest is kept.
