@@ -46,6 +46,23 @@ pub fn submitted_app(state: State, rank: Int, id: Str) -> Submission {
   submission
 }
 
+pub fn app_to_decide(state: State, user: Str, rank: Int, id: Str) -> Submission {
+  claim succeeds
+    == (rank >= Role.reviewer.rank
+      and state.submissions.row(id) is some(app)
+      and app.submitted_at is not none
+      and app.developer != user)
+
+  claim if succeeds { identical(state.submissions.row(id), some(result)) }
+
+  submission = submitted_app(state, rank, id)
+  if submission.developer == user {
+    fail error.new(403, "You can't decide on your own app.", code: "own_app")
+  }
+
+  submission
+}
+
 // Someone else's submission gets 404, as if it didn't exist.
 pub fn own_submission(state: State, developer: Str, id: Str) -> Submission {
   claim if succeeds { result.developer == developer }

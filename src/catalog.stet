@@ -148,7 +148,7 @@ fn apps_with(state: State, component: Component, wanted: WantedApps) -> Apps {
   apps = page.apps.map(found => {
     app = state.submissions.get(found.submission_id) else panic("it was found in this state")
     AppWithComponent {
-      submission: summary_of(found.submission_id, app),
+      submission: summary_of(state, found.submission_id, app),
       matching_files: found.matching_files,
     }
   })

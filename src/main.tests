@@ -822,6 +822,99 @@ test "a manifest can't list a name that no URL could reach" {
   })
 }
 
+// Returns Ann and Rae, a reviewer, with the ids of an approved SDK and of Ann's first version.
+fn set_up_maps() -> (TestClient, TestClient, Text, Text) {
+  sdk = add_component(log_in("admin"), "a.js=a b.js=b", "approved")
+  (ann, rae) = (sign_up("ann"), hire("rae", :reviewer))
+  (ann, rae, sdk, submit_app(ann, version_1))
+}
+
+const version_1 = "main.js=main util.js=util sdk/a.js=a sdk/b.js=b"
+
+fn put_decision(by: TestClient, app: Str, body: Str) -> Reply {
+  by.put("/reviews/{app}/decision", body)
+}
+
+fn decide(by: TestClient, app: Str, status: Str) -> Reply {
+  put_decision(by, app, json.object().put("status", status).finish())
+}
+
+fn status_of(reviewer: TestClient, app: Str) -> Text {
+  reviewer.get("/reviews/{app}").text_at("status")
+}
+
+fn is_refused(reply: Reply, status: Int, code: Str) -> Bool {
+  reply.status() == status and reply.text_at("error") == code
+}
+
+test "a submission is a draft, and then waits with no ruling and no reason" {
+  with_server(() => {
+    (ann, rae) = (sign_up("ann"), hire("rae", :reviewer))
+    expect post_one_more(ann).text_at("status") == "draft"
+    app = upload_app(ann, "a=1")
+    expect ann.post("/submissions/{app}/submit", "").text_at("status") == "waiting"
+    own = ann.get("/submissions")
+    expect own.text_at("items.0.status") == "draft" and own.text_at("items.1.status") == "waiting"
+    expect ann.get("/submissions/{app}").text_at("reason") == ""
+    expect status_of(rae, app) == "waiting"
+      and rae.get("/reviews/{app}").json_at("ruling") == "null"
+  })
+}
+
+test "a developer is told the latest decision and its reason, but not who made it" {
+  with_server(() => {
+    (ann, rae, _, app) = set_up_maps()
+    rae_id = anonymous().post("/login", credentials("rae"), :form).text_at("id")
+    decided = put_decision(rae, app, `{"status":"rejected","reason":"Crashes at start"}`)
+    expect decided.status() == 200 and decided.text_at("ruling.by") == rae_id
+    expect decided.text_at("ruling.reason") == "Crashes at start"
+    expect rae.get("/reviews/{app}").json_at("ruling") == decided.json_at("ruling")
+
+    (own, list) = (ann.get("/submissions/{app}"), ann.get("/submissions"))
+    expect own.text_at("submission.status") == "rejected"
+    expect own.text_at("reason") == "Crashes at start"
+    for summary in [own.json_at("submission"), list.json_at("items.0")] {
+      expect summary == decided.json_at("submission")
+    }
+
+    expect not own.contains(rae_id) and not list.contains(rae_id)
+
+    expect decide(rae, app, "waiting").text_at("submission.status") == "waiting"
+    expect ann.get("/submissions/{app}").text_at("reason") == ""
+    expect rae.get("/reviews/{app}").text_at("ruling.by") == rae_id
+  })
+}
+
+test "nobody decides on a draft, an unknown app or their own, whatever they send" {
+  with_server(() => {
+    (ann, rae, _, app) = set_up_maps()
+    admin = log_in("admin")
+    (draft, admins, raes) =
+      (upload_app(ann, "a=1"), submit_app(admin, "a=1"), submit_app(rae, "a=1"))
+    for status in ["accepted", "rejected", "waiting", "draft"] {
+      expect decide(ann, app, status).status() == 403
+      expect decide(ann, raes, status).status() == 403
+      expect is_refused(decide(admin, admins, status), 403, "own_app")
+      expect is_refused(decide(rae, raes, status), 403, "own_app")
+      for id in [draft[..], "unknown"] { expect decide(rae, id, status).status() == 404 }
+    }
+
+    for id in [app, admins, raes] { expect rae.get("/reviews/{id}").json_at("ruling") == "null" }
+  })
+}
+
+test "a decision needs a known status, and its reason has at most 2,000 characters" {
+  with_server(() => {
+    (_, rae, _, app) = set_up_maps()
+    for status in ["draft", "approved", ""] { expect decide(rae, app, status).status() == 400 }
+    expect put_decision(rae, app, "\{}").status() == 400
+    for (length, status, then) in [(2_001, 400, "waiting"), (2_000, 200, "rejected")] {
+      body = json.object().put("status", "rejected").put("reason", "é".repeat(length)).finish()
+      expect put_decision(rae, app, body).status() == status and status_of(rae, app) == then
+    }
+  })
+}
+
 test "apps, uploads and verdicts outlast a power failure" {
   with_server(() => {
     sam = hire("sam", :senior)
@@ -960,6 +1053,8 @@ fn set_up_developer(name: Str) -> Customer {
   _ = add_component(senior, "spy={name}-main", "banned")
   expect catalog_folder(senior, app, "sdk/").status() == 201
   expect reviewer.get("/reviews/{app}/files/main").status() == 200
+  rejection = json.object().put("status", "rejected").put("reason", "{name}-reason").finish()
+  expect put_decision(reviewer, app, rejection).status() == 200
 
   // These leave a folder to catalog and a file to upload, so that a replay can save something.
   _ = submit_app(developer, "sdk/a={name}-newer-sdk")
@@ -971,7 +1066,7 @@ fn set_up_developer(name: Str) -> Customer {
     staff: [log_in("admin"), senior, reviewer],
     staff_only: ["/reviews/*", "/components/*", "/members/*"],
     refused: [
-      (reviewer, "POST PUT /reviews/* /components/* /members/*"),
+      (reviewer, "POST PUT /reviews/* /components/* /members/* except /reviews/:id/decision"),
       (senior, "PUT /members/*"),
     ],
     leavers: [(spare, spare.new_request("POST", "/logout", ""))],

@@ -1,23 +1,27 @@
-// The routes by which reviewers look at submitted apps.
+// The routes by which reviewers look at submitted apps, and decide on them.
 import error
+import format { Flat }
 import json { Json }
 import server/attachments
 import server/http { Request, Response }
 import server/verbs { Verbs }
 import ./access { Reviewer }
 import ./bundles { Bundle }
+import ./components { Reason, Ruling }
 import ./file_sets { Folder }
 import ./limits
 import ./locating
 import ./pages { Page, Wanted }
-import ./reports
+import ./reports { Report }
 import ./state { database }
+import ./statuses { Review, Status, SubmittedStatus }
 import ./submissions { Summary, summary_of }
 
 pub fn add_routes(edit router: http.Router<Text>) {
   claim before http.Router.adds(_, route, _) { route.entry is :staff }
 
   router.read("GET /reviews", list)
+  router.write("PUT /reviews/:id/decision", decide)
   router.stream("GET /reviews/:id/files/*", download_file)
   router.with(limits.long_read, group => {
     group.read("GET /reviews/:id", show)
@@ -30,14 +34,36 @@ pub fn add_routes(edit router: http.Router<Text>) {
 fn list(_: Reviewer, request: Request, wanted: Wanted) -> Page<Summary> {
   database.read(request, state => {
     submitted = state.submissions.all_by(it => it.submitted_at).reversed()
-    pages.of(submitted.page(wanted.from, wanted.limit, (id, app) => summary_of(id, app)))
+    pages.of(submitted.page(wanted.from, wanted.limit, (id, app) => summary_of(state, id, app)))
   })
 }
+
+data Standing { status: Status, ruling: Ruling?, report: Flat<Report> }
+Standing is Json { writes_null = true }
 
 fn show(caller: Reviewer, request: Request, id: Str) -> Response {
   database.read(request, state => {
     app = access.submitted_app(state, caller.role, id)
-    http.json_of(200, reports.report_on(app.files, state.catalog()))
+    http.json_of(200, Standing {
+      status: state.status_of(id, app),
+      ruling: state.reviews.get(id)?.ruling,
+      report: Flat(reports.report_on(app.files, state.catalog())),
+    })
+  })
+}
+
+data NewDecision is Json { status: SubmittedStatus, reason: Reason = "" }
+data Decided is Json { submission: Summary, ruling: Ruling }
+
+fn decide(caller: Reviewer, request: Request, id: Str, body: http.Later<NewDecision>) -> Response {
+  // A 404 or a 403 comes before a 400.
+  database.read(request, state => { _ = access.app_to_decide(state, caller.id, caller.role, id) })
+  NewDecision { status, reason } = body.read()
+  database.write(request, caller, (state, tx) => {
+    app = access.app_to_decide(state, tx.user_id, tx.role, id)
+    ruling = Ruling { by: tx.user_id, at: tx.now, reason }
+    state.reviews.put(id, Review { status, ruling })
+    http.json_of(200, Decided { submission: summary_of(state, id, app), ruling })
   })
 }
 

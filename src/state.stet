@@ -5,6 +5,7 @@ import server/store
 import ./components { Catalog, Component, Decision }
 import ./file_sets { FileSet, Label, has_contents }
 import ./roles { Role }
+import ./statuses { Review, Status }
 
 // One version of an app, which is a draft until it's submitted. Its files are Frozen so that
 // reading the row doesn't copy them.
@@ -43,6 +44,9 @@ pub type State {
   // Each component's latest verdict. A change saves whole rows, so these are kept apart from the
   // lists of files, for which a full store has no room.
   pub decisions: store.Table<Text, Decision> = store.Table(),
+
+  // The latest decision on each submitted app that has had one, by the submission's id.
+  pub reviews: store.Table<Text, Review> = store.Table(),
 }
 
 pub State is store.Tables
@@ -55,6 +59,11 @@ pub fn State.catalog(self) -> Catalog {
   var catalog = Catalog()
   for id, stored in @components.all().to_map() { catalog[id] = stored.after(@decisions.get(id)) }
   catalog
+}
+
+pub fn State.status_of(self, id: Str, submission: Submission) -> Status {
+  if submission.submitted_at is none { return :draft }
+  @reviews.read(id, review => review.status) else :waiting
 }
 
 // Returns the paths in the manifest whose contents haven't been uploaded yet.
@@ -233,7 +242,7 @@ pub State is saved_state.Stored {
 
   fn rules(before: State, after: State, edit tx: Tx) {
     // A new table won't compile until it's listed here.
-    State { submissions, contents, components, decisions } = after
+    State { submissions, contents, components, decisions, reviews } = after
 
     only_own = submissions.all_old_rows(before.submissions, row => row.developer == tx.user_id)
       and submissions.all_new_values(
@@ -299,6 +308,17 @@ pub State is saved_state.Stored {
 
     kept_same_files = tx.keeps_rule("a component keeps its files for good", same_files)
     proved require kept_same_files
+
+    by_reviewer = reviews.all_changes(before.reviews, (id, _, _) => {
+      tx.role >= Role.reviewer.rank
+        and submissions.get(id) is some(app)
+        and app.submitted_at is not none
+        and app.developer != tx.user_id
+    })
+
+    kept_by_reviewer =
+      tx.keeps_rule("only a reviewer decides, on someone else's submitted app", by_reviewer)
+    proved require kept_by_reviewer
 
     // The rules above look at the rows that changed. These say what then holds of all the rows.
     if not tx.skips_proof {

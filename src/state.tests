@@ -100,6 +100,14 @@ test "only a senior reviewer changes the catalog" {
     == (role is :senior | :admin)
 }
 
+test "only a reviewer decides, on someone else's submitted app" {
+  (user, role) = (each("ann", "rae"), each(Role.all))
+  id = each("sent", "draft", "unknown")
+  review = Review { status: :rejected, ruling: Ruling { by: user, at: Moment.epoch(), reason: "" } }
+  expect is_allowed(user, state => state.reviews.put(id, review), role)
+    == (user == "rae" and role is not :developer and id == "sent")
+}
+
 test "a component keeps its files for good" {
   expect not is_allowed("sam", state => state.components.put("sdk", component_of("a=2")), :senior)
   expect not is_allowed("sam", state => state.components.remove("sdk"), :senior)

@@ -11,6 +11,7 @@ import ./file_sets { FileSet, Label }
 import ./limits
 import ./pages { Page, Wanted }
 import ./state { database, State, Submission }
+import ./statuses { Status }
 
 const max_file_bytes = 2 << 30
 const max_submissions = 10_000  // for each developer, counting drafts and submitted apps together
@@ -39,13 +40,15 @@ pub data Summary {
   version: Text,
   file_count: Int,
   submitted_at: Moment?,
+  status: Status,
 }
 
 pub Summary is Json { writes_null = true }
 
-pub fn summary_of(id: Str, submission: Submission) -> Summary {
+pub fn summary_of(state: State, id: Str, submission: Submission) -> Summary {
   Submission { developer, app, version, files, submitted_at } = submission
-  Summary { id, developer, app, version, file_count: files.size, submitted_at }
+  status = state.status_of(id, submission)
+  Summary { id, developer, app, version, file_count: files.size, submitted_at, status }
 }
 
 fn create(caller: SignedIn<Text>, request: Request, manifest: Manifest) -> Response {
@@ -60,7 +63,7 @@ fn create(caller: SignedIn<Text>, request: Request, manifest: Manifest) -> Respo
     id = tx.new_id()
     submission = Submission { developer: tx.user_id, app, version, files: listed }
     state.submissions.insert(id, submission)
-    Created(summary_of(id, submission)).respond()
+    Created(summary_of(state, id, submission)).respond()
   })
 }
 
@@ -78,10 +81,10 @@ pub fn own_page(state: State, developer: Str, wanted: Wanted) -> Page<Summary> {
   claim every item in result.items { item.developer == developer }
 
   own = state.submissions.all_with_key(it => it.developer, developer)
-  pages.of(own.page(wanted.from, wanted.limit, (id, submission) => summary_of(id, submission)))
+  pages.of(own.page(wanted.from, wanted.limit, (id, row) => summary_of(state, id, row)))
 }
 
-data Progress is Json { submission: Summary, files: FileSet, missing: List<Text> }
+data Progress is Json { submission: Summary, reason: Text, files: FileSet, missing: List<Text> }
 
 fn show(caller: SignedIn<Text>, request: Request, id: Str) -> Response {
   database.read(request, state => progress(state, caller.id, id))
@@ -90,7 +93,8 @@ fn show(caller: SignedIn<Text>, request: Request, id: Str) -> Response {
 pub fn progress(state: State, developer: Str, id: Str) -> Response {
   submission = access.own_submission(state, developer, id)
   http.json_of(200, Progress {
-    submission: summary_of(id, submission),
+    submission: summary_of(state, id, submission),
+    reason: state.reviews.get(id)?.ruling.reason else "",
     files: submission.files,
     missing: state.missing_paths(submission),
   })
@@ -142,7 +146,7 @@ fn submit(caller: SignedIn<Text>, request: Request, id: Str) -> Response {
   database.write(request, caller, (state, tx) => {
     submitted = Submission { ..complete_draft(state, tx.user_id, id), submitted_at: tx.now }
     state.submissions.put(id, submitted)
-    http.json_of(200, summary_of(id, submitted))
+    http.json_of(200, summary_of(state, id, submitted))
   })
 }
 
