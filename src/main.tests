@@ -915,6 +915,41 @@ test "a decision needs a known status, and its reason has at most 2,000 characte
   })
 }
 
+fn queued(page: Reply) -> List<Text> {
+  List.filled_by(page.int_at("items.size"), at => page.text_at("items.{at}.id"))
+}
+
+test "the queue of one status has full pages, and keeps its place as apps are decided" {
+  with_server(() => {
+    (ann, rae, _, first) = set_up_maps()
+    [second, third, fourth, fifth] = List.filled_by(4, _ => submit_app(ann, version_1)) else {
+      panic("there are four")
+    }
+
+    expect decide(rae, third, "rejected").status() == 200
+    page = rae.get("/reviews?status=waiting&limit=2")
+    expect queued(page) == [fifth, fourth]
+    for app in queued(page) { expect decide(rae, app, "rejected").status() == 200 }
+    next = rae.get("/reviews?status=waiting&limit=2&from={page.text_at("next")}")
+    expect queued(next) == [second, first] and is_last(next)
+
+    expect decide(rae, third, "waiting").status() == 200
+    expect queued(rae.get("/reviews?status=waiting")) == [third, second, first]
+    rejected = rae.get("/reviews?status=rejected&limit=2")
+    expect queued(rejected) == [fifth, fourth] and is_last(rejected)
+    expect queued(rae.get("/reviews")) == [fifth, fourth, third, second, first]
+  })
+}
+
+test "the queue refuses any other status" {
+  with_server(() => {
+    rae = hire("rae", :reviewer)
+    for status in ["draft", "", "Waiting", "approved", "waiting,rejected"] {
+      expect rae.get("/reviews?status={status}").status() == 400
+    }
+  })
+}
+
 test "apps, uploads and verdicts outlast a power failure" {
   with_server(() => {
     sam = hire("sam", :senior)

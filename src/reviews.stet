@@ -20,21 +20,28 @@ import ./submissions { Summary, summary_of }
 pub fn add_routes(edit router: http.Router<Text>) {
   claim before http.Router.adds(_, route, _) { route.entry is :staff }
 
-  router.read("GET /reviews", list)
   router.write("PUT /reviews/:id/decision", decide)
   router.stream("GET /reviews/:id/files/*", download_file)
   router.with(limits.long_read, group => {
+    group.read("GET /reviews", list)  // A page of one status may pass over every other app.
     group.read("GET /reviews/:id", show)
     group.read("GET /reviews/:id/components/:component_id", compare)
     group.read("GET /reviews/:id/remaining", list_remaining)
   })
 }
 
-// The latest submission comes first.
-fn list(_: Reviewer, request: Request, wanted: Wanted) -> Page<Summary> {
+data Filter { status: SubmittedStatus? }
+Filter is http.Query { null_is_none = false }
+
+// The latest submission comes first. Every status walks the same index, which no decision changes,
+// so a `next` keeps its place.
+fn list(_: Reviewer, request: Request, wanted: Wanted, filter: Filter) -> Page<Summary> {
   database.read(request, state => {
     submitted = state.submissions.all_by(it => it.submitted_at).reversed()
-    pages.of(submitted.page(wanted.from, wanted.limit, (id, app) => summary_of(state, id, app)))
+    pages.of(submitted.page(wanted.from, wanted.limit, (id, app) => {
+      if filter.status is some(status) and state.status_of(id, app) != status { return none }
+      some(summary_of(state, id, app))
+    }))
   })
 }
 
