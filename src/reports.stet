@@ -1,9 +1,10 @@
-// What a reviewer is told about an app. Cleared files are only counted.
+// What a reviewer is told about an app. Files that a component clears are only counted.
 import json { Json }
 import ./bundles { Bundle }
 import ./components { Catalog, Component, Verdict }
 import ./file_sets { FileSet, empty_digest, has_contents, is_exact_copy }
 import ./locating { Kind, Placement, Tally, is_copy, is_whole_copy, kind_of }
+import ./signatures { Signatures }
 import ./triage { bans_as, is_banned }
 
 pub data Report {
@@ -11,6 +12,7 @@ pub data Report {
   components: List<Finding>,
   banned: List<BannedFile>,
   needs_review: List<Text>,
+  signed: List<SignedFile>,
 }
 
 pub Report is Json
@@ -48,6 +50,12 @@ spec fn is_explained(file: BannedFile, files: FileSet, catalog: Catalog) -> Bool
     and bans_as(catalog, file.component_id, file.catalogued_as, digest)
 }
 
+pub data SignedFile { path: Text, submission_id: Text }
+
+spec fn is_listed_as_signed(report: Report, path: Str) -> Bool {
+  any file in report.signed { file.path == path }
+}
+
 spec fn is_shown(report: Report, path: Str) -> Bool {
   report.needs_review.has(path) or is_listed_as_banned(report, path)
 }
@@ -60,7 +68,7 @@ spec fn is_in_approved_copy(path: Str, files: FileSet, catalog: Catalog) -> Bool
   }
 }
 
-pub fn report_on(files: FileSet, catalog: Catalog) -> Report {
+pub fn report_on(files: FileSet, catalog: Catalog, signatures: Signatures) -> Report {
   claim result.counts.cleared + result.counts.banned + result.counts.needs_review == files.size
   claim result.counts.banned == result.banned.size
   claim result.counts.needs_review == result.needs_review.size
@@ -81,11 +89,26 @@ pub fn report_on(files: FileSet, catalog: Catalog) -> Report {
   }
 
   claim every path, _ in files {
-    is_shown(result, path) or is_in_approved_copy(path, files, catalog)
+    is_shown(result, path) or is_in_approved_copy(path, files, catalog) or signatures.has(path)
   }
 
-  // Each exact copy of an approved component is cleared, apart from any file that's banned.
+  // Each signed file and each exact copy of an approved component is cleared, apart from any file
+  // that's banned.
   claim every path in result.needs_review { not is_in_approved_copy(path, files, catalog) }
+  claim every path in result.needs_review { not signatures.has(path) }
+
+  claim every path, digest in files {
+    is_listed_as_signed(result, path)
+      == (signatures.has(path)
+        and not is_banned(catalog, digest)
+        and not is_in_approved_copy(path, files, catalog))
+  }
+
+  claim every file in result.signed {
+    files.has(file.path)
+      and signatures.get(file.path) == file.submission_id
+      and result.signed.count(it => it.path == file.path) == 1
+  }
 
   claim every finding in result.components { is_accurate(finding, files, catalog) }
   claim every finding in result.components {
@@ -102,9 +125,9 @@ pub fn report_on(files: FileSet, catalog: Catalog) -> Report {
     }
   }
 
-  // The harm, whatever the folders are: bytes that nobody approved get past the reviewer unseen.
+  // The harm, whatever the folders are: bytes that nobody approved or signed get past unseen.
   claim every path, digest in files {
-    is_shown(result, path) or any _, component in catalog {
+    is_shown(result, path) or signatures.has(path) or any _, component in catalog {
       component.verdict is :approved and has_contents(component.files, digest)
     }
   }
@@ -116,7 +139,7 @@ pub fn report_on(files: FileSet, catalog: Catalog) -> Report {
 
   bundle = Bundle(files)
   placements = locating.locate(bundle, catalog)
-  sorted = triage.sort_files(bundle, catalog, placements)
+  sorted = triage.sort_files(bundle, catalog, placements, signatures)
 
   // The placements miss no approved copy, so checking just those clears the same files.
   prove every path, _ in files {
@@ -147,6 +170,7 @@ pub fn report_on(files: FileSet, catalog: Catalog) -> Report {
     components: placements.map(placement => finding_at(bundle, catalog, placement)),
     banned: explain_bans(files, catalog, sorted.banned),
     needs_review: sorted.needs_review,
+    signed: sorted.signed.map(path => SignedFile { path, submission_id: signatures[path] }),
   }
 }
 

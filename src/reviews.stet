@@ -13,7 +13,8 @@ import ./limits
 import ./locating
 import ./pages { Page, Wanted }
 import ./reports { Report }
-import ./state { database }
+import ./signatures { signatures_for }
+import ./state { database, State, Submission }
 import ./statuses { Review, Status, SubmittedStatus }
 import ./submissions { Summary, summary_of }
 
@@ -45,6 +46,10 @@ fn list(_: Reviewer, request: Request, wanted: Wanted, filter: Filter) -> Page<S
   })
 }
 
+fn report_for(state: State, app: Submission) -> Report {
+  reports.report_on(app.files, state.catalog(), signatures_for(state, app))
+}
+
 data Standing { status: Status, ruling: Ruling?, report: Flat<Report> }
 Standing is Json { writes_null = true }
 
@@ -54,7 +59,7 @@ fn show(caller: Reviewer, request: Request, id: Str) -> Response {
     http.json_of(200, Standing {
       status: state.status_of(id, app),
       ruling: state.reviews.get(id)?.ruling,
-      report: Flat(reports.report_on(app.files, state.catalog())),
+      report: Flat(report_for(state, app)),
     })
   })
 }
@@ -66,10 +71,11 @@ fn decide(caller: Reviewer, request: Request, id: Str, body: http.Later<NewDecis
   // A 404 or a 403 comes before a 400.
   database.read(request, state => { _ = access.app_to_decide(state, caller.id, caller.role, id) })
   NewDecision { status, reason } = body.read()
+  error.check(status is not :accepted, "Apps can't be accepted yet.")
   database.write(request, caller, (state, tx) => {
     app = access.app_to_decide(state, tx.user_id, tx.role, id)
     ruling = Ruling { by: tx.user_id, at: tx.now, reason }
-    state.reviews.put(id, Review { status, ruling })
+    state.reviews.put(id, Review { status, ruling, signed: Frozen.of(Set()) })
     http.json_of(200, Decided { submission: summary_of(state, id, app), ruling })
   })
 }
@@ -121,7 +127,7 @@ data Remaining is Json { files: List<Download> }
 fn list_remaining(caller: Reviewer, request: Request, id: Str) -> Response {
   database.read(request, state => {
     app = access.submitted_app(state, caller.role, id)
-    files = reports.report_on(app.files, state.catalog()).needs_review.map(path => {
+    files = report_for(state, app).needs_review.map(path => {
       file = state.upload_of(app, app.files[path])
       Download { path, size: file.blob.size, sha256: file.sha256, url: file_url(id, path) }
     })

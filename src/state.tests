@@ -103,7 +103,8 @@ test "only a senior reviewer changes the catalog" {
 test "only a reviewer decides, on someone else's submitted app" {
   (user, role) = (each("ann", "rae"), each(Role.all))
   id = each("sent", "draft", "unknown")
-  review = Review { status: :rejected, ruling: Ruling { by: user, at: Moment.epoch(), reason: "" } }
+  ruling = Ruling { by: user, at: Moment.epoch(), reason: "" }
+  review = Review { status: :rejected, ruling, signed: Frozen.of(Set()) }
   expect is_allowed(user, state => state.reviews.put(id, review), role)
     == (user == "rae" and role is not :developer and id == "sent")
 }

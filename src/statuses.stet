@@ -2,9 +2,11 @@
 import json { Json }
 import ./components { Ruling }
 
-pub type Status = draft | waiting | rejected
+pub type Status = draft | waiting | accepted | rejected
 pub Status is Json
 
-pub type SubmittedStatus = Status where it is not :draft, "must be waiting or rejected"
+pub type SubmittedStatus = Status where it is not :draft, "must be accepted, rejected or waiting"
 
-pub data Review { status: SubmittedStatus, ruling: Ruling }
+// `signed` has the paths that the reviewer listed. It's Frozen so that reading a status doesn't
+// copy them.
+pub data Review { status: SubmittedStatus, ruling: Ruling, signed: Frozen<Set<Text>> }

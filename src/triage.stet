@@ -4,8 +4,14 @@ import ./bundles { Bundle }
 import ./components { Catalog }
 import ./file_sets { FileSet, empty_digest, has_contents, is_exact_copy, is_folder }
 import ./locating { Placement }
+import ./signatures { Signatures }
 
-pub data Triage { cleared: List<Text> = [], banned: List<Text> = [], needs_review: List<Text> = [] }
+pub data Triage {
+  cleared: List<Text> = [],
+  banned: List<Text> = [],
+  needs_review: List<Text> = [],
+  signed: List<Text> = [],  // those of `cleared` that no component clears
+}
 
 pub spec fn is_banned(catalog: Catalog, digest: Str) -> Bool {
   digest != empty_digest and any _, component in catalog {
@@ -31,7 +37,12 @@ pub spec fn is_approved(
 }
 
 // The placements only say where to look. Each is checked here before it clears anything.
-pub fn sort_files(bundle: Bundle, catalog: Catalog, placements: [Placement]) -> Triage {
+pub fn sort_files(
+  bundle: Bundle,
+  catalog: Catalog,
+  placements: [Placement],
+  signatures: Signatures,
+) -> Triage {
   // Each of the app's files is in one list, once, and nothing else is in any.
   claim every path: Text {
     result.cleared.count(it => it == path)
@@ -45,7 +56,13 @@ pub fn sort_files(bundle: Bundle, catalog: Catalog, placements: [Placement]) -> 
   claim every path, digest in bundle.files { result.banned.has(path) == is_banned(catalog, digest) }
   claim every path, digest in bundle.files {
     result.cleared.has(path)
-      == (not is_banned(catalog, digest) and is_approved(path, bundle.files, catalog, placements))
+      == (not is_banned(catalog, digest)
+        and (is_approved(path, bundle.files, catalog, placements) or signatures.has(path)))
+  }
+
+  claim every path: Text {
+    result.signed.count(it => it == path)
+      == Int(result.cleared.has(path) and not is_approved(path, bundle.files, catalog, placements))
   }
 
   (bans, approved) = (banned_contents(catalog), approved_paths(bundle, catalog, placements))
@@ -55,6 +72,9 @@ pub fn sort_files(bundle: Bundle, catalog: Catalog, placements: [Placement]) -> 
       triage.banned.push(path)
     } else if approved.has(path) {
       triage.cleared.push(path)
+    } else if signatures.has(path) {
+      triage.cleared.push(path)
+      triage.signed.push(path)
     } else {
       triage.needs_review.push(path)
     }

@@ -1,9 +1,9 @@
 import ./components { Verdict }
 import ./samples { catalog_of, component_of, digest_of, files_of }
 
-fn triage_of(files: FileSet, catalog: Catalog) -> Triage {
+fn triage_of(files: FileSet, catalog: Catalog, signed: [Text] = []) -> Triage {
   bundle = Bundle(files)
-  sort_files(bundle, catalog, locating.locate(bundle, catalog))
+  sort_files(bundle, catalog, locating.locate(bundle, catalog), Map.of(signed, path => (path, "1")))
 }
 
 fn sorted(app: Str, components: [(Str, Verdict)]) -> Triage {
@@ -55,6 +55,17 @@ test "an approved component is still extra inside another" {
     == Triage { cleared: ["x/lib/b"], needs_review: ["x/a"] }
 }
 
+test "a signature clears a file that no component does, unless it's banned" {
+  catalog = catalog_of([(sdk, :approved), ("spy=3", :banned)])
+  files = files_of("main=0 util=4 x/a=1 x/lib/b=2 logo.png=3")
+  expect triage_of(files, catalog, ["util", "x/a", "logo.png"]) == Triage {
+    cleared: ["util", "x/a", "x/lib/b"],
+    banned: ["logo.png"],
+    needs_review: ["main"],
+    signed: ["util"],
+  }
+}
+
 // With so few names and contents, generated apps and components often overlap. Files of one size
 // have the same contents, and may be empty.
 type Name = a | ab | b
@@ -78,7 +89,7 @@ fn SmallComponent.listed(self, under: Str) -> Text {
 }
 
 // The spec's rules, by trying every folder against every component.
-fn model(files: FileSet, catalog: Catalog) -> Triage {
+fn model(files: FileSet, catalog: Catalog, signed: [Text] = []) -> Triage {
   var expected = Triage {}
   for path, digest in files {
     is_banned = digest != digest_of("")
@@ -100,14 +111,20 @@ fn model(files: FileSet, catalog: Catalog) -> Triage {
     }
 
     if is_banned { expected.banned.push(path) }
-    if is_approved and not is_banned { expected.cleared.push(path) }
-    if not is_approved and not is_banned { expected.needs_review.push(path) }
+    is_cleared = not is_banned and (is_approved or signed.has(path))
+    if is_cleared { expected.cleared.push(path) }
+    if is_cleared and not is_approved { expected.signed.push(path) }
+    if not is_cleared and not is_banned { expected.needs_review.push(path) }
   }
 
   expected
 }
 
-test "triage agrees with a plain model" (components: [SmallComponent; 3], pieces: [Piece; 5]) {
+test "triage agrees with a plain model" (
+  components: [SmallComponent; 3],
+  pieces: [Piece; 5],
+  is_signed: [Bool; 4],
+) {
   var catalog = Catalog(), listing = ""
   for at, it in components { catalog["{at}"] = component_of(it.listed(""), it.verdict) }
   for piece in pieces {
@@ -118,6 +135,13 @@ test "triage agrees with a plain model" (components: [SmallComponent; 3], pieces
 
     files = files_of(listing)
     expect triage_of(files, catalog) == model(files, catalog)
+
+    var signed = List<Text>()
+    for at, path in files.keys() {
+      if is_signed[at % 4] { signed.push(path) }
+    }
+
+    expect triage_of(files, catalog, signed) == model(files, catalog, signed)
   }
 }
 
