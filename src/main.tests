@@ -31,8 +31,8 @@ fn sign_up(name: Str) -> TestClient {
   as_user(name).with_login(anonymous().post("/join", credentials(name), :form))
 }
 
-fn post_manifest(developer: TestClient, files_json: Str) -> Reply {
-  developer.post("/submissions", `{"app":"maps","version":"1","files":` + files_json + "}")
+fn post_manifest(developer: TestClient, files_json: Str, app: Str = "maps") -> Reply {
+  developer.post("/submissions", `{"app":"` + app + `","version":"1","files":` + files_json + "}")
 }
 
 test "a manifest starts a submission" {
@@ -63,8 +63,8 @@ test "a manifest whose paths clash is refused, and one of them is named" {
 }
 
 // Returns the new submission's id.
-fn start_draft(developer: TestClient, listing: Str) -> Text {
-  post_manifest(developer, json.encode(files_of(listing))).text_at("id")
+fn start_draft(developer: TestClient, listing: Str, app: Str = "maps") -> Text {
+  post_manifest(developer, json.encode(files_of(listing)), app).text_at("id")
 }
 
 fn upload(developer: TestClient, id: Str, path: Str, contents: [u8]) -> Reply {
@@ -117,8 +117,8 @@ test "a developer lists and reaches only their own submissions" {
 }
 
 // Returns the id of a draft that has all of its files.
-fn upload_app(developer: TestClient, listing: Str) -> Text {
-  id = start_draft(developer, listing)
+fn upload_app(developer: TestClient, listing: Str, app: Str = "maps") -> Text {
+  id = start_draft(developer, listing, app)
   for (path, contents) in contents_of(listing) {
     expect upload(developer, id, path, contents).status() == 204
   }
@@ -126,8 +126,8 @@ fn upload_app(developer: TestClient, listing: Str) -> Text {
   id
 }
 
-fn submit_app(developer: TestClient, listing: Str) -> Text {
-  id = upload_app(developer, listing)
+fn submit_app(developer: TestClient, listing: Str, app: Str = "maps") -> Text {
+  id = upload_app(developer, listing, app)
   expect developer.post("/submissions/{id}/submit", "").status() == 200
   id
 }
@@ -830,13 +830,17 @@ fn set_up_maps() -> (TestClient, TestClient, Text, Text) {
 }
 
 const version_1 = "main.js=main util.js=util sdk/a.js=a sdk/b.js=b"
+const version_2 = "main.js=newer util.js=util sdk/a.js=a sdk/b.js=b"
+const own_files: List<Text> = ["main.js", "util.js"]
 
 fn put_decision(by: TestClient, app: Str, body: Str) -> Reply {
   by.put("/reviews/{app}/decision", body)
 }
 
-fn decide(by: TestClient, app: Str, status: Str) -> Reply {
-  put_decision(by, app, json.object().put("status", status).finish())
+fn decide(by: TestClient, app: Str, status: Str, reviewed: [Text] = []) -> Reply {
+  var body = json.object().put("status", status)
+  if not reviewed.is_empty() { body = body.put("reviewed", reviewed) }
+  put_decision(by, app, body.finish())
 }
 
 fn status_of(reviewer: TestClient, app: Str) -> Text {
@@ -947,6 +951,133 @@ test "the queue refuses any other status" {
     for status in ["draft", "", "Waiting", "approved", "waiting,rejected"] {
       expect rae.get("/reviews?status={status}").status() == 400
     }
+  })
+}
+
+// Returns each signed file's path, and the submission in which it was signed.
+fn signed(reviewer: TestClient, app: Str) -> List<(Text, Text)> {
+  report = json.decode<Report>(reviewer.get("/reviews/{app}").body)
+  report.signed.map(it => (it.path, it.submission_id))
+}
+
+fn is_unreviewed(reply: Reply, path: Str) -> Bool {
+  is_refused(reply, 409, "files_unreviewed") and reply.text_at("field") == "files.{path}"
+}
+
+test "an app is accepted once every file that needs review is signed" {
+  with_server(() => {
+    (ann, rae, _, app) = set_up_maps()
+    expect is_unreviewed(decide(rae, app, "accepted", ["main.js"]), "util.js")
+    expect status_of(rae, app) == "waiting" and counts(rae, app) == (2, 0, 2)
+    expect rae.get("/reviews/{app}").json_at("ruling") == "null"
+
+    expect decide(rae, app, "accepted", own_files).text_at("submission.status") == "accepted"
+    expect counts(rae, app) == (4, 0, 0) and remaining(rae, app) == ""
+    expect signed(rae, app) == [("main.js", app), ("util.js", app)]
+    expect queued(rae.get("/reviews?status=accepted")) == [app]
+    expect queued(rae.get("/reviews")) == [app] and queued(rae.get("/reviews?status=waiting")) == []
+    expect ann.get("/submissions/{app}").text_at("submission.status") == "accepted"
+  })
+}
+
+test "the next version shows only what's new, if it's the same developer's same app" {
+  with_server(() => {
+    (ann, rae, _, first) = set_up_maps()
+    expect decide(rae, first, "accepted", own_files).status() == 200
+    second = submit_app(ann, version_2)
+    expect status_of(rae, second) == "waiting" and counts(rae, second) == (3, 0, 1)
+    expect remaining(rae, second) == "main.js=newer" and signed(rae, second) == [("util.js", first)]
+
+    for other in [
+      submit_app(sign_up("bo"), version_2),
+      submit_app(ann, version_2, app: "Maps"),
+      submit_app(ann, version_2.replace("util.js", "lib/util.js")),
+    ] {
+      expect counts(rae, other) == (2, 0, 2)
+    }
+  })
+}
+
+test "accepting an app doesn't sign what a component had cleared" {
+  with_server(() => {
+    (ann, rae, sdk, first) = set_up_maps()
+    expect decide(rae, first, "accepted", own_files).status() == 200
+    app = submit_app(ann, "{version_1} sdk/extra.js=extra")
+    expect findings(rae, app) == [(sdk, "altered", "sdk/", Tally { ..two_identical, extra: 1 })]
+    expect counts(rae, app) == (2, 0, 3)
+    expect remaining(rae, app) == "sdk/a.js=a sdk/b.js=b sdk/extra.js=extra"
+  })
+}
+
+test "a cleared file may be signed too, and a repeat counts once" {
+  with_server(() => {
+    (_, rae, sdk, app) = set_up_maps()
+    expect decide(rae, app, "accepted", own_files + own_files + ["sdk/a.js"]).status() == 200
+    expect counts(rae, app) == (4, 0, 0)
+      and signed(rae, app) == [("main.js", app), ("util.js", app)]
+    expect set_verdict(log_in("admin"), sdk, "pending").status() == 200
+    expect remaining(rae, app) == "sdk/b.js=b" and signed(rae, app).has(("sdk/a.js", app))
+  })
+}
+
+test "a signature lasts only as long as the decision that listed it" {
+  with_server(() => {
+    (ann, rae, _, first) = set_up_maps()
+    expect decide(rae, first, "accepted", own_files).status() == 200
+    second = submit_app(ann, version_2)
+    expect decide(rae, second, "accepted", ["main.js"]).status() == 200
+    third = submit_app(ann, version_2)
+    expect status_of(rae, third) == "waiting" and counts(rae, third) == (4, 0, 0)
+    expect decide(rae, third, "accepted").status() == 200
+
+    expect decide(rae, first, "rejected").status() == 200 and counts(rae, first) == (2, 0, 2)
+    for app in [second, third] {
+      expect status_of(rae, app) == "accepted" and counts(rae, app) == (3, 0, 1)
+      expect remaining(rae, app) == "util.js=util"
+    }
+
+    expect is_unreviewed(decide(rae, second, "accepted", ["util.js"]), "main.js")
+    expect decide(rae, second, "accepted", own_files).status() == 200
+    expect counts(rae, third) == (4, 0, 0) and counts(rae, first) == (3, 0, 1)
+  })
+}
+
+test "an accepted app's report follows the catalog, and a ban keeps it from being accepted again" {
+  with_server(() => {
+    (_, rae, sdk, app) = set_up_maps()
+    admin = log_in("admin")
+    expect decide(rae, app, "accepted", own_files).status() == 200
+    expect set_verdict(admin, sdk, "pending").status() == 200
+    expect status_of(rae, app) == "accepted" and counts(rae, app) == (2, 0, 2)
+    expect remaining(rae, app) == "sdk/a.js=a sdk/b.js=b"
+
+    ban = set_verdict(admin, post_component(admin, "spy.js=util").text_at("id"), "banned")
+    expect ids_in(ban) == [app] and ban.text_at("apps.0.submission.status") == "accepted"
+    expect counts(rae, app) == (1, 1, 2) and signed(rae, app) == [("main.js", app)]
+
+    before = rae.get("/reviews/{app}").body
+    wait(1s)  // so that a new ruling would show
+    expect is_refused(decide(rae, app, "accepted"), 409, "has_banned_files")
+    every_path = own_files + ["sdk/a.js", "sdk/b.js"]
+    expect is_refused(decide(rae, app, "accepted", every_path), 409, "has_banned_files")
+    expect rae.get("/reviews/{app}").body == before
+  })
+}
+
+test "a decision lists only the app's own paths, and only if it accepts" {
+  with_server(() => {
+    (_, rae, _, app) = set_up_maps()
+    for path in ["nope.js", "Main.js", "sdk/", "../main.js", ""] {
+      refused = decide(rae, app, "accepted", own_files + [path])
+      expect refused.status() == 400 and refused.text_at("field") == "reviewed[2]"
+    }
+
+    for status in ["rejected", "waiting"] {
+      expect decide(rae, app, status, ["main.js"]).status() == 400
+    }
+
+    expect rae.get("/reviews/{app}").json_at("ruling") == "null"
+    expect put_decision(rae, app, `{"status":"rejected","reviewed":[]}`).status() == 200
   })
 }
 
@@ -1090,6 +1221,8 @@ fn set_up_developer(name: Str) -> Customer {
   expect reviewer.get("/reviews/{app}/files/main").status() == 200
   rejection = json.object().put("status", "rejected").put("reason", "{name}-reason").finish()
   expect put_decision(reviewer, app, rejection).status() == 200
+  accepted = submit_app(developer, "main={name}-mended util={name}-util")
+  expect decide(reviewer, accepted, "accepted", ["main", "util"]).status() == 200
 
   // These leave a folder to catalog and a file to upload, so that a replay can save something.
   _ = submit_app(developer, "sdk/a={name}-newer-sdk")

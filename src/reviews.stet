@@ -5,10 +5,11 @@ import json { Json }
 import server/attachments
 import server/http { Request, Response }
 import server/verbs { Verbs }
+import ./acceptance
 import ./access { Reviewer }
 import ./bundles { Bundle }
 import ./components { Reason, Ruling }
-import ./file_sets { Folder }
+import ./file_sets { FileSet, Folder }
 import ./limits
 import ./locating
 import ./pages { Page, Wanted }
@@ -21,13 +22,13 @@ import ./submissions { Summary, summary_of }
 pub fn add_routes(edit router: http.Router<Text>) {
   claim before http.Router.adds(_, route, _) { route.entry is :staff }
 
-  router.write("PUT /reviews/:id/decision", decide)
   router.stream("GET /reviews/:id/files/*", download_file)
   router.with(limits.long_read, group => {
     group.read("GET /reviews", list)  // A page of one status may pass over every other app.
     group.read("GET /reviews/:id", show)
     group.read("GET /reviews/:id/components/:component_id", compare)
     group.read("GET /reviews/:id/remaining", list_remaining)
+    group.with(limits.large_body, large => large.write("PUT /reviews/:id/decision", decide))
   })
 }
 
@@ -64,20 +65,42 @@ fn show(caller: Reviewer, request: Request, id: Str) -> Response {
   })
 }
 
-data NewDecision is Json { status: SubmittedStatus, reason: Reason = "" }
+data NewDecision is Json { status: SubmittedStatus, reason: Reason = "", reviewed: List<Text> = [] }
 data Decided is Json { submission: Summary, ruling: Ruling }
 
 fn decide(caller: Reviewer, request: Request, id: Str, body: http.Later<NewDecision>) -> Response {
   // A 404 or a 403 comes before a 400.
-  database.read(request, state => { _ = access.app_to_decide(state, caller.id, caller.role, id) })
-  NewDecision { status, reason } = body.read()
-  error.check(status is not :accepted, "Apps can't be accepted yet.")
+  files =
+    database.read(request, state => access.app_to_decide(state, caller.id, caller.role, id).files)
+  new = body.read()
+  signed = Frozen.of(request.compute(() => paths_to_sign(new, files)))
+
+  // The search can take many seconds, so it's kept out of the change, which a ban would wait for.
+  placements = database.read(request, state => {
+    if new.status is :accepted { locating.locate(Bundle(files), state.catalog()) } else { [] }
+  })
+
   database.write(request, caller, (state, tx) => {
     app = access.app_to_decide(state, tx.user_id, tx.role, id)
-    ruling = Ruling { by: tx.user_id, at: tx.now, reason }
-    state.reviews.put(id, Review { status, ruling, signed: Frozen.of(Set()) })
+    ruling = Ruling { by: tx.user_id, at: tx.now, reason: new.reason }
+
+    // This comes before the check, so that the signatures that it replaces don't count.
+    state.reviews.put(id, Review { status: new.status, ruling, signed })
+    if new.status is :accepted { acceptance.check_all_cleared(state, app, placements) }
     http.json_of(200, Decided { submission: summary_of(state, id, app), ruling })
   })
+}
+
+fn paths_to_sign(new: NewDecision, files: FileSet) -> Set<Text> {
+  if new.status is not :accepted and not new.reviewed.is_empty() {
+    fail error.with_field(error.bad_request("Only an acceptance signs files."), "reviewed")
+  }
+
+  if new.reviewed.find_where(path => not files.has(path)) is some(at) {
+    fail error.with_field(error.bad_request("The app has no such file."), "reviewed[{at}]")
+  }
+
+  Set.of(new.reviewed)
 }
 
 data InFolder is http.Query { folder: Folder = "" }
