@@ -9,7 +9,7 @@ import ./acceptance
 import ./access { Reviewer }
 import ./bundles { Bundle }
 import ./components { Reason, Ruling }
-import ./file_sets { FileSet, Folder }
+import ./file_sets { FilePath, FileSet, Folder }
 import ./limits
 import ./locating
 import ./pages { Page, Wanted }
@@ -65,7 +65,12 @@ fn show(caller: Reviewer, request: Request, id: Str) -> Response {
   })
 }
 
-data NewDecision is Json { status: SubmittedStatus, reason: Reason = "", reviewed: List<Text> = [] }
+data NewDecision is Json {
+  status: SubmittedStatus,
+  reason: Reason = "",
+  reviewed: List<FilePath> = [],
+}
+
 data Decided is Json { submission: Summary, ruling: Ruling }
 
 fn decide(caller: Reviewer, request: Request, id: Str, body: http.Later<NewDecision>) -> Response {
@@ -91,7 +96,7 @@ fn decide(caller: Reviewer, request: Request, id: Str, body: http.Later<NewDecis
   })
 }
 
-fn paths_to_sign(new: NewDecision, files: FileSet) -> Set<Text> {
+fn paths_to_sign(new: NewDecision, files: FileSet) -> Set<FilePath> {
   if new.status is not :accepted and not new.reviewed.is_empty() {
     fail error.with_field(error.bad_request("Only an acceptance signs files."), "reviewed")
   }

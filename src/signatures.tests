@@ -14,7 +14,7 @@ fn add_signed(
   status: SubmittedStatus = :accepted,
 ) {
   ruling = Ruling { by: "rae", at: Moment.epoch(), reason: "" }
-  signed = Frozen.of(Set.of(version.files.map((path, _) => Text(path))))
+  signed = Frozen.of(Set.of(version.files.keys()))
   state.submissions.put(id, version)
   state.reviews.put(id, Review { status, ruling, signed })
 }

@@ -1,6 +1,7 @@
 // How far a submission has got, and what a reviewer decided about it.
 import json { Json }
 import ./components { Ruling }
+import ./file_sets { FilePath }
 
 pub type Status = draft | waiting | accepted | rejected
 pub Status is Json
@@ -9,4 +10,4 @@ pub type SubmittedStatus = Status where it is not :draft, "must be accepted, rej
 
 // `signed` has the paths that the reviewer listed. It's Frozen so that reading a status doesn't
 // copy them.
-pub data Review { status: SubmittedStatus, ruling: Ruling, signed: Frozen<Set<Text>> }
+pub data Review { status: SubmittedStatus, ruling: Ruling, signed: Frozen<Set<FilePath>> }
