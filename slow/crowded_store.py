@@ -1,12 +1,12 @@
 #!/usr/bin/env python3
-"""Has many developers fill the store with small submissions, and reads a ban's whole list.
+"""Has many developers fill the store with small submissions, and reads the queue and a ban's list.
 Run it in an empty folder, with the built server's path in PROGRAM and a free port in PORT."""
 import multiprocessing
 import os
 import sys
 
 sys.path.insert(0, os.path.join(os.path.dirname(__file__), "..", "test"))
-from client import MAX_SUBMISSIONS, call, catalog, join, pages_from, sign_in, start
+from client import MAX_SUBMISSIONS, call, catalog, decide, join, pages_from, sign_in, start
 from client import start_drafts, submit, submit_many
 
 PAGE = 10_000
@@ -42,7 +42,13 @@ def check_ban(senior, contents, apps):
 server = start()
 try:
     admin, ann = sign_in()
-    check_ban(admin, b"track", sorted(sum(for_developers(35, submit_as), [])))
+    apps = sorted(sum(for_developers(35, submit_as), []))
+    check_ban(admin, b"track", apps)
+
+    # This page passes over all the other apps.
+    decide(admin, apps[0], "rejected")
+    page = call(admin, "GET", "/reviews", query={"status": "rejected"})
+    assert [it["id"] for it in page["items"]] == apps[:1] and page["next"] is None
 
     app = submit(ann, {"logo.png": b"spy"})
     for_developers(16, draft_as)

@@ -41,6 +41,12 @@ def call(token, method, path, body=None, status=200, query=None):
     return json.loads(content) if "json" in reply.getheader("Content-Type", "") else content
 
 
+def longest_path(number):
+    """Has 1,024 bytes and 32 parts, and shares no folder with another.
+    Escaping it, in a URL or in Python's JSON, nearly triples it."""
+    return "/".join([f"{number:031}"] + ["d" + "é" * 15] * 30 + ["f" * 32])
+
+
 def listing(files):
     return {path: hashlib.sha256(contents).hexdigest() for path, contents in files.items()}
 
@@ -94,6 +100,11 @@ def catalog(senior, files, verdict):
     component = {"name": "sdk", "version": "1", "files": listing(files)}
     added = call(senior, "POST", "/components", component, 201)["id"]
     return added, call(senior, "PUT", f"/components/{added}/verdict", {"verdict": verdict})
+
+
+def decide(reviewer, app, decision, reviewed=(), status=200):
+    body = {"status": decision, "reviewed": reviewed}
+    return call(reviewer, "PUT", f"/reviews/{app}/decision", body, status)
 
 
 def remaining(reviewer, app):

@@ -1,6 +1,6 @@
 #!/usr/bin/env python3
 """Reports on the largest app of equal files, when the catalog has many with those contents too."""
-from client import MAX_FILES, call, catalog, sign_in, start, submit
+from client import MAX_FILES, call, catalog, decide, sign_in, start, submit
 
 
 def sdk(version):
@@ -17,8 +17,10 @@ try:
     copy = {f"sdk/{path}": contents for path, contents in sdk(3).items()}
     deep = "/".join(["d" * 240] * 4)
     own = {f"{deep}/{at}/models/__init__.py": b"" for at in range(MAX_FILES - len(copy))}
-    report = call(admin, "GET", f"/reviews/{submit(ann, copy | own)}")
+    app = submit(ann, copy | own)
+    report = call(admin, "GET", f"/reviews/{app}")
     assert report["needs_review"] == list(own)
     assert [(it["component_id"], it["folder"]) for it in report["components"]] == [(ids[3], "sdk/")]
+    decide(admin, app, "accepted", list(own))
 finally:
     server.kill()

@@ -2,14 +2,7 @@
 """Runs the largest manifest and component through the built server, on real sockets and files."""
 import os
 
-from client import MAX_FILES, call, catalog, listing, remaining, sign_in, start, submit
-
-
-def longest_path(number):
-    """Has 1,024 bytes and 32 parts, and shares no folder with another.
-    Escaping it, in a URL or in Python's JSON, nearly triples it."""
-    return "/".join([f"{number:031}"] + ["d" + "é" * 15] * 30 + ["f" * 32])
-
+from client import MAX_FILES, call, catalog, listing, longest_path, remaining, sign_in, start, submit
 
 server = start()
 try:
