@@ -10,10 +10,12 @@ import server/scenarios {
   Reply, TestClient, anonymous, as_user, main_host, power_loss, send_sigterm, start, wait,
 }
 import server/two_worlds
+import ./components { Verdict }
 import ./locating { Tally }
 import ./reports { Report }
 import ./samples { contents_of, digest_of, files_of }
 import ./state { Submission }
+import ./statuses { Status }
 
 with scenarios
 
@@ -1081,6 +1083,173 @@ test "a decision lists only the app's own paths, and only if it accepts" {
   })
 }
 
+type Version = Int where 0 <= it <= 2
+type Step = accept(Version, [Bool; 3]) | reject(Version) | reopen(Version) | rule(Verdict)
+
+const model_paths: List<Text> = ["a", "b", "sdk/c"]
+
+// The ticket's rules for one app, whose versions each have `model_paths`. A file's contents are its
+// path, with a ! if it's changed. The catalog has only the unchanged sdk/.
+type Model {
+  is_changed: [[Bool; 3]; 3],
+  verdict: Verdict = :pending,
+  statuses: [Status; 3] = [:waiting, :waiting, :waiting],
+  listed: [[Bool; 3]; 3] = [[false; 3]; 3],
+}
+
+fn Model.listing(self, version: Int) -> Text {
+  List
+    .filled_by(3, at => {
+      "{model_paths[at]}={model_paths[at]}{if @is_changed[version][at] { "!" } else { "" }}"
+    })
+    .join(" ")
+}
+
+type Fate = banned | approved | signed_in(Int) | unreviewed
+
+fn Model.fate(self, version: Int, file: Int) -> Fate {
+  if model_paths[file] == "sdk/c" and not @is_changed[version][file] {
+    if @verdict is :banned { return :banned }
+    if @verdict is :approved { return :approved }
+  }
+
+  for other in 0..3 {
+    if @statuses[other] is :accepted
+        and @listed[other][file]
+        and @is_changed[other][file] == @is_changed[version][file] {
+      return :signed_in(other)
+    }
+  }
+
+  :unreviewed
+}
+
+fn Model.fates(self, version: Int) -> List<Fate> { List.filled_by(3, file => @fate(version, file)) }
+
+// Returns the error's code if the decision is refused.
+fn Model.decide(edit self, version: Int, status: Status, listed: [Bool; 3]) -> Text? {
+  var after = copy self
+  after.statuses[version] = status
+  after.listed[version] = listed
+  if status is :accepted and after.fates(version).has(:banned) { return "has_banned_files" }
+  if status is :accepted and after.fates(version).has(:unreviewed) { return "files_unreviewed" }
+  self = after
+  none
+}
+
+fn Model.check_report(self, reviewer: TestClient, apps: [Text], version: Int) {
+  reply = reviewer.get("/reviews/{apps[version]}")
+  report = json.decode<Report>(reply.body)
+  expect reply.text_at("status") == @statuses[version].name
+  expect report.counts.cleared == @fates(version).count(fate => fate is :approved | :signed_in(_))
+  for file, path in model_paths {
+    fate = @fate(version, file)
+    expect report.banned.any(it => it.path == path) == (fate is :banned)
+    expect report.needs_review.has(path) == (fate is :unreviewed)
+    expect report.signed.filter(it => it.path == path).map(it => it.submission_id)
+      == if fate is :signed_in(other) { [apps[other]] } else { [] }
+  }
+}
+
+test "decisions and reports agree with a plain model" (
+  is_changed: [[Bool; 3]; 3],
+  steps: [Step; 10],
+) {
+  set_time_limit(120s)
+  with_server(() => {
+    (ann, admin) = (sign_up("ann"), log_in("admin"))
+    var model = Model { is_changed }
+    sdk = post_component(admin, "c=sdk/c").text_at("id")
+    apps = List.filled_by(3, version => submit_app(ann, model.listing(version)))
+    for step in steps {
+      (version, status, listed) = match step {
+        :accept(at, is_listed) => (at, Status.accepted, is_listed)
+        :reject(at) => (at, Status.rejected, [false; 3])
+        :reopen(at) => (at, Status.waiting, [false; 3])
+        :rule(verdict) => {
+          expect set_verdict(admin, sdk, verdict.name).status() == 200
+          model.verdict = verdict
+          for at in 0..3 { model.check_report(admin, apps, at) }
+          continue
+        }
+      }
+
+      reviewed = List.filled_by(3, at => at).filter(at => listed[at]).map(at => model_paths[at])
+      reply = decide(admin, apps[version], status.name, reviewed)
+      match model.decide(version, status, listed) {
+        some(code) => expect is_refused(reply, 409, code)
+        none => expect reply.status() == 200
+      }
+
+      for at in 0..3 { model.check_report(admin, apps, at) }
+    }
+  })
+}
+
+test "an acceptance during a ban is saved before it, or is refused" {
+  with_server(() => {
+    (_, rae, sdk, app) = set_up_maps()
+    admin = log_in("admin")
+    replies = simulate(only: [], () => {
+      tasks.map_index(2, at => {
+        if at == 0 {
+          decide(rae, app, "accepted", own_files)
+        } else {
+          set_verdict(admin, sdk, "banned")
+        }
+      })
+    })
+
+    // The ban's list is read after the ban is saved.
+    expect status_of(rae, app) == replies[1].text_at("apps.0.submission.status")
+    if status_of(rae, app) == "accepted" {
+      expect replies[0].status() == 200
+      expect replies[0].text_at("ruling.at") <= replies[1].text_at("component.ruling.at")
+    } else {
+      expect is_refused(replies[0], 409, "has_banned_files")
+    }
+  })
+}
+
+test "two versions can't both give up their signatures by relying on each other's" {
+  with_server(() => {
+    (ann, rae, _, first) = set_up_maps()
+    apps = [first, submit_app(ann, version_1)]
+    for app in apps {
+      expect decide(rae, app, "accepted", own_files).status() == 200
+    }
+
+    statuses = simulate(only: [], () => {
+      tasks.map_index(2, at => decide(rae, apps[at], "accepted").status())
+    })
+
+    expect statuses.sorted() == [200, 409]
+    for app in apps { expect counts(rae, app) == (4, 0, 0) }
+  })
+}
+
+test "an acceptance that's repeated after a ban gets its first reply, and isn't done again" {
+  with_server(() => {
+    (_, rae, sdk, app) = set_up_maps()
+    retrying = rae.with_header("idempotency-key", "accept")
+    first = decide(retrying, app, "accepted", own_files)
+    expect first.status() == 200 and set_verdict(log_in("admin"), sdk, "banned").status() == 200
+    expect decide(rae, app, "rejected").status() == 200
+    expect decide(retrying, app, "accepted", own_files).body == first.body
+    expect status_of(rae, app) == "rejected"
+  })
+}
+
+test "whatever fails, an acceptance is kept with its signatures, or not at all" {
+  with_server(() => {
+    (_, rae, _, app) = set_up_maps()
+    reply = simulate(() => decide(rae, app, "accepted", own_files))
+    outcome = (status_of(rae, app), counts(rae, app))
+    expect outcome == ("accepted", (4, 0, 0))
+      or (outcome == ("waiting", (2, 0, 2)) and reply.end is not :status(200))
+  })
+}
+
 test "apps, uploads and verdicts outlast a power failure" {
   with_server(() => {
     sam = hire("sam", :senior)
@@ -1294,5 +1463,33 @@ test "a developer can't tell what's been catalogued, approved or banned" {
     })
 
     probe(bo, draft, submitted)
+  })
+}
+
+// This leaves out `probe`, since two_worlds tries every three of a scene's words on one route.
+test "a developer can't tell what's been decided on another's app" {
+  set_time_limit(5m)
+  two_worlds.run(with_server, worlds => {
+    (bo, admin) = (sign_up("bo"), log_in("admin"))
+    app = submit_app(sign_up("ann"), "b=2")
+    _ = submit_app(bo, "b=2")
+    _ = worlds.secretly(owner: admin, outsiders: [bo], () => decide(admin, app, "accepted", ["b"]))
+    _ = bo.delete("/submissions/{app}")
+    _ = catalog_folder(bo, app, "")
+  })
+}
+
+test "a developer can't tell who accepted their app, or which files were signed" {
+  set_time_limit(5m)
+  two_worlds.run(with_server, worlds => {
+    (bo, rae, sam) = (sign_up("bo"), hire("rae", :reviewer), hire("sam", :senior))
+    _ = add_component(sam, "b=2", "approved")
+    app = submit_app(bo, "b=2")
+    _ = worlds.secretly_either(
+      owner: rae,
+      outsiders: [bo, anonymous()],
+      () => decide(rae, app, "accepted", ["b"]),
+      () => decide(sam, app, "accepted"),
+    )
   })
 }
