@@ -1,5 +1,5 @@
 // Proves that what a developer is told doesn't depend on other developers' submissions and uploads,
-// or on the catalog. Nothing calls this code.
+// on the catalog, or on who decided on an app and what they signed. Nothing calls this code.
 import error
 import server/attachments
 import server/http { Response }
@@ -7,6 +7,7 @@ import ./access
 import ./components { Component, Decision }
 import ./pages { Page, Wanted }
 import ./state { State, Submission }
+import ./statuses { Review }
 import ./submissions { Summary }
 
 // Each of a developer's routes that reads the state. Add a case for each new one.
@@ -81,7 +82,48 @@ pub fn others_uploads_are_hidden(
   proof_only(identical(before, after))
 }
 
-// A proof can't tell which rows are on a page, so `own_page` only claims that all are the caller's.
+// The rest leave out the list. A proof can't tell which rows are on a page, so `own_page` only
+// claims that all are the caller's.
+
+// Of a decision, a developer is told only the status and the reason.
+pub fn reviewer_and_signatures_are_hidden(
+  edit state: State,
+  developer: Str,
+  call: Call,
+  id: Str,
+  review: Review,
+) -> ProofOnly<Bool> fails nothing {
+  claim result
+
+  if call is :list(_) { return proof_only(true) }
+  was = state.reviews.get(id) else return proof_only(true)
+  if review.status != was.status or review.ruling.reason != was.ruling.reason {
+    return proof_only(true)
+  }
+
+  before = outcome_of(state, developer, call)
+  state.reviews.put(id, review)
+  after = outcome_of(state, developer, call)
+  proof_only(identical(before, after))
+}
+
+pub fn others_reviews_are_hidden(
+  edit state: State,
+  developer: Str,
+  call: Call,
+  id: Str,
+  review: Review,
+) -> ProofOnly<Bool> fails nothing {
+  claim result
+
+  if call is :list(_) { return proof_only(true) }
+  if state.submissions.get(id) is some(it) and it.developer == developer { return proof_only(true) }
+  before = outcome_of(state, developer, call)
+  state.reviews.put(id, review)
+  after = outcome_of(state, developer, call)
+  proof_only(identical(before, after))
+}
+
 pub fn others_submissions_are_hidden(
   edit state: State,
   developer: Str,

@@ -56,7 +56,7 @@ spec fn is_listed_as_signed(report: Report, path: Str) -> Bool {
   any file in report.signed { file.path == path }
 }
 
-spec fn is_shown(report: Report, path: Str) -> Bool {
+pub spec fn is_shown(report: Report, path: Str) -> Bool {
   report.needs_review.has(path) or is_listed_as_banned(report, path)
 }
 

@@ -48,6 +48,10 @@ fn list(_: Reviewer, request: Request, wanted: Wanted, filter: Filter) -> Page<S
 }
 
 fn report_for(state: State, app: Submission) -> Report {
+  claim every path, digest in app.files {
+    reports.is_shown(result, path) != acceptance.is_cleared(state, app, path, digest)
+  }
+
   reports.report_on(app.files, state.catalog(), signatures_for(state, app))
 }
 

@@ -2,6 +2,7 @@
 import server/attachments
 import server/saved_state { Tx }
 import server/store
+import ./acceptance { is_all_cleared }
 import ./components { Catalog, Component, Decision }
 import ./file_sets { FileSet, Label, has_contents }
 import ./roles { Role }
@@ -228,6 +229,16 @@ spec fn State.has_no_duplicate_component(self) -> Bool {
   }
 }
 
+spec fn State.accepts_only_cleared_apps(self, before: State) -> Bool {
+  every id: Text {
+    if @reviews.row(id) is some(review)
+        and review.status is :accepted
+        and not identical(before.reviews.row(id), some(review)) {
+      @submissions.row(id) is some(app) and is_all_cleared(self, app)
+    }
+  }
+}
+
 pub proof fn new_state_is_valid() {
   claim State {}.has_every_submitted_file()
   claim State {}.has_true_digests()
@@ -319,6 +330,11 @@ pub State is saved_state.Stored {
     kept_by_reviewer =
       tx.keeps_rule("only a reviewer decides, on someone else's submitted app", by_reviewer)
     proved require kept_by_reviewer
+
+    // This isn't guarded, since other writers would wait while the files were sorted again.
+    if not tx.skips_proof {
+      proved require after.accepts_only_cleared_apps(before)
+    }
 
     // The rules above look at the rows that changed. These say what then holds of all the rows.
     if not tx.skips_proof {
