@@ -57,6 +57,10 @@
 - Signatures carry to earlier versions as well as later ones, whatever their status, but only under
   exactly the same `app` name.
 - If several accepted versions sign a file, the report names the one whose draft was started first.
+- A component that's catalogued while an acceptance is being checked may not count toward it. The
+  acceptance is then refused if it needed that component, and works when it's sent again.
+- A developer who tries to decide gets the same 403 as on any reviewer's route. Only staff get
+  `own_app`.
 - Only a reviewer changes a decision. An accepted app stays accepted when its report changes, and a
   fully cleared one waits until someone accepts it.
 - A ban goes by contents alone. A copy with every file changed isn't listed, and all of it needs
@@ -77,4 +81,5 @@
 - Anyone who can reach the service may join, and quotas are for each account. Whoever runs it must
   control who can reach it.
 - Staff may submit apps too, and nothing stops a senior from approving a component in their own.
+  They can read their own app's report, which says who decided and what was signed.
 - An admin can make another admin, but can't lower one. Accounts can't be deleted.

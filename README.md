@@ -9,15 +9,16 @@ reviewed before, and shows reviewers only what still needs their attention.
     ADMIN_NAME=admin ADMIN_PASSWORD='a long password' tmp/main
 
 It listens on 127.0.0.1:8080 (`HOST`, `PORT`) and keeps everything in data/ (`DATA`), where the
-machine's other users can't read it. Files are on disk. Manifests and the catalog are also in memory,
-at about 200 bytes for each file that they list, or over 1 KB if it has the longest path.
+machine's other users can't read it. Files are on disk. Manifests, signatures and the catalog are also
+in memory, at about 200 bytes for each file that they list, or over 1 KB if it has the longest path.
 
 Control who can reach it. Anyone who can may join, and quotas are for each account. One account may
 take over 1 GB of memory and 50 GiB of disk, and nobody can remove it or its apps. So a stranger with
 enough accounts could fill the server, and stop all new submissions.
 
-With the server running, this submits an app, approves one of its folders, fetches what's left, and
-then bans that folder's component. It needs bash, curl and jq.
+With the server running, this submits an app, approves one of its folders, fetches what's left and
+accepts the app. It then submits an update, and bans that folder's component. It needs bash, curl
+and jq.
 
 ```sh
 api() { curl -sS --fail-with-body -H "Authorization: Bearer $1" "127.0.0.1:8080$2" "${@:3}"; }
@@ -40,6 +41,17 @@ api $admin /reviews/$app/remaining | jq -r '.files[] | .url, .path' |
     api $admin "$url" --create-dirs -o "review/$path"   # just review/main.js
   done
 
+api $admin /reviews/$app/decision -X PUT --json '{"status":"accepted","reviewed":["main.js"]}'
+api $ann /submissions/$app   # accepted
+
+echo 'help()' > app/help.js
+update=$(api $ann /submissions --json '{"app":"maps","version":"1.1","files":{"help.js":"'$(sum app/help.js)'",
+  "main.js":"'$(sum app/main.js)'","sdk/map.js":"'$(sum app/sdk/map.js)'"}}' | jq -r .id)
+api $ann /submissions/$update/files/help.js -T app/help.js
+api $ann /submissions/$update/submit -X POST
+api $admin '/reviews?status=waiting'   # just the update
+api $admin /reviews/$update   # main.js is signed, so just help.js needs review
+
 api $admin /components/$sdk/verdict -X PUT --json '{"verdict":"banned","reason":"tracks users"}'
 ```
 
@@ -53,12 +65,13 @@ all that those below it can.
 | Anyone | `POST /join`, `POST /login` | Takes `name` and `password`, and returns `id` and `token` |
 | Developer | `POST /logout` | Ends the session |
 | | `POST /submissions` | Starts a draft from a manifest: `app`, `version` and `files`, which maps paths to SHA-256s |
-| | `GET /submissions`, `GET /submissions/:id` | Their own submissions. One shows which files are `missing` |
+| | `GET /submissions`, `GET /submissions/:id` | Their own submissions, each with its `status`. One shows which files are `missing`, and the latest decision's `reason` |
 | | `PUT /submissions/:id/files/PATH` | Uploads a file. Bytes that they've uploaded before aren't needed again |
 | | `POST /submissions/:id/submit` | Submits a complete draft, for good |
 | | `DELETE /submissions/:id` | Discards a draft |
-| Reviewer | `GET /reviews` | Submitted apps, latest first |
-| | `GET /reviews/:id` | The report: `counts`, `components`, `banned` and `needs_review` |
+| Reviewer | `GET /reviews` | Submitted apps, latest first. With `status`, only those that are `waiting`, `accepted` or `rejected` |
+| | `GET /reviews/:id` | The report: `status`, `ruling`, `counts`, `components`, `banned`, `needs_review` and `signed` |
+| | `PUT /reviews/:id/decision` | Sets `status` to `accepted`, `rejected` or `waiting`, with an optional `reason`. An acceptance signs the paths in `reviewed`. Returns `submission` and `ruling` |
 | | `GET /reviews/:id/remaining` | The `files` that need review, each with its `path`, `size`, `sha256` and a `url` to download it |
 | | `GET /reviews/:id/files/PATH` | Downloads any one file |
 | | `GET /reviews/:id/components/:component_id?folder=sdk/` | Which files there are identical, changed, missing or extra |
@@ -78,13 +91,33 @@ until you start again.
 In a report, a component is `whole`, `partial` if it only lacks files, or `altered` if a file is
 changed or extra. Reports use the catalog as it is now, so a new verdict applies to earlier apps too.
 
+A submission is a `draft`, and is then `waiting` until a reviewer decides on it. Any decision can be
+replaced. These are refused, in this order, and change nothing:
+- A draft or an unknown app: 404.
+- The reviewer's own app: 403 `own_app`.
+- Another status, a path that the app lacks, or any path without `accepted`: 400.
+- Accepting an app with a banned file: 409 `has_banned_files`.
+- Accepting one that would still have a file to review: 409 `files_unreviewed`.
+
+Each 409 names one such file in `field`, as in `files.util.js`.
+
+While a submission is accepted, each file that's signed in it is cleared there, and in the
+developer's other submissions with exactly the same `app`, if it has the same path and contents and
+isn't banned. A report's `signed` lists the files that only a signature clears, each with its `path`
+and the `submission_id` where it was signed. Rejecting that submission brings them back for review
+in every version, though no other version's status changes.
+
+Signatures go file by file. So an update that only removes signed files, or mixes them from several
+accepted versions, leaves nothing to read, though nobody has seen those files together. It still
+waits until someone accepts it.
+
 A ban covers the contents of each of the component's files, in any app and under any name. Only
 empty files, of zero bytes, are spared: they're cleared inside an exact copy of an approved
-component, and otherwise need review. So a stock license in a banned component is banned in every
-app that has it, even inside an approved component, and so is a file that an approved version
-shares. To ban less, catalog just the offending files as a component and ban that. If the larger one
-is already banned, set it back to `pending`. Banning a component whose files are all empty gets 409
-with the error `nothing_to_ban`, and changes nothing.
+component or by a signature, and otherwise need review. So a stock license in a banned component is
+banned in every app that has it, even inside an approved component, and so is a file that an approved
+version shares. To ban less, catalog just the offending files as a component and ban that. If the
+larger one is already banned, set it back to `pending`. Banning a component whose files are all empty
+gets 409 with the error `nothing_to_ban`, and changes nothing.
 
 A ban goes by contents alone. So one byte added to each of a copy's files keeps its app off the list.
 All of those files then need review, and the report gives no hint of the component.
@@ -102,9 +135,11 @@ A developer may hold 10,000 submissions, counting drafts and submitted apps toge
 409 with the error `too_many_submissions`, and only discarding a draft frees a place. Someone who was
 over the cap before there was one keeps everything, and can still upload, submit and discard.
 
-A report or a page of a ban's list gets 60 s and 1 GiB. A report's time grows with the
+A report, a decision or a page of a ban's list gets 60 s and 1 GiB. A report's time grows with the
 matches between the app's files and the catalog's. A license that's in 20,000 folders and in 2,000
-components takes about 1 s, or 15 s with the longest paths.
+components takes about 1 s, or 15 s with the longest paths. An acceptance takes about as long as the
+report. Other writes wait for its last check, which takes under 1 s for the largest app, or about 2 s
+if its other versions have a million signed files with the longest paths.
 
 When the disk or memory is full, new manifests get 507, but a ban still works. Give the server at
 least 4 GB (`STET_MEMORY`), since a full one has only about 2% left for requests, and 10,000 apps with
@@ -119,10 +154,14 @@ download, so an older app may have files that Windows can't save. NOTES.md has t
 
 ## How far it's checked
 
-**Proved of a report,** for any manifest and catalog:
-- A file is cleared exactly when it isn't banned and is inside an exact copy of an approved
-  component, with nothing extra in that folder. So each such copy is cleared, and bytes that nobody
-  approved are always shown.
+**Proved of a report,** for any manifest, catalog and decisions:
+- A file is cleared exactly when it isn't banned, and either is inside an exact copy of an approved
+  component, with nothing extra in that folder, or is signed, with the same path and contents, in an
+  accepted submission of the same developer's same app. So bytes that nobody approved or signed are
+  always shown.
+- `signed` has exactly the files that a signature clears and no component does, once each. Of the
+  submissions that sign one, it names the one with the lowest id. The store gives ids in the order
+  that drafts are started.
 - A file is reported as banned exactly when it isn't empty and a banned component has its contents,
   under any name. The component that's named for it is banned, and has it at the path that's named.
 - Each file is counted once, as cleared, banned or needing review. The lists have only the app's
@@ -147,6 +186,10 @@ refused if it breaks one:
 - An upload is kept under the SHA-256 that the storage library found for it, and stays for as long as
   one of its developer's submissions lists it.
 - Only a senior or an admin changes the catalog. A component is never removed, and keeps its files.
+- Only a reviewer or above decides on an app, and only on someone else's submitted app.
+
+It's proved, though not checked a second time, that when any route saves an acceptance, the app has
+no banned file and none left to review.
 
 It's also proved, of data that starts out empty, that every submitted app always has all of its
 uploads, and that no two components ever have the same files. Nothing checks the stored rows for
@@ -156,14 +199,16 @@ those as the server runs. And no route adds a submission that leaves its develop
 - Other developers' submissions and uploads, and the catalog, make no difference to what a developer
   is shown of a submission, or to the checks that may refuse an upload, a submit or a discard, or to
   whether they're at the cap on submissions.
+- Nor do decisions on others' apps, or who decided on their own, when, and which files were signed.
 - A developer's list has only their own submissions, and doesn't depend on others' uploads or the
-  catalog. That others' submissions don't change its paging is only tested.
+  catalog. That others' submissions don't change its paging is only tested, and so is that it shows
+  nothing of any decision but their own apps' statuses.
 - Those checks let a developer add a submission while under the cap, reach their own and submit a
-  complete draft, and let a reviewer reach any submitted app.
+  complete draft, and let a reviewer reach any submitted app, and decide on any but their own.
 - The routes in src/reviews.stet, and those that read the catalog, are only open to staff. That staff
   means reviewers and above is only tested.
 
-The first two cover the functions that src/privacy.stet lists, and trust each handler to pass them
+The first three cover the functions that src/privacy.stet lists, and trust each handler to pass them
 the real caller. They leave out the rest of a write, such as other quotas and new ids. A test covers
 whole replies, by running the server with and without a secret and comparing what another developer
 is sent. Neither covers how long a reply takes, or a full disk, and anyone can learn that an account's
@@ -180,16 +225,21 @@ them is only tested, with smaller ones.
 
 **Only tested:** that partial and altered copies are found, and which is the closest (against a plain
 model); that the oldest banned component is the one that's named; the refusal of a ban that would
-cover nothing; that a valid request is saved and answered; that a report uses each component's latest
-verdict; giving out roles; downloads; file modes; the checks on paths (against a plain model, and not
-on real Windows or Mac disks); and crashes, races and full disks, including a ban on one.
+cover nothing; that a valid request is saved and answered; that an acceptance signs just the listed
+paths, and is refused only when it should be (against a plain model); the statuses that are shown, and
+the queue; that a report's components show their latest verdicts; giving out roles; downloads; file
+modes; the checks on paths (against a plain model, and not on real Windows or Mac disks); and crashes,
+races and full disks, including a ban on one.
 
 These scripts run the built server:
 - test/largest.py: the largest manifest.
+- test/largest_acceptance.py: the largest app with every file signed, and its next version.
 - test/equal_files.py: many files with the same contents, in both an app and the catalog.
 - test/longest_page.py: a ban of 10,001 apps with the longest names.
 - test/private_files.py: the modes of all that it saves, under a umask of 022.
 - test/submission_cap.py: one developer's 10,000 submissions.
 - slow/busy_store.py: the largest file, a full quota of listed files and 2,000 components.
-- slow/crowded_store.py: a ban that lists 350,000 apps, and another among 510,000 small submissions.
+- slow/crowded_store.py: a ban that lists 350,000 apps, a search of that queue, and another ban among
+  510,000 small submissions.
+- slow/many_versions.py: a full quota of accepted versions of the largest app.
 - slow/full_memory.py: a ban with the longest page, when 4 GB of memory is full.
