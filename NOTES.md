@@ -1,5 +1,12 @@
 # Notes
 
+## Open question
+- May a developer withdraw an app that's already accepted or rejected? The ticket names only a draft
+  as what can't be withdrawn. For now they can't, and get 409 `cannot_withdraw`, since only a reviewer
+  changes a decision. Otherwise a developer could take a rejection out of the queue for good, or end
+  an acceptance whose signatures clear their other versions. Once a reviewer sets the app back to
+  `waiting`, it can be withdrawn.
+
 ## Rules that must always hold
 1. A file is cleared exactly when it isn't banned, and either is in an exact copy of an approved
    component, or is signed, with the same path and contents, in a currently accepted submission of
@@ -27,6 +34,9 @@
 12. At the moment an acceptance is saved, the app has no banned file and none left to review,
     whatever else is happening.
 13. Only a reviewer or above decides on an app, and never on their own.
+14. Only its own developer withdraws an app.
+15. Once an app is withdrawn it stays so, and no decision on it is saved afterwards, whatever else is
+    happening.
 
 ## Other rules
 - A manifest is the app's name, its version, and each file's path and SHA-256. A platform's own
@@ -63,6 +73,9 @@
   `own_app`.
 - Only a reviewer changes a decision. An accepted app stays accepted when its report changes, and a
   fully cleared one waits until someone accepts it.
+- A withdrawn app is still a submitted one. A ban lists it, reviewers can read its report and files
+  and catalog its folders, and it counts toward its developer's cap and quotas.
+- An app that's set back to `waiting` and then withdrawn keeps that decision's ruling and reason.
 - A ban goes by contents alone. A copy with every file changed isn't listed, and all of it needs
   review.
 - Setting a component back to pending withdraws only its own approval. Another approved entry that
