@@ -212,6 +212,7 @@ test "a developer may hold 10,000 submissions, and only a discard frees a place"
     expect is_over_cap(post_one_more(ann)) and post_one_more(bo).status() == 201
     expect ann.post("/submissions/0/submit", "").status() == 200
     expect is_over_cap(post_one_more(ann))
+    expect withdraw(ann, "0").status() == 200 and is_over_cap(post_one_more(ann))
 
     expect ann.delete("/submissions/1").status() == 204
     replies = simulate(only: [], () => tasks.map_index(2, _ => post_one_more(ann)))
@@ -1250,6 +1251,98 @@ test "whatever fails, an acceptance is kept with its signatures, or not at all" 
   })
 }
 
+fn submit_version(developer: TestClient, version: Int) -> Text {
+  manifest = json.object()
+    .put("app", "maps")
+    .put("version", "{version}")
+    .object("files", json.object().put("main.js", digest_of("main")))
+  id = developer.post("/submissions", manifest.finish()).text_at("id")
+  expect upload(developer, id, "main.js", "main").status() == 204
+  expect developer.post("/submissions/{id}/submit", "").text_at("status") == "waiting"
+  id
+}
+
+// Returns Ann and Rae, a reviewer, with the ids of Ann's versions 1 to 5.
+fn set_up_versions() -> (TestClient, TestClient, Map<Int, Text>) {
+  (ann, rae) = (sign_up("ann"), hire("rae", :reviewer))
+  var ids = Map<Int, Text>()
+  for version in 1..=5 { ids[version] = submit_version(ann, version) }
+  (ann, rae, ids)
+}
+
+fn withdraw(by: TestClient, app: Str) -> Reply { by.post("/submissions/{app}/withdraw", "") }
+
+// Returns this field of each of the page's items, with spaces between.
+fn column(page: Reply, field: Str) -> Text {
+  List.filled_by(page.int_at("items.size"), at => page.text_at("items.{at}.{field}")).join(" ")
+}
+
+test "an app is withdrawn for good, and its developer may submit a new one like it" {
+  with_server(() => {
+    (ann, rae, ids) = set_up_versions()
+    waiting = ann.get("/submissions/{ids[3]}").json_at("submission")
+    for _ in 0..2 {
+      reply = withdraw(ann, ids[3])
+      expect reply.status() == 200 and reply.body == waiting.replace("waiting", "withdrawn")
+      wait(1s)  // so that a second withdrawal would be a change
+    }
+
+    expect is_refused(ann.post("/submissions/{ids[3]}/submit", ""), 409, "submitted")
+    expect is_refused(ann.delete("/submissions/{ids[3]}"), 409, "submitted")
+    again = submit_version(ann, 3)
+    expect again != ids[3] and queued(rae.get("/reviews"))[0] == again
+    expect column(ann.get("/submissions"), "status")
+      == "waiting waiting withdrawn waiting waiting waiting"
+  })
+}
+
+test "nobody withdraws someone else's app, an unknown one or a draft" {
+  with_server(() => {
+    (ann, rae, ids) = set_up_versions()
+    draft = upload_app(ann, "main.js=main")
+    expect withdraw(ann, ids[3]).status() == 200
+    for other in [sign_up("bo"), rae, log_in("admin")] {
+      for id in [ids[1], ids[3], draft] { expect withdraw(other, id).status() == 404 }
+    }
+
+    expect withdraw(ann, "unknown").status() == 404
+    expect is_refused(withdraw(ann, draft), 409, "cannot_withdraw")
+    expect decide(rae, ids[1], "withdrawn").status() == 400
+    expect column(ann.get("/submissions"), "status")
+      == "waiting waiting withdrawn waiting waiting draft"
+
+    expect withdraw(rae, submit_version(rae, 1)).text_at("status") == "withdrawn"
+  })
+}
+
+test "a decided app can't be withdrawn until a reviewer sets it back to waiting" {
+  with_server(() => {
+    (ann, rae, _, app) = set_up_maps()
+    for (status, reviewed) in [("accepted", own_files), ("rejected", [])] {
+      expect decide(rae, app, status, reviewed).status() == 200
+      before = rae.get("/reviews/{app}").body
+      expect is_refused(withdraw(ann, app), 409, "cannot_withdraw")
+      expect rae.get("/reviews/{app}").body == before
+    }
+
+    reopened = put_decision(rae, app, `{"status":"waiting","reason":"Wrong build"}`)
+    expect withdraw(ann, app).text_at("status") == "withdrawn"
+    expect ann.get("/submissions/{app}").text_at("reason") == "Wrong build"
+    expect rae.get("/reviews/{app}").json_at("ruling") == reopened.json_at("ruling")
+  })
+}
+
+test "withdrawing an app hides it from no ban, and its report and files can still be read" {
+  with_server(() => {
+    (ann, rae, sdk, app) = set_up_maps()
+    expect withdraw(ann, app).status() == 200
+    ban = set_verdict(log_in("admin"), sdk, "banned")
+    expect apps_in(ban) == [(app, 2)] and ban.text_at("apps.0.submission.status") == "withdrawn"
+    expect status_of(rae, app) == "withdrawn" and counts(rae, app) == (0, 2, 2)
+    expect remaining(rae, app) == "main.js=main util.js=util"
+  })
+}
+
 test "apps, uploads and verdicts outlast a power failure" {
   with_server(() => {
     sam = hire("sam", :senior)
@@ -1392,8 +1485,10 @@ fn set_up_developer(name: Str) -> Customer {
   expect put_decision(reviewer, app, rejection).status() == 200
   accepted = submit_app(developer, "main={name}-mended util={name}-util")
   expect decide(reviewer, accepted, "accepted", ["main", "util"]).status() == 200
+  expect withdraw(developer, submit_app(developer, "main={name}-wrong")).status() == 200
 
-  // These leave a folder to catalog and a file to upload, so that a replay can save something.
+  // These leave a folder to catalog, an app to withdraw and a file to upload, so that a replay can
+  // save something.
   _ = submit_app(developer, "sdk/a={name}-newer-sdk")
   discarded = upload_app(developer, "sdk/a={name}-missing")
   expect developer.delete("/submissions/{discarded}").status() == 204

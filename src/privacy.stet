@@ -18,6 +18,7 @@ pub type Call =
   | upload(id: Text, path: Text)
   | submit(id: Text)
   | discard(id: Text)
+  | withdraw(id: Text)
 
 // What the route reads, and makes its reply from.
 type Outcome =
@@ -26,6 +27,7 @@ type Outcome =
   | response(Response)
   | digest(Text)
   | draft(Submission)
+  | app(Submission)
   | refused(error.Error)
 
 fn read_for(state: State, developer: Str, call: Call) -> Outcome {
@@ -36,6 +38,7 @@ fn read_for(state: State, developer: Str, call: Call) -> Outcome {
     :upload(id, path) => :digest(submissions.listed_digest(state, developer, id, path))
     :submit(id) => :draft(submissions.complete_draft(state, developer, id))
     :discard(id) => :draft(access.own_draft(state, developer, id))
+    :withdraw(id) => :app(submissions.app_to_withdraw(state, developer, id))
   }
 }
 

@@ -16,7 +16,7 @@ import ./pages { Page, Wanted }
 import ./reports { Report }
 import ./signatures { signatures_for }
 import ./state { database, State, Submission }
-import ./statuses { Review, Status, SubmittedStatus }
+import ./statuses { Review, ReviewStatus, Status, SubmittedStatus }
 import ./submissions { Summary, summary_of }
 
 pub fn add_routes(edit router: http.Router<Text>) {
@@ -70,7 +70,7 @@ fn show(caller: Reviewer, request: Request, id: Str) -> Response {
 }
 
 data NewDecision is Json {
-  status: SubmittedStatus,
+  status: ReviewStatus,
   reason: Reason = "",
   reviewed: List<FilePath> = [],
 }

@@ -1,18 +1,13 @@
 import ./components { Ruling }
 import ./samples { files_of }
-import ./statuses { Review, SubmittedStatus }
+import ./statuses { Review, ReviewStatus }
 
 fn version_of(listing: Str) -> Submission {
   files = Frozen.of(files_of(listing))
   Submission { developer: "ann", app: "maps", version: "1", files, submitted_at: Moment.epoch() }
 }
 
-fn add_signed(
-  edit state: State,
-  id: Str,
-  version: Submission,
-  status: SubmittedStatus = :accepted,
-) {
+fn add_signed(edit state: State, id: Str, version: Submission, status: ReviewStatus = :accepted) {
   ruling = Ruling { by: "rae", at: Moment.epoch(), reason: "" }
   signed = Frozen.of(Set.of(version.files.keys()))
   state.submissions.put(id, version)

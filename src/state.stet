@@ -48,6 +48,9 @@ pub type State {
 
   // The latest decision on each submitted app that has had one, by the submission's id.
   pub reviews: store.Table<Text, Review> = store.Table(),
+
+  // When each withdrawn app was withdrawn, by the submission's id.
+  pub withdrawals: store.Table<Text, Moment> = store.Table(),
 }
 
 pub State is store.Tables
@@ -64,6 +67,7 @@ pub fn State.catalog(self) -> Catalog {
 
 pub fn State.status_of(self, id: Str, submission: Submission) -> Status {
   if submission.submitted_at is none { return :draft }
+  if @withdrawals.has(id) { return :withdrawn }
   @reviews.read(id, review => review.status) else :waiting
 }
 
@@ -253,7 +257,7 @@ pub State is saved_state.Stored {
 
   fn rules(before: State, after: State, edit tx: Tx) {
     // A new table won't compile until it's listed here.
-    State { submissions, contents, components, decisions, reviews } = after
+    State { submissions, contents, components, decisions, reviews, withdrawals } = after
 
     only_own = submissions.all_old_rows(before.submissions, row => row.developer == tx.user_id)
       and submissions.all_new_values(
@@ -330,6 +334,20 @@ pub State is saved_state.Stored {
     kept_by_reviewer =
       tx.keeps_rule("only a reviewer decides, on someone else's submitted app", by_reviewer)
     proved require kept_by_reviewer
+
+    own_waiting_app = withdrawals.all_changes(before.withdrawals, (id, _, _) => {
+      before.submissions.get(id) is some(app)
+        and app.developer == tx.user_id
+        and before.status_of(id, app) is :waiting | :withdrawn
+    })
+
+    kept_own_waiting_app =
+      tx.keeps_rule("only its developer withdraws an app, while it's waiting", own_waiting_app)
+    proved require kept_own_waiting_app
+
+    stays_withdrawn = withdrawals.all_old_rows(before.withdrawals, _ => false)
+    kept_stays_withdrawn = tx.keeps_rule("a withdrawn app stays withdrawn", stays_withdrawn)
+    proved require kept_stays_withdrawn
 
     // This isn't guarded, since other writers would wait while the files were sorted again.
     if not tx.skips_proof {

@@ -2,6 +2,7 @@
 // would notice if a rule were weakened or removed.
 import ./components { Ruling, Verdict }
 import ./samples { component_of, digest_of, files_of }
+import ./statuses { ReviewStatus }
 
 fn submission_by(developer: Str) -> Submission {
   Submission { developer, app: "maps", version: "1", files: Frozen.of(files_of("a.js=a")) }
@@ -12,13 +13,24 @@ fn submitted(listing: Str) -> Submission {
   Submission { ..submission_by("ann"), files, submitted_at: Moment.epoch() }
 }
 
+fn review_by(reviewer: Str, status: ReviewStatus) -> Review {
+  ruling = Ruling { by: reviewer, at: Moment.epoch(), reason: "" }
+  Review { status, ruling, signed: Frozen.of(Set()) }
+}
+
 // Returns whether the rules let `user_id` make this edit, starting from a State in which Ann has
-// a draft that lacks its file, and a submitted app, Cy has a complete draft, and the catalog has
-// one component.
+// a draft that lacks its file, and a submitted app of each status, Cy has a complete draft, and
+// the catalog has one component.
 fn is_allowed(user_id: Str, make_edit: fn(edit State), role: Role = :developer) -> Bool {
   var before = State {}
   before.submissions.put("draft", submission_by("ann"))
-  before.submissions.put("sent", submitted("sent.js=sent"))
+  for id in ["sent", "accepted", "rejected", "withdrawn"] {
+    before.submissions.put(id, submitted("sent.js=sent"))
+  }
+
+  before.reviews.put("accepted", review_by("rae", :accepted))
+  before.reviews.put("rejected", review_by("rae", :rejected))
+  before.withdrawals.put("withdrawn", Moment.epoch())
   add_upload(edit before, "ann", "sent")
   before.submissions.put("uploaded", submission_by("cy"))
   add_upload(edit before, "cy", "a")
@@ -103,10 +115,22 @@ test "only a senior reviewer changes the catalog" {
 test "only a reviewer decides, on someone else's submitted app" {
   (user, role) = (each("ann", "rae"), each(Role.all))
   id = each("sent", "draft", "unknown")
-  ruling = Ruling { by: user, at: Moment.epoch(), reason: "" }
-  review = Review { status: :rejected, ruling, signed: Frozen.of(Set()) }
-  expect is_allowed(user, state => state.reviews.put(id, review), role)
+  expect is_allowed(user, state => state.reviews.put(id, review_by(user, :rejected)), role)
     == (user == "rae" and role is not :developer and id == "sent")
+}
+
+test "only its developer withdraws an app, while it's waiting" {
+  (user, role) = (each("ann", "bo"), each(Role.all))
+  id = each("sent", "draft", "accepted", "rejected", "unknown")
+  expect is_allowed(user, state => state.withdrawals.put(id, Moment.epoch()), role)
+    == (user == "ann" and id == "sent")
+}
+
+test "a withdrawn app stays withdrawn" {
+  (user, role) = (each("ann", "bo"), each(Role.all))
+  later = Moment.epoch() + 1h
+  expect not is_allowed(user, state => state.withdrawals.remove("withdrawn"), role)
+  expect not is_allowed(user, state => state.withdrawals.put("withdrawn", later), role)
 }
 
 test "a component keeps its files for good" {

@@ -3,11 +3,16 @@ import json { Json }
 import ./components { Ruling }
 import ./file_sets { FilePath }
 
-pub type Status = draft | waiting | accepted | rejected
+pub type Status = draft | waiting | accepted | rejected | withdrawn
 pub Status is Json
 
-pub type SubmittedStatus = Status where it is not :draft, "must be accepted, rejected or waiting"
+pub type SubmittedStatus = Status
+  where it is not :draft, "must be accepted, rejected, waiting or withdrawn"
+
+// A status that a reviewer may give.
+pub type ReviewStatus = Status
+  where it is :accepted | :rejected | :waiting, "must be accepted, rejected or waiting"
 
 // `signed` has the paths that the reviewer listed. It's Frozen so that reading a status doesn't
 // copy them.
-pub data Review { status: SubmittedStatus, ruling: Ruling, signed: Frozen<Set<FilePath>> }
+pub data Review { status: ReviewStatus, ruling: Ruling, signed: Frozen<Set<FilePath>> }

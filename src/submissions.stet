@@ -1,5 +1,5 @@
-// The routes by which a developer submits an app. Each gets its reply or its refusal from a
-// function that privacy.stet covers, so put any new logic in those.
+// The routes by which a developer submits or withdraws an app. Each gets its reply or its refusal
+// from a function that privacy.stet covers, so put any new logic in those.
 import error
 import json { Json }
 import server/attachments
@@ -18,6 +18,7 @@ const max_submissions = 10_000  // for each developer, counting drafts and submi
 
 pub fn add_routes(edit router: http.Router<Text>) {
   router.read("GET /submissions", list)
+  router.write("POST /submissions/:id/withdraw", withdraw)
   router.with(limits.long_read, group => group.read("GET /submissions/:id", show))
   router.with(limits.long_write, group => {
     group.write("POST /submissions/:id/submit", submit)
@@ -177,4 +178,22 @@ fn discard(caller: SignedIn<Text>, request: Request, id: Str) -> Response {
     state.remove_unlisted(tx.user_id, digests)
     http.empty(204)
   })
+}
+
+fn withdraw(caller: SignedIn<Text>, request: Request, id: Str) -> Response {
+  database.write(request, caller, (state, tx) => {
+    app = app_to_withdraw(state, tx.user_id, id)
+    if not state.withdrawals.has(id) { state.withdrawals.insert(id, tx.now) }
+    http.json_of(200, summary_of(state, id, app))
+  })
+}
+
+// An accepted or rejected app is refused, since only a reviewer changes a decision.
+pub fn app_to_withdraw(state: State, developer: Str, id: Str) -> Submission {
+  app = access.own_submission(state, developer, id)
+  if state.status_of(id, app) is not :waiting | :withdrawn {
+    fail error.conflict("Only an app that's waiting can be withdrawn.", code: "cannot_withdraw")
+  }
+
+  app
 }
