@@ -1343,6 +1343,62 @@ test "withdrawing an app hides it from no ban, and its report and files can stil
   })
 }
 
+test "a decision on a withdrawn app is refused, after any 403 or 400 and before any other 409" {
+  with_server(() => {
+    (ann, rae, ids) = set_up_versions()
+    (app, raes) = (ids[3], submit_version(rae, 1))
+    expect withdraw(ann, app).status() == 200 and withdraw(rae, raes).status() == 200
+    expect decide(ann, app, "waiting").status() == 403
+    expect is_refused(decide(rae, raes, "waiting"), 403, "own_app")
+    expect decide(rae, app, "accepted", ["nope.js"]).status() == 400
+    expect decide(rae, app, "withdrawn").status() == 400
+
+    expect is_refused(decide(rae, app, "accepted", ["main.js"]), 409, "withdrawn")
+    for status in ["accepted", "rejected", "waiting"] {
+      expect is_refused(decide(rae, app, status), 409, "withdrawn")
+    }
+
+    _ = add_component(log_in("admin"), "spy=main", "banned")
+    expect is_refused(decide(rae, app, "accepted"), 409, "withdrawn")
+    report = rae.get("/reviews/{app}")
+    expect report.text_at("status") == "withdrawn" and report.json_at("ruling") == "null"
+  })
+}
+
+test "when an app is withdrawn and decided at once, just one of those happens" {
+  (status, reviewed): (Text, List<Text>) = each(("accepted", own_files), ("rejected", []))
+  with_server(() => {
+    (ann, rae, _, app) = set_up_maps()
+    replies = simulate(only: [], () => {
+      tasks.map_index(3, at => {
+        if at == 0 { decide(rae, app, status, reviewed) } else { withdraw(ann, app) }
+      })
+    })
+
+    if replies[0].status() == 200 {
+      expect replies[1..].all(reply => is_refused(reply, 409, "cannot_withdraw"))
+      expect status_of(rae, app) == status
+    } else {
+      expect is_refused(replies[0], 409, "withdrawn")
+      expect replies[1..].all(reply => reply.status() == 200)
+      expect status_of(rae, app) == "withdrawn" and signed(rae, app) == []
+      expect rae.get("/reviews/{app}").json_at("ruling") == "null"
+    }
+  })
+}
+
+test "whatever fails, a withdrawal that was acknowledged is kept, and no decision follows it" {
+  with_server(() => {
+    (ann, rae, _, app) = set_up_maps()
+    (withdrawn, rejected) = simulate(() => (withdraw(ann, app), decide(rae, app, "rejected")))
+    report = rae.get("/reviews/{app}")
+    status = report.text_at("status")
+    if withdrawn.end is :status(200) { expect status == "withdrawn" }
+    if rejected.end is :status(200) { expect status == "rejected" }
+    expect (report.json_at("ruling") != "null") == (status == "rejected")
+  })
+}
+
 test "apps, uploads and verdicts outlast a power failure" {
   with_server(() => {
     sam = hire("sam", :senior)

@@ -86,11 +86,16 @@ fn decide(caller: Reviewer, request: Request, id: Str, body: http.Later<NewDecis
 
   // The search can take many seconds, so it's kept out of the change, which a ban would wait for.
   placements = database.read(request, state => {
-    if new.status is :accepted { locating.locate(Bundle(files), state.catalog()) } else { [] }
+    if new.status is not :accepted or state.withdrawals.has(id) { return [] }
+    locating.locate(Bundle(files), state.catalog())
   })
 
   database.write(request, caller, (state, tx) => {
     app = access.app_to_decide(state, tx.user_id, tx.role, id)
+    if state.withdrawals.has(id) {
+      fail error.conflict("This app has been withdrawn.", code: "withdrawn")
+    }
+
     ruling = Ruling { by: tx.user_id, at: tx.now, reason: new.reason }
 
     // This comes before the check, so that the signatures that it replaces don't count.

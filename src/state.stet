@@ -349,6 +349,10 @@ pub State is saved_state.Stored {
     kept_stays_withdrawn = tx.keeps_rule("a withdrawn app stays withdrawn", stays_withdrawn)
     proved require kept_stays_withdrawn
 
+    not_withdrawn = reviews.all_changes(before.reviews, (id, _, _) => not withdrawals.has(id))
+    kept_not_withdrawn = tx.keeps_rule("nobody decides on a withdrawn app", not_withdrawn)
+    proved require kept_not_withdrawn
+
     // This isn't guarded, since other writers would wait while the files were sorted again.
     if not tx.skips_proof {
       proved require after.accepts_only_cleared_apps(before)

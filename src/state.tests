@@ -133,6 +133,11 @@ test "a withdrawn app stays withdrawn" {
   expect not is_allowed(user, state => state.withdrawals.put("withdrawn", later), role)
 }
 
+test "nobody decides on a withdrawn app" {
+  review = review_by("rae", each(:accepted, :rejected, :waiting))
+  expect not is_allowed("rae", state => state.reviews.put("withdrawn", review), :admin)
+}
+
 test "a component keeps its files for good" {
   expect not is_allowed("sam", state => state.components.put("sdk", component_of("a=2")), :senior)
   expect not is_allowed("sam", state => state.components.remove("sdk"), :senior)
