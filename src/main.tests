@@ -1399,6 +1399,41 @@ test "whatever fails, a withdrawal that was acknowledged is kept, and no decisio
   })
 }
 
+test "the queue leaves out a withdrawn app unless it's asked for, even after a restart" {
+  with_server(() => {
+    (ann, rae, ids) = set_up_versions()
+    expect withdraw(ann, ids[3]).text_at("status") == "withdrawn"
+    for _ in 0..2 {
+      expect column(ann.get("/submissions"), "status")
+        == "waiting waiting withdrawn waiting waiting"
+      expect column(rae.get("/reviews"), "version") == "5 4 2 1"
+      expect column(rae.get("/reviews?status=waiting"), "version") == "5 4 2 1"
+      expect column(rae.get("/reviews?status=withdrawn"), "version") == "3"
+      power_loss()
+      start([])
+    }
+  })
+}
+
+test "the queue has full pages, and keeps its place as apps are withdrawn" {
+  with_server(() => {
+    (ann, rae, ids) = set_up_versions()
+    page = rae.get("/reviews?limit=2")
+    expect column(page, "version") == "5 4"
+    for version in [4, 3] { expect withdraw(ann, ids[version]).status() == 200 }
+    next = rae.get("/reviews?limit=2&from={page.text_at("next")}")
+    expect column(next, "version") == "2 1" and is_last(next)
+    expect column(rae.get("/reviews?limit=2"), "version") == "5 2"
+
+    expect withdraw(ann, ids[1]).status() == 200 and is_last(rae.get("/reviews?limit=2"))
+    withdrawn = rae.get("/reviews?status=withdrawn&limit=2")
+    expect column(withdrawn, "version") == "4 3"
+    for version in [5, 2] { expect withdraw(ann, ids[version]).status() == 200 }
+    rest = rae.get("/reviews?status=withdrawn&limit=2&from={withdrawn.text_at("next")}")
+    expect column(rest, "version") == "2 1" and is_last(rest)
+  })
+}
+
 test "apps, uploads and verdicts outlast a power failure" {
   with_server(() => {
     sam = hire("sam", :senior)

@@ -24,7 +24,7 @@ pub fn add_routes(edit router: http.Router<Text>) {
 
   router.stream("GET /reviews/:id/files/*", download_file)
   router.with(limits.long_read, group => {
-    group.read("GET /reviews", list)  // A page of one status may pass over every other app.
+    group.read("GET /reviews", list)  // A page may pass over every other app.
     group.read("GET /reviews/:id", show)
     group.read("GET /reviews/:id/components/:component_id", compare)
     group.read("GET /reviews/:id/remaining", list_remaining)
@@ -35,13 +35,17 @@ pub fn add_routes(edit router: http.Router<Text>) {
 data Filter { status: SubmittedStatus? }
 Filter is http.Query { null_is_none = false }
 
-// The latest submission comes first. Every status walks the same index, which no decision changes,
-// so a `next` keeps its place.
+fn Filter.lists(self, status: Status) -> Bool {
+  if @status is some(wanted) { status == wanted } else { status is not :withdrawn }
+}
+
+// The latest submission comes first. Every status walks the same index, which no decision or
+// withdrawal changes, so a `next` keeps its place.
 fn list(_: Reviewer, request: Request, wanted: Wanted, filter: Filter) -> Page<Summary> {
   database.read(request, state => {
     submitted = state.submissions.all_by(it => it.submitted_at).reversed()
     pages.of(submitted.page(wanted.from, wanted.limit, (id, app) => {
-      if filter.status is some(status) and state.status_of(id, app) != status { return none }
+      if not filter.lists(state.status_of(id, app)) { return none }
       some(summary_of(state, id, app))
     }))
   })
