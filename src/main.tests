@@ -1085,7 +1085,13 @@ test "a decision lists only the app's own paths, and only if it accepts" {
 }
 
 type Version = Int where 0 <= it <= 2
-type Step = accept(Version, [Bool; 3]) | reject(Version) | reopen(Version) | rule(Verdict)
+
+type Step =
+  | accept(Version, [Bool; 3])
+  | reject(Version)
+  | reopen(Version)
+  | withdraw(Version)
+  | rule(Verdict)
 
 const model_paths: List<Text> = ["a", "b", "sdk/c"]
 
@@ -1129,6 +1135,7 @@ fn Model.fates(self, version: Int) -> List<Fate> { List.filled_by(3, file => @fa
 
 // Returns the error's code if the decision is refused.
 fn Model.decide(edit self, version: Int, status: Status, listed: [Bool; 3]) -> Text? {
+  if @statuses[version] is :withdrawn { return "withdrawn" }
   var after = copy self
   after.statuses[version] = status
   after.listed[version] = listed
@@ -1136,6 +1143,20 @@ fn Model.decide(edit self, version: Int, status: Status, listed: [Bool; 3]) -> T
   if status is :accepted and after.fates(version).has(:unreviewed) { return "files_unreviewed" }
   self = after
   none
+}
+
+// Returns the error's code if the withdrawal is refused.
+fn Model.withdraw(edit self, version: Int) -> Text? {
+  if @statuses[version] is :accepted | :rejected { return "cannot_withdraw" }
+  @statuses[version] = :withdrawn
+  none
+}
+
+fn check_outcome(reply: Reply, refusal: Text?) {
+  match refusal {
+    some(code) => expect is_refused(reply, 409, code)
+    none => expect reply.status() == 200
+  }
 }
 
 fn Model.check_report(self, reviewer: TestClient, apps: [Text], version: Int) {
@@ -1152,9 +1173,9 @@ fn Model.check_report(self, reviewer: TestClient, apps: [Text], version: Int) {
   }
 }
 
-test "decisions and reports agree with a plain model" (
+test "decisions, withdrawals and reports agree with a plain model" (
   is_changed: [[Bool; 3]; 3],
-  steps: [Step; 10],
+  steps: [Step; 15],
 ) {
   set_time_limit(120s)
   with_server(() => {
@@ -1167,6 +1188,11 @@ test "decisions and reports agree with a plain model" (
         :accept(at, is_listed) => (at, Status.accepted, is_listed)
         :reject(at) => (at, Status.rejected, [false; 3])
         :reopen(at) => (at, Status.waiting, [false; 3])
+        :withdraw(which) => {
+          check_outcome(withdraw(ann, apps[which]), model.withdraw(which))
+          for at in 0..3 { model.check_report(admin, apps, at) }
+          continue
+        }
         :rule(verdict) => {
           expect set_verdict(admin, sdk, verdict.name).status() == 200
           model.verdict = verdict
@@ -1177,11 +1203,7 @@ test "decisions and reports agree with a plain model" (
 
       reviewed = List.filled_by(3, at => at).filter(at => listed[at]).map(at => model_paths[at])
       reply = decide(admin, apps[version], status.name, reviewed)
-      match model.decide(version, status, listed) {
-        some(code) => expect is_refused(reply, 409, code)
-        none => expect reply.status() == 200
-      }
-
+      check_outcome(reply, model.decide(version, status, listed))
       for at in 0..3 { model.check_report(admin, apps, at) }
     }
   })
@@ -1618,18 +1640,20 @@ fn probe(bo: TestClient, draft: Str, submitted: Str) {
   _ = bo.delete("/submissions/{upload_app(bo, "c=3 d=4")}")
   _ = missing(bo, start_draft(bo, "c=3 d=4"))
   _ = bo.get("/submissions?limit=1")
+  _ = withdraw(bo, submitted)
 }
 
-test "a developer can't tell what another has drafted, uploaded, submitted or discarded" {
+test "a developer can't tell what another has drafted, uploaded, submitted, discarded or withdrawn" {
   set_time_limit(5m)
   two_worlds.run(with_server, worlds => {
     (ann, bo) = (sign_up("ann"), sign_up("bo"))
-    discarded = upload_app(ann, "d=4")
+    (discarded, withdrawn) = (upload_app(ann, "d=4"), submit_app(ann, "e=5"))
     (draft, submitted) = (start_draft(bo, "a=1 c=3 d=4"), submit_app(bo, "b=2"))
     _ = worlds.secretly(owner: ann, outsiders: [bo, anonymous()], () => {
       _ = submit_app(ann, "sdk/a=1 sdk/b=2")
       _ = upload_app(ann, "c=3")
       expect ann.delete("/submissions/{discarded}").status() == 204
+      expect withdraw(ann, withdrawn).status() == 200
       post_manifest(ann, json.encode(files_of("e=5")))
     })
 
