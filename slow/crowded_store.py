@@ -7,14 +7,15 @@ import sys
 
 sys.path.insert(0, os.path.join(os.path.dirname(__file__), "..", "test"))
 from client import MAX_SUBMISSIONS, call, catalog, decide, join, pages_from, sign_in, start
-from client import start_drafts, submit, submit_many
+from client import post_all, start_drafts, submit, submit_many
 
 PAGE = 10_000
 
 
 def submit_as(name):
+    developer = join(name)
     # This label makes the longest reply, since JSON escapes it.
-    return submit_many(join(name), MAX_SUBMISSIONS, "\x01" * 200, b"track")
+    return developer, submit_many(developer, MAX_SUBMISSIONS, "\x01" * 200, b"track")
 
 
 def draft_as(name):
@@ -42,13 +43,19 @@ def check_ban(senior, contents, apps):
 server = start()
 try:
     admin, ann = sign_in()
-    apps = sorted(sum(for_developers(35, submit_as), []))
+    submitted = dict(for_developers(35, submit_as))
+    apps = sorted(sum(submitted.values(), []))
     check_ban(admin, b"track", apps)
 
     # This page passes over all the other apps.
     decide(admin, apps[0], "rejected")
     page = call(admin, "GET", "/reviews", query={"status": "rejected"})
     assert [it["id"] for it in page["items"]] == apps[:1] and page["next"] is None
+
+    # So does the plain queue, once they're withdrawn.
+    for developer, own in submitted.items():
+        post_all(developer, [(f"/submissions/{it}/withdraw", None) for it in own if it != apps[0]])
+    assert call(admin, "GET", "/reviews") == page
 
     app = submit(ann, {"logo.png": b"spy"})
     for_developers(16, draft_as)

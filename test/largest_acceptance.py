@@ -1,5 +1,6 @@
 #!/usr/bin/env python3
-"""Accepts the largest app with every file signed, and carries that over to its next version."""
+"""Accepts the largest app with every file signed, and carries that over to its next version.
+Then withdraws the first, and tries to accept it again."""
 from client import MAX_FILES, call, decide, longest_path, remaining, sign_in, start, submit
 
 server = start()
@@ -25,5 +26,9 @@ try:
 
     decide(admin, first, "rejected")
     assert call(admin, "GET", f"/reviews/{second}")["needs_review"] == others
+
+    decide(admin, first, "waiting")
+    assert call(ann, "POST", f"/submissions/{first}/withdraw")["status"] == "withdrawn"
+    assert decide(admin, first, "accepted", list(files), 409)["error"] == "withdrawn"
 finally:
     server.kill()
