@@ -127,6 +127,23 @@ pub fn others_reviews_are_hidden(
   proof_only(identical(before, after))
 }
 
+pub fn others_withdrawals_are_hidden(
+  edit state: State,
+  developer: Str,
+  call: Call,
+  id: Str,
+  moment: Moment,
+) -> ProofOnly<Bool> fails nothing {
+  claim result
+
+  if call is :list(_) { return proof_only(true) }
+  if state.submissions.get(id) is some(it) and it.developer == developer { return proof_only(true) }
+  before = outcome_of(state, developer, call)
+  state.withdrawals.put(id, moment)
+  after = outcome_of(state, developer, call)
+  proof_only(identical(before, after))
+}
+
 pub fn others_submissions_are_hidden(
   edit state: State,
   developer: Str,

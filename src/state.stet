@@ -243,10 +243,31 @@ spec fn State.accepts_only_cleared_apps(self, before: State) -> Bool {
   }
 }
 
+// This goes by the status that people are shown, however that's stored.
+spec fn State.keeps_apps_withdrawn(self, before: State) -> Bool {
+  every id: Text {
+    if before.submissions.row(id) is some(was) and before.status_of(id, was) is :withdrawn {
+      @submissions.row(id) is some(app)
+        and @status_of(id, app) is :withdrawn
+        and identical(@reviews.row(id), before.reviews.row(id))
+    }
+  }
+}
+
+// A withdrawal mustn't hide a rejection, or an acceptance whose signatures still clear files.
+spec fn State.has_no_hidden_decision(self) -> Bool {
+  every id: Text {
+    if @reviews.row(id) is some(review) and review.status is not :waiting {
+      @submissions.row(id) is some(app) and @status_of(id, app) == review.status
+    }
+  }
+}
+
 pub proof fn new_state_is_valid() {
   claim State {}.has_every_submitted_file()
   claim State {}.has_true_digests()
   claim State {}.has_no_duplicate_component()
+  claim State {}.has_no_hidden_decision()
 }
 
 pub const database = saved_state.Database<State>.new()
@@ -361,9 +382,11 @@ pub State is saved_state.Stored {
     // The rules above look at the rows that changed. These say what then holds of all the rows.
     if not tx.skips_proof {
       proved require after.keeps_listed_uploads(before)
+      proved require after.keeps_apps_withdrawn(before)
       proved require if before.has_every_submitted_file() { after.has_every_submitted_file() }
       proved require if before.has_true_digests() { after.has_true_digests() }
       proved require if before.has_no_duplicate_component() { after.has_no_duplicate_component() }
+      proved require if before.has_no_hidden_decision() { after.has_no_hidden_decision() }
     }
   }
 }

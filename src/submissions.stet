@@ -190,6 +190,13 @@ fn withdraw(caller: SignedIn<Text>, request: Request, id: Str) -> Response {
 
 // An accepted or rejected app is refused, since only a reviewer changes a decision.
 pub fn app_to_withdraw(state: State, developer: Str, id: Str) -> Submission {
+  claim succeeds
+    == (state.submissions.row(id) is some(own)
+      and own.developer == developer
+      and state.status_of(id, own) is :waiting | :withdrawn)
+
+  claim if succeeds { identical(state.submissions.row(id), some(result)) }
+
   app = access.own_submission(state, developer, id)
   if state.status_of(id, app) is not :waiting | :withdrawn {
     fail error.conflict("Only an app that's waiting can be withdrawn.", code: "cannot_withdraw")
