@@ -1633,6 +1633,7 @@ test "no sequence of requests breaks a rule" (seed: request_search.Seed) {
 fn probe(bo: TestClient, draft: Str, submitted: Str) {
   _ = bo.get("/submissions/{submitted}")
   _ = catalog_folder(bo, submitted, "")
+  _ = decide(bo, submitted, "waiting")
   _ = missing(bo, draft)
   _ = bo.post("/submissions/{draft}/submit", "")
   _ = bo.delete("/submissions/{draft}")
