@@ -61,7 +61,8 @@
 - An approved component is extra inside another one. The inner one is cleared, and the outer one
   isn't, unless it was catalogued with those files. For the same reason, a component of one file is
   only cleared when it has a folder to itself.
-- Any decision on an app can be replaced, and only the latest is kept, with only its own signatures.
+- Any decision on an app can be replaced until the app is withdrawn, and only the latest is kept, with
+  only its own signatures.
 - Only listed paths are signed, so accepting doesn't sign what a component or another version had
   cleared.
 - Signatures carry to earlier versions as well as later ones, whatever their status, but only under

@@ -17,8 +17,8 @@ take over 1 GB of memory and 50 GiB of disk, and nobody can remove it or its app
 enough accounts could fill the server, and stop all new submissions.
 
 With the server running, this submits an app, approves one of its folders, fetches what's left and
-accepts the app. It then submits an update, and bans that folder's component. It needs bash, curl
-and jq.
+accepts the app. It then submits an update, withdraws it, and bans that folder's component. It needs
+bash, curl and jq.
 
 ```sh
 api() { curl -sS --fail-with-body -H "Authorization: Bearer $1" "127.0.0.1:8080$2" "${@:3}"; }
@@ -52,6 +52,10 @@ api $ann /submissions/$update/submit -X POST
 api $admin '/reviews?status=waiting'   # just the update
 api $admin /reviews/$update   # main.js is signed, so just help.js needs review
 
+api $ann /submissions/$update/withdraw -X POST
+api $admin /reviews   # just the first version
+api $admin '/reviews?status=withdrawn'   # just the update
+
 api $admin /components/$sdk/verdict -X PUT --json '{"verdict":"banned","reason":"tracks users"}'
 ```
 
@@ -68,8 +72,9 @@ all that those below it can.
 | | `GET /submissions`, `GET /submissions/:id` | Their own submissions, each with its `status`. One shows which files are `missing`, and the latest decision's `reason` |
 | | `PUT /submissions/:id/files/PATH` | Uploads a file. Bytes that they've uploaded before aren't needed again |
 | | `POST /submissions/:id/submit` | Submits a complete draft, for good |
+| | `POST /submissions/:id/withdraw` | Withdraws an app that's `waiting` from review, for good |
 | | `DELETE /submissions/:id` | Discards a draft |
-| Reviewer | `GET /reviews` | Submitted apps, latest first. With `status`, only those that are `waiting`, `accepted` or `rejected` |
+| Reviewer | `GET /reviews` | Submitted apps that aren't withdrawn, latest first. With `status`, only those that are `waiting`, `accepted`, `rejected` or `withdrawn` |
 | | `GET /reviews/:id` | The report: `status`, `ruling`, `counts`, `components`, `banned`, `needs_review` and `signed` |
 | | `PUT /reviews/:id/decision` | Sets `status` to `accepted`, `rejected` or `waiting`, with an optional `reason`. An acceptance signs the paths in `reviewed`. Returns `submission` and `ruling` |
 | | `GET /reviews/:id/remaining` | The `files` that need review, each with its `path`, `size`, `sha256` and a `url` to download it |
@@ -91,15 +96,22 @@ until you start again.
 In a report, a component is `whole`, `partial` if it only lacks files, or `altered` if a file is
 changed or extra. Reports use the catalog as it is now, so a new verdict applies to earlier apps too.
 
-A submission is a `draft`, and is then `waiting` until a reviewer decides on it. Any decision can be
-replaced. These are refused, in this order, and change nothing:
+A submission is a `draft`, and is then `waiting` until a reviewer decides on it or its developer
+withdraws it. Any decision can be replaced, unless the app has since been withdrawn. These decisions
+are refused, in this order, and change nothing:
 - A draft or an unknown app: 404.
 - The reviewer's own app: 403 `own_app`.
 - Another status, a path that the app lacks, or any path without `accepted`: 400.
+- A withdrawn app: 409 `withdrawn`.
 - Accepting an app with a banned file: 409 `has_banned_files`.
 - Accepting one that would still have a file to review: 409 `files_unreviewed`.
 
-Each 409 names one such file in `field`, as in `files.util.js`.
+The last two name one such file in `field`, as in `files.util.js`.
+
+Withdrawing an app returns its summary, with the status `withdrawn`. Doing it again changes nothing.
+An unknown id or someone else's app gets 404, whatever the caller's role. A draft, or an app that's
+accepted or rejected, gets 409 `cannot_withdraw`. A withdrawn app can't be submitted again, but its
+developer may start a new one with the same name, version and files.
 
 While a submission is accepted, each file that's signed in it is cleared there, and in the
 developer's other submissions with exactly the same `app`, if it has the same path and contents and
@@ -137,9 +149,10 @@ over the cap before there was one keeps everything, and can still upload, submit
 
 A report, a decision or a page of a ban's list gets 60 s and 1 GiB. A report's time grows with the
 matches between the app's files and the catalog's. A license that's in 20,000 folders and in 2,000
-components takes about 1 s, or 15 s with the longest paths. An acceptance takes about as long as the
-report. Other writes wait for its last check, which takes under 1 s for the largest app, or about 2 s
-if its other versions have a million signed files with the longest paths.
+components takes about 1 s, or 15 s with the longest paths, and about 40 s with deep paths that aren't
+ASCII. An acceptance takes about as long as the report. Other writes wait for its last check, which
+takes under 1 s for the largest app, or about 2 s if its other versions have a million signed files
+with the longest paths.
 
 When the disk or memory is full, new manifests get 507, but a ban still works. Give the server at
 least 4 GB (`STET_MEMORY`), since a full one has only about 2% left for requests, and 10,000 apps with
@@ -187,24 +200,29 @@ refused if it breaks one:
   one of its developer's submissions lists it.
 - Only a senior or an admin changes the catalog. A component is never removed, and keeps its files.
 - Only a reviewer or above decides on an app, and only on someone else's submitted app.
+- Only its developer withdraws an app, and only while it's waiting.
+- A withdrawn app stays withdrawn, and no decision on it is saved afterwards.
 
 It's proved, though not checked a second time, that when any route saves an acceptance, the app has
 no banned file and none left to review.
 
 It's also proved, of data that starts out empty, that every submitted app always has all of its
-uploads, and that no two components ever have the same files. Nothing checks the stored rows for
-those as the server runs. And no route adds a submission that leaves its developer with over 10,000.
+uploads, that no two components ever have the same files, and that no withdrawal hides an acceptance
+or a rejection. Nothing checks the stored rows for those as the server runs. And no route adds a
+submission that leaves its developer with over 10,000.
 
 **Proved of who sees what:**
 - Other developers' submissions and uploads, and the catalog, make no difference to what a developer
-  is shown of a submission, or to the checks that may refuse an upload, a submit or a discard, or to
-  whether they're at the cap on submissions.
-- Nor do decisions on others' apps, or who decided on their own, when, and which files were signed.
+  is shown of a submission, or to the checks that may refuse an upload, a submit, a discard or a
+  withdrawal, or to whether they're at the cap on submissions.
+- Nor do others' withdrawals, decisions on others' apps, or who decided on their own, when, and which
+  files were signed.
 - A developer's list has only their own submissions, and doesn't depend on others' uploads or the
   catalog. That others' submissions don't change its paging is only tested, and so is that it shows
-  nothing of any decision but their own apps' statuses.
-- Those checks let a developer add a submission while under the cap, reach their own and submit a
-  complete draft, and let a reviewer reach any submitted app, and decide on any but their own.
+  nothing of any decision or withdrawal but their own apps' statuses.
+- Those checks let a developer add a submission while under the cap, reach their own, submit a
+  complete draft and withdraw a waiting app, and let a reviewer reach any submitted app. The check on
+  who may decide lets a reviewer through for any but their own.
 - The routes in src/reviews.stet, and those that read the catalog, are only open to staff. That staff
   means reviewers and above is only tested.
 
@@ -233,13 +251,14 @@ races and full disks, including a ban on one.
 
 These scripts run the built server:
 - test/largest.py: the largest manifest.
-- test/largest_acceptance.py: the largest app with every file signed, and its next version.
+- test/largest_acceptance.py: the largest app with every file signed, its next version, and its
+  withdrawal.
 - test/equal_files.py: many files with the same contents, in both an app and the catalog.
 - test/longest_page.py: a ban of 10,001 apps with the longest names.
 - test/private_files.py: the modes of all that it saves, under a umask of 022.
 - test/submission_cap.py: one developer's 10,000 submissions.
 - slow/busy_store.py: the largest file, a full quota of listed files and 2,000 components.
-- slow/crowded_store.py: a ban that lists 350,000 apps, a search of that queue, and another ban among
-  510,000 small submissions.
+- slow/crowded_store.py: a ban that lists 350,000 apps, a search of that queue before and after
+  they're withdrawn, and another ban among 510,000 small submissions.
 - slow/many_versions.py: a full quota of accepted versions of the largest app.
 - slow/full_memory.py: a ban with the longest page, when 4 GB of memory is full.
