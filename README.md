@@ -167,7 +167,7 @@ download, so an older app may have files that Windows can't save. NOTES.md has t
 
 ## How far it's checked
 
-**Proved of a report,** for any manifest, catalog and decisions:
+**Proved of reports and of a ban's list,** for any manifest, catalog and decisions:
 - A file is cleared exactly when it isn't banned, and either is inside an exact copy of an approved
   component, with nothing extra in that folder, or is signed, with the same path and contents, in an
   accepted submission of the same developer's same app. So bytes that nobody approved or signed are
@@ -189,55 +189,58 @@ download, so an older app may have files that Windows can't save. NOTES.md has t
   twice, however drafts are added, submitted or discarded between pages.
 - A folder is an exact copy of the set of files that's taken from it for the catalog.
 
-These proofs stop at the functions that work out the answers. The routes that call them and write
-the JSON are only tested.
-
 **Proved of the saved data,** for every route. These are also checked on each change, which is
 refused if it breaks one:
-- Only its developer changes a submission, or adds or removes an upload.
-- A submitted app never changes or disappears, and it's submitted with all of its files.
+- Only its developer starts, submits or discards a draft, or adds or removes an upload.
+- A submitted app never disappears, and its manifest never changes. It's submitted only once all of
+  its files have been uploaded.
 - An upload is kept under the SHA-256 that the storage library found for it, and stays for as long as
   one of its developer's submissions lists it.
 - Only a senior or an admin changes the catalog. A component is never removed, and keeps its files.
-- Only a reviewer or above decides on an app, and only on someone else's submitted app.
+- Only a reviewer or above decides on an app, and only on one that another account submitted.
 - Only its developer withdraws an app, and only while it's waiting.
 - A withdrawn app stays withdrawn, and no decision on it is saved afterwards.
 
-It's proved, though not checked a second time, that when any route saves an acceptance, the app has
-no banned file and none left to review.
-
-It's also proved, of data that starts out empty, that every submitted app always has all of its
-uploads, that no two components ever have the same files, and that no withdrawal hides an acceptance
-or a rejection. Nothing checks the stored rows for those as the server runs. And no route adds a
-submission that leaves its developer with over 10,000.
+These are proved too, but aren't checked again as the server runs:
+- When an acceptance is saved, the app has no banned file and none left to review.
+- No route adds a submission that leaves its developer with over 10,000.
+- In data that starts out empty, every file of a submitted app always has an upload on record, no
+  two components have the same files, and no withdrawal hides an acceptance or a rejection.
 
 **Proved of who sees what:**
-- Other developers' submissions and uploads, and the catalog, make no difference to what a developer
-  is shown of a submission, or to the checks that may refuse an upload, a submit, a discard or a
-  withdrawal, or to whether they're at the cap on submissions.
-- Nor do others' withdrawals, decisions on others' apps, or who decided on their own, when, and which
-  files were signed.
+- What a developer is shown of a submission doesn't depend on the catalog, or on other developers'
+  submissions, uploads or withdrawals, or the decisions on those. Of a decision on their own app, they
+  learn only the status and the reason.
+- The same goes for the checks on whether they may upload, submit, discard or withdraw, and on whether
+  they're at the cap on submissions.
 - A developer's list has only their own submissions, and doesn't depend on others' uploads or the
-  catalog. That others' submissions don't change its paging is only tested, and so is that it shows
-  nothing of any decision or withdrawal but their own apps' statuses.
-- Those checks let a developer add a submission while under the cap, reach their own, submit a
-  complete draft and withdraw a waiting app, and let a reviewer reach any submitted app. The check on
-  who may decide lets a reviewer through for any but their own.
-- The routes in src/reviews.stet, and those that read the catalog, are only open to staff. That staff
-  means reviewers and above is only tested.
+  catalog. That it gives nothing else away, as by its paging, is only tested.
+- The checks on access let a developer add a submission while under the cap, reach their own, submit
+  a complete draft and withdraw a waiting app. They let a reviewer reach any submitted app, and decide
+  on any but their own.
+- The routes that read the queue, reports, submitted files or the catalog are only open to staff.
 
-The first three cover the functions that src/privacy.stet lists, and trust each handler to pass them
-the real caller. They leave out the rest of a write, such as other quotas and new ids. A test covers
-whole replies, by running the server with and without a secret and comparing what another developer
-is sent. Neither covers how long a reply takes, or a full disk, and anyone can learn that an account's
-name is taken.
-
-Files are compared by SHA-256, and one counts as empty if it has the SHA-256 of zero bytes. The
-proofs trust the storage library, and sign-in to say who is calling and in what role. They cover the
-answers that are given, and not whether a request finishes within the server's limits.
+The proofs of what a developer learns cover the functions that src/privacy.stet lists, and trust each
+route to pass them the real caller. They leave out the rest of a write, such as other quotas and new
+ids. A test covers whole replies, by running the server with and without a secret and comparing what
+another developer is sent. Neither covers how long a reply takes, or a full disk, and anyone can learn
+that an account's name is taken.
 
 **Proved of the start:** the store is opened with quotas of 50 GiB and 500,000 files. That it enforces
 them is only tested, with smaller ones.
+
+**Where the proofs stop:**
+- They take each component's verdict as given. That it's the latest one that a senior gave, so that a
+  new ban reaches reports and blocks acceptances, is only tested.
+- For reports and a ban's list, they cover the functions that work out the answers. The routes that
+  call those and write the JSON are only tested.
+- They don't show that a request fits in the server's time, memory or disk. So it isn't proved that a
+  ban works on a full server, and REVIEWS.md has a case where it doesn't.
+- They cover the record of each upload, and trust the storage library with its bytes. A file that the
+  disk has lost still counts as uploaded.
+- They trust sign-in to say who is calling and in what role. The order of the roles, and that staff
+  means reviewers and above, are only tested.
+- Files are compared by SHA-256, and one counts as empty if it has the SHA-256 of zero bytes.
 
 **Only checked at run time:** the quota on listed files.
 
@@ -245,9 +248,8 @@ them is only tested, with smaller ones.
 model); that the oldest banned component is the one that's named; the refusal of a ban that would
 cover nothing; that a valid request is saved and answered; that an acceptance signs just the listed
 paths, and is refused only when it should be (against a plain model); the statuses that are shown, and
-the queue; that a report's components show their latest verdicts; giving out roles; downloads; file
-modes; the checks on paths (against a plain model, and not on real Windows or Mac disks); and crashes,
-races and full disks, including a ban on one.
+the queue; giving out roles; downloads; file modes; the checks on paths (against a plain model, and
+not on real Windows or Mac disks); and crashes, races and full disks, including a ban on one.
 
 These scripts run the built server:
 - test/largest.py: the largest manifest.
