@@ -64,3 +64,63 @@ All of it ran against the built server. A full disk wasn't tried.
   writes for over 1 s, where README.md says under 1 s.
 - A journal cut short, a second server on the same data, and a stored file replaced by a link. Each
   is refused with an error.
+
+## 2027-01-08, of dc9331b
+
+A second look at the same code, where the review above didn't go. Its two bugs are still open.
+
+### Bug
+
+**With many banned files in the catalog, even a one-file app can't be reported on or accepted.**
+- Input: start with `STET_MEMORY=4G`, and submit an app of just `main.js`. Catalog and ban 50
+  components, each of 20,000 files with random SHA-256s, at `f"lib/p{k//20}/f{k}.js"`. Have developers
+  start drafts of 20,000 empty files, at `f"src/p{k//20}/f{k}.js"`, until they're refused, which took
+  about 840 drafts. Ask for the app's report and its remaining files, and accept it with `main.js`.
+- Right answer: 200 for each, at once, as the same full server gives without those components. The app
+  shares nothing with the catalog. README.md says that a report's time grows with the matches, and
+  that other writes wait under 1 s for an acceptance. It sets no limit on the catalog.
+- What it did: 503 for the report and the remaining files, and 507 for the acceptance, in both of two
+  runs and after a restart. With 25 such components they worked until the restart, and then failed.
+- A server that isn't full takes far more banned files to fail. These are for the same app, with
+  `STET_MEMORY=12G` and no drafts. With 4 GB, the last row's errors came at 13 million.
+
+  | Banned files | Report | Acceptance | A ban sent meanwhile waits |
+  |-|-|-|-|
+  | 5 million | 2.5 s | 1.3 s | 1.2 s |
+  | 15 million | 8.8 s | 4.5 s | 4.3 s |
+  | 17 million | 507 `over_memory` | 413 `over_memory` | 4.1 s |
+
+  With the same 850 components approved instead, each took 0.3 s, and the ban didn't wait.
+
+### For the owner to decide
+
+- **One account can stop other people's uploads and downloads.** It opened 4,000 uploads to one draft,
+  and sent a byte of each. Another developer's upload and a reviewer's download then got 503. At 2,000
+  they worked, and reports and bans worked even at 9,000. That's with 4 GB and `ulimit -n` of 20,000.
+- **A leaked password can't be changed, and an admin's works for good.** No route changes one or ends
+  another's sessions. After a restart with a new `ADMIN_PASSWORD`, the old one works and the new one
+  doesn't. A second admin, added by a new `ADMIN_NAME`, can't lower the first.
+- **A full server may refuse a withdrawal,** with 507, so the wrong build stays in the queue. After a
+  restart it also refused to catalog a component of one file, so a new threat couldn't be banned.
+  README.md says only that new manifests are refused.
+- **Staff can't tell whose app it is.** The queue and a ban's list give the developer's id, and no
+  route gives a name for it.
+
+### What else was tried, with no bug found
+
+All of it ran against the built server. The 50 GiB quota and a clock that's set back weren't tried.
+- Data saved by a780d0a, a8b8b5d and 9a6fe35, with old verdicts, signatures and paths that are now
+  refused. It all carries over, and going back to those builds is refused without losing anything.
+- Failed writes, syncs, opens and deletes, injected by strace, with 24 restarts. All 366 apps that
+  were acknowledged kept their bytes and withdrawals. With the disk reported as full, uploads got 507
+  and a ban worked. No real disk was filled.
+- The real quota of 500,000 files, with 40 uploads racing for the last 10 places, and a kill right
+  after a large discard.
+- Python's and Go's libraries as an app of 14,000 files, with about 500 of their folders catalogued.
+  Reports on renamed and altered copies agreed with a separate model, including the closest component.
+- Every Unicode character that a path may have, uploaded, downloaded and signed, and 5,420 pairs of
+  folders that differ only in case or form, which were all refused.
+- Chunked, encoded and partial uploads, resumed downloads, and a stored file that was swapped or
+  damaged in the middle, which gets an error or is cut short.
+- Thirty of the largest manifests at once, oversized and stalled bodies, look-alike account names, a
+  repeated decision after losing the role, and a logout followed by a kill.
