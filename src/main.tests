@@ -922,6 +922,22 @@ test "a decision needs a known status, and its reason has at most 2,000 characte
   })
 }
 
+test "a decision with another status is told just the three that it may have" {
+  with_server(() => {
+    (_, rae, _, app) = set_up_maps()
+    for status in [`"approved"`, `"draft"`, `"withdrawn"`, "3"] {
+      refused = put_decision(rae, app, `{"status":` + status + "}")
+      expect refused.status() == 400 and refused.text_at("field") == "status"
+      expect status_of(rae, app) == "waiting"
+      message = refused.text_at("message")
+      expect not message.contains("draft") and not message.contains("withdrawn")
+      if status != "3" {
+        expect ["accepted", "rejected", "waiting"].all(word => message.contains(word))
+      }
+    }
+  })
+}
+
 fn queued(page: Reply) -> List<Text> {
   List.filled_by(page.int_at("items.size"), at => page.text_at("items.{at}.id"))
 }
