@@ -973,6 +973,35 @@ test "the queue refuses any other status" {
   })
 }
 
+test "each input of a few words is refused with a message that names just those that it takes" {
+  words =
+    Status.all.map(it => it.name) + Verdict.all.map(it => it.name) + Role.all.map(it => it.name)
+  input = each("decision", "queue", "verdict", "role")
+  with_server(() => {
+    (_, rae, sdk, app) = set_up_maps()
+    admin = log_in("admin")
+    member = anonymous().post("/join", credentials("bo"), :form).text_at("id")
+    replies = Map.of(
+      words + ["nonsense"],
+      word => (
+        word,
+        match input {
+          "decision" => decide(rae, app, word)
+          "queue" => rae.get("/reviews?status={word}")
+          "verdict" => set_verdict(admin, sdk, word)
+          else => admin.put("/members/{member}/role", json.object().put("role", word).finish())
+        },
+      ),
+    )
+
+    taken = words.filter(word => replies[word].status() != 400)
+    for _, reply in replies {
+      if reply.status() != 400 { continue }
+      expect words.filter(word => reply.text_at("message").contains(word)) == taken
+    }
+  })
+}
+
 // Returns each signed file's path, and the submission in which it was signed.
 fn signed(reviewer: TestClient, app: Str) -> List<(Text, Text)> {
   report = json.decode<Report>(reviewer.get("/reviews/{app}").body)
