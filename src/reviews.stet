@@ -73,11 +73,14 @@ fn show(caller: Reviewer, request: Request, id: Str) -> Response {
   })
 }
 
-data NewDecision is Json {
-  status: ReviewStatus,
-  reason: Reason = "",
-  reviewed: List<FilePath> = [],
+// This isn't a ReviewStatus, whose refusal in a body would list every case of Status.
+table NewStatus | value: ReviewStatus {
+  accepted      | :accepted
+  rejected      | :rejected
+  waiting       | :waiting
 }
+
+data NewDecision is Json { status: NewStatus, reason: Reason = "", reviewed: List<FilePath> = [] }
 
 data Decided is Json { submission: Summary, ruling: Ruling }
 
@@ -103,7 +106,7 @@ fn decide(caller: Reviewer, request: Request, id: Str, body: http.Later<NewDecis
     ruling = Ruling { by: tx.user_id, at: tx.now, reason: new.reason }
 
     // This comes before the check, so that the signatures that it replaces don't count.
-    state.reviews.put(id, Review { status: new.status, ruling, signed })
+    state.reviews.put(id, Review { status: new.status.value, ruling, signed })
     if new.status is :accepted { acceptance.check_all_cleared(state, app, placements) }
     http.json_of(200, Decided { submission: summary_of(state, id, app), ruling })
   })
