@@ -1631,6 +1631,53 @@ test "a draft that's discarded during an upload leaves nothing behind" {
   })
 }
 
+type Damage = deleted | cut_short | changed
+
+// Damages each file of uploads that begins with `contents`.
+fn damage_stored(contents: Str, damage: Damage) {
+  main_host().edit_disk(disk => {
+    for path in disk.files.keys() {
+      if not path.contains("/blobs/") or not disk.files[path].starts_with(contents) { continue }
+      match damage {
+        :deleted => disk.files.swap_remove(path)
+        :cut_short => disk.files[path].truncate(contents.size - 1)
+        :changed => disk.files[path][0] ^= 1
+      }
+    }
+  })
+}
+
+fn download(reviewer: TestClient, app: Str, path: Str = "main.js") -> Reply {
+  reviewer.get("/reviews/{app}/files/{path}")
+}
+
+test "uploading a file again mends a stored copy that's lost or damaged" {
+  (damage, is_discarded) = (each(Damage.all), each(false, true))
+  with_server(() => {
+    (ann, rae) = (sign_up("ann"), hire("rae", :reviewer))
+    first = submit_app(ann, "main.js=start()")
+    damage_stored("start()", damage)
+    expect download(rae, first).status() == 503
+
+    second = start_draft(ann, "main.js=start()")
+    expect upload(ann, second, "main.js", "other()").status() == 422
+    expect download(rae, first).status() == 503
+    expect upload(ann, second, "main.js", "start()").status() == 204
+    if is_discarded {
+      expect ann.delete("/submissions/{second}").status() == 204
+    } else {
+      expect ann.post("/submissions/{second}/submit", "").status() == 200
+    }
+
+    for _ in 0..2 {
+      expect download(rae, first).body == "start()"
+      if not is_discarded { expect download(rae, second).body == "start()" }
+      send_sigterm()
+      start([])
+    }
+  })
+}
+
 // One developer with an app at each stage, and the staff who review it.
 fn set_up_developer(name: Str) -> Customer {
   (developer, spare) = (sign_up(name), log_in(name))
