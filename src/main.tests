@@ -7,7 +7,7 @@ import server/access_test { Customer }
 import server/request_search
 import server/rules
 import server/scenarios {
-  Reply, TestClient, anonymous, as_user, main_host, power_loss, send_sigterm, start, wait,
+  Reply, TestClient, anonymous, as_user, kill, main_host, power_loss, send_sigterm, start, wait,
 }
 import server/two_worlds
 import ./components { Verdict }
@@ -1675,6 +1675,98 @@ test "uploading a file again mends a stored copy that's lost or damaged" {
       send_sigterm()
       start([])
     }
+  })
+}
+
+type Which = Int where 0 <= it <= 1
+
+// `send` uploads a file to a new draft, which is then submitted or discarded.
+type FileStep = send(Which, is_right: Bool, is_discarded: Bool) | damage(Which, Damage) | restart
+
+test "every app has a file's bytes from its upload until the disk next fails" (
+  steps: [FileStep; 8],
+) {
+  set_time_limit(120s)
+  contents = ["start()", "draw()"]
+  with_server(() => {
+    (ann, admin) = (sign_up("ann"), log_in("admin"))
+    var apps = [0, 1].map(at => (submit_app(ann, "main.js={contents[at]}"), at))
+    var is_sound = [true, true]
+    for step in steps {
+      match step {
+        :send(which, is_right, is_discarded) => {
+          draft = start_draft(ann, "main.js={contents[which]}")
+          reply = upload(ann, draft, "main.js", contents[if is_right { which } else { 1 - which }])
+          expect reply.status() == if is_right { 204 } else { 422 }
+          if is_right { is_sound[which] = true }
+          if is_discarded {
+            expect ann.delete("/submissions/{draft}").status() == 204
+          } else {
+            expect ann.post("/submissions/{draft}/submit", "").status() == 200
+            apps.push((draft, which))
+          }
+        }
+        :damage(which, damage) => {
+          damage_stored(contents[which], damage)
+          is_sound[which] = false
+        }
+        :restart => {
+          kill()
+          start([])
+        }
+      }
+
+      for (app, which) in apps {
+        reply = download(admin, app)
+        if is_sound[which] {
+          expect reply.body == contents[which]
+        } else {
+          expect reply.status() == 503
+        }
+      }
+    }
+  })
+}
+
+test "a file that's uploaded again counts once, even at the quota" {
+  (listing, damage) = (each("a=123456 b=7890", "a=123456 b=7 c=8"), each(Damage.all))
+  scenarios.run(serve_with_small_quotas, () => {
+    ann = sign_up("ann")
+    draft = upload_app(ann, listing)
+    for _ in 0..3 {
+      expect upload(ann, draft, "a", "123456").status() == 204
+      damage_stored("123456", damage)
+    }
+
+    expect ann.delete("/submissions/{draft}").status() == 204
+    _ = upload_app(ann, listing.replace("123456", "654321"))
+  })
+}
+
+test "uploading a healthy file again breaks no download that's under way" {
+  with_server(() => {
+    (ann, rae) = (sign_up("ann"), hire("rae", :reviewer))
+    (app, draft) = (submit_app(ann, "main.js=start()"), start_draft(ann, "main.js=start()"))
+    simulate(only: [], () => {
+      tasks.each_index(4, at => {
+        for _ in 0..5 {
+          if at == 0 {
+            expect upload(ann, draft, "main.js", "start()").status() == 204
+          } else {
+            expect download(rae, app).body == "start()"
+          }
+        }
+      })
+    })
+  })
+}
+
+test "whatever fails while a file is uploaded again, it still downloads" {
+  with_server(() => {
+    (ann, rae) = (sign_up("ann"), hire("rae", :reviewer))
+    (app, draft) = (submit_app(ann, "main.js=start()"), start_draft(ann, "main.js=start()"))
+    _ = simulate(() => upload(ann, draft, "main.js", "start()"))
+    expect download(rae, app).body == "start()"
   })
 }
 
