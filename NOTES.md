@@ -37,6 +37,8 @@
 14. Only its own developer withdraws an app.
 15. Once an app is withdrawn it stays so, and no decision on it is saved afterwards, whatever else is
     happening.
+16. An acknowledged upload can be downloaded with exactly those bytes once its app is submitted, unless
+    the disk fails afterwards. That goes for each of its developer's apps that lists those contents.
 
 ## Other rules
 - A manifest is the app's name, its version, and each file's path and SHA-256. A platform's own
@@ -90,6 +92,9 @@
   changes it. It bans no file and lists no app, and banning it again is refused.
 - Reviewers get the remaining files as a list of links, and download them one by one. There's no
   archive.
+- Every upload replaces its developer's stored copy of those contents, which counts once toward the
+  quotas. A download that's under way finishes, but one that was dropped and is resumed afterwards gets
+  the whole file again.
 - Reviewers don't see drafts, and a ban doesn't list them until they're submitted.
 - Developers don't see reports or the catalog, since those would help them to get around a ban.
 - Anyone who can reach the service may join, and quotas are for each account. Whoever runs it must

@@ -147,21 +147,26 @@ fn download_file(
   id: Str,
   path: http.Rest,
 ) {
-  file = database.read(request, state => {
-    app = access.submitted_app(state, caller.role, id)
-    state.upload_of(app, error.found(app.files.get(path.text)))
-  })
-
   (before_slash, after_slash) = path.text.cut_last('/')
   name = after_slash else before_slash
-  attachments.send(
-    request,
-    database.upload_folder(),
-    file,
-    "application/octet-stream",
-    name,
-    edit out,
-  )
+  loop {
+    file = stored_file(caller, request, id, path.text)
+    folder = database.upload_folder()
+    attachments.send(request, folder, file, "application/octet-stream", name, edit out) catch e {
+      // A new upload deletes the copy that it replaces. That only matters until the copy is open.
+      if out.status() == 0 and stored_file(caller, request, id, path.text) != file { continue }
+      fail e
+    }
+
+    return
+  }
+}
+
+fn stored_file(caller: Reviewer, request: Request, id: Str, path: Str) -> attachments.File {
+  database.read(request, state => {
+    app = access.submitted_app(state, caller.role, id)
+    state.upload_of(app, error.found(app.files.get(path)))
+  })
 }
 
 data Download is Json { path: Text, size: Int, sha256: Text, url: Text }

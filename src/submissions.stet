@@ -128,11 +128,8 @@ fn upload(
         )
       }
 
-      // A copy that's already there stays, since a reviewer may be downloading it.
-      if not state.contents.has((tx.user_id, file.sha256)) {
-        state.contents.insert((tx.user_id, file.sha256), file)
-      }
-
+      // This replaces any earlier copy, which the disk may have lost or damaged.
+      state.contents.put((tx.user_id, file.sha256), file)
       http.empty(204)
     },
   )
