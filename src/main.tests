@@ -283,12 +283,44 @@ test "only an admin gives a role, or takes it away" {
   })
 }
 
-test "an admin can make another admin, but can't lower one" {
+fn id_of(name: Str) -> Text {
+  anonymous().post("/login", credentials(name), :form).text_at("id")
+}
+
+fn restart_naming(name: Str) {
+  send_sigterm()
+  start(["ADMIN_NAME={name}", "ADMIN_PASSWORD={name} password"])
+}
+
+test "the admin who's named at a restart lowers the old one, for good" {
   with_server(() => {
-    admin = log_in("admin")
-    id = anonymous().post("/join", credentials("abe"), :form).text_at("id")
-    expect set_role(admin, id, :admin).status() == 204
-    expect set_role(admin, id, :senior).status() == 403
+    leaked = log_in("admin")
+    sdk = post_component(leaked, "a=1").text_at("id")
+    restart_naming("admin2")
+    admin2 = log_in("admin2")
+    for by in [leaked, admin2] {
+      expect is_refused(set_role(by, id_of("admin2"), :developer), 403, "outranked")
+    }
+
+    expect set_role(admin2, id_of("admin"), :developer).status() == 204
+    for former in [leaked, log_in("admin")] {
+      expect former.get("/reviews").status() == 403
+      expect set_verdict(former, sdk, "approved").status() == 403
+    }
+
+    restart_naming("admin")
+    expect log_in("admin").get("/reviews").status() == 403
+    expect set_role(log_in("admin"), id_of("admin2"), :developer).status() == 403
+  })
+}
+
+test "an admin can make another admin, but only the named one lowers one" {
+  with_server(() => {
+    (admin, bea, cy) = (log_in("admin"), hire("bea", :admin), hire("cy", :admin))
+    sdk = post_component(admin, "a=1").text_at("id")
+    expect is_refused(set_role(bea, id_of("cy"), :reviewer), 403, "outranked")
+    expect set_role(admin, id_of("cy"), :reviewer).status() == 204
+    expect cy.get("/reviews").status() == 200 and set_verdict(cy, sdk, "approved").status() == 403
   })
 }
 
