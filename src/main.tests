@@ -324,6 +324,66 @@ test "an admin can make another admin, but only the named one lowers one" {
   })
 }
 
+type Account = Int where 0 <= it <= 2
+type RoleStep = give(by: Account, to: Account, Role) | restart_naming(Account)
+
+// The last is an address, which the library looks up in its own way.
+const account_names: List<Text> = ["admin", "bea", "cy@example.com"]
+
+test "only the admin who's named at this start lowers an admin, and never themselves" (
+  steps: [RoleStep; 12],
+) {
+  set_time_limit(120s)
+  with_server(() => {
+    clients = [log_in("admin"), hire(account_names[1], :admin), hire(account_names[2], :admin)]
+    ids = account_names.map(id_of)
+    var roles = [Role.admin; 3], named: Int? = 0
+    for step in steps {
+      match step {
+        :give(by, to, role) => {
+          lowers_another = named == by and to != by and role is not :admin
+          is_allowed = roles[by] is :admin and (roles[to] is not :admin or lowers_another)
+          expect set_role(clients[by], ids[to], role).status() == if is_allowed { 204 } else { 403 }
+          if is_allowed { roles[to] = role }
+        }
+        :restart_naming(at) => {
+          restart_naming(account_names[at].upper_ascii())
+          named = if roles[at] is :admin { at } else { none }
+        }
+      }
+
+      for at, client in clients {
+        expect (client.get("/reviews").status() == 200) == (roles[at] is not :developer)
+        expect (set_verdict(client, "none", "pending").status() == 404)
+          == (roles[at] is :senior | :admin)
+      }
+
+      expect roles.has(:admin)
+    }
+  })
+}
+
+test "a named account that's made an admin later can't lower one" {
+  with_server(() => {
+    (admin, bea) = (log_in("admin"), sign_up("bea"))
+    restart_naming("bea")
+    expect set_role(admin, id_of("bea"), :admin).status() == 204
+    expect is_refused(set_role(bea, id_of("admin"), :developer), 403, "outranked")
+  })
+}
+
+test "when two admins lower each other at once, the named one stays" {
+  with_server(() => {
+    (admins, ids) = ([log_in("admin"), hire("bea", :admin)], [id_of("admin"), id_of("bea")])
+    statuses = simulate(only: [], () => {
+      tasks.map_index(2, at => set_role(admins[at], ids[1 - at], :developer).status())
+    })
+
+    expect statuses == [204, 403]
+    expect admins.map(it => it.get("/reviews").status()) == [200, 403]
+  })
+}
+
 test "a reviewer lists submitted apps and downloads their files, but sees no drafts" {
   with_server(() => {
     (ann, rae) = (sign_up("ann"), hire("rae", :reviewer))
