@@ -39,6 +39,7 @@
     happening.
 16. An acknowledged upload can be downloaded with exactly those bytes once its app is submitted, unless
     the disk fails afterwards. That goes for each of its developer's apps that lists those contents.
+17. Only the admin whom `ADMIN_NAME` names at this start lowers an admin, and never themselves.
 
 ## Other rules
 - A manifest is the app's name, its version, and each file's path and SHA-256. A platform's own
@@ -101,4 +102,7 @@
   control who can reach it.
 - Staff may submit apps too, and nothing stops a senior from approving a component in their own.
   They can read their own app's report, which says who decided and what was signed.
-- An admin can make another admin, but can't lower one. Accounts can't be deleted.
+- Any admin can make another admin. The named admin has to be an admin when the server starts, so a
+  named account that's made one later can't lower an admin until the next start. Without `ADMIN_NAME`,
+  nobody can. The name's case doesn't matter.
+- Accounts can't be deleted.

@@ -8,3 +8,5 @@ limits src/main.stet
   may edit ($DATA or data) including $MORE_DATA
   // Otherwise a change could leave itself out of the proofs of `State.rules`.
   nobody may use saved_state.Tx.skip_proof
+  // It lets a change lower an admin.
+  only src/access may use members.allowed_by_app

@@ -21,10 +21,33 @@ pub fn check_senior(rank: Int) {
   if rank < Role.senior.rank { fail error.forbidden() }
 }
 
-pub fn permission_to_set_roles(caller: Reviewer) -> members.Permission {
+// The account that ADMIN_NAME named at this start, if it was an admin then.
+pub type NamedAdmin { id: Text? }
+
+pub fn NamedAdmin.new(all: members.Members, name: Str) -> NamedAdmin {
+  // Even if a stranger signed up with this address, it takes an admin to give them the role.
+  if all.any_by_name(name) is some(named) and named.role >= Role.admin.rank {
+    return NamedAdmin { id: named.id }
+  }
+
+  NamedAdmin { id: none }
+}
+
+// `as_staff` refuses to change an admin's role, with 403 `outranked`, and `allowed_by_app` doesn't.
+pub fn permission_to_set_role(
+  caller: Reviewer,
+  named: NamedAdmin,
+  id: Str,
+  role: Role,
+) -> members.Permission {
   claim succeeds == (caller.role >= Role.admin.rank)
+  claim before members.allowed_by_app() { named.id == caller.id and id != caller.id }
 
   if caller.role < Role.admin.rank { fail error.forbidden() }
+  if named.id == caller.id and id != caller.id and role is not :admin {
+    return members.allowed_by_app()
+  }
+
   members.as_staff(caller)
 }
 

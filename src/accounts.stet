@@ -1,9 +1,10 @@
 // Signing up, logging in and giving out roles.
 import json { Json }
+import settings
 import server/http { Anyone, NoLimit, Request, Response, SignedIn }
 import server/members
 import server/verbs { Verbs }
-import ./access { Reviewer }
+import ./access { NamedAdmin, Reviewer }
 import ./roles { Role }
 import ./state { database }
 
@@ -34,7 +35,8 @@ fn log_out(caller: SignedIn<Text>, request: Request) -> Response {
 data NewRole is Json { role: Role }
 
 fn set_role(caller: Reviewer, request: Request, id: Str, new: NewRole) -> Response {
-  permission = access.permission_to_set_roles(caller)
+  named = settings.Given<NamedAdmin>.get()
+  permission = access.permission_to_set_role(caller, named, id, new.role)
   database.write(request, caller, (_, tx) => {
     members.set_role(edit tx, id, new.role.rank, permission, database)
     http.empty(204)

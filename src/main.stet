@@ -9,6 +9,7 @@ import server/config
 import server/http
 import server/members
 import server/saved_state
+import ./access { NamedAdmin }
 import ./accounts
 import ./catalog
 import ./privacy
@@ -47,6 +48,7 @@ fn main() {
 fn serve(options: saved_state.Options) {
   host = settings.host("HOST") else "127.0.0.1"
   port = settings.port("PORT") else 8080
+  admin_name = settings.text("ADMIN_NAME")
   http_config = http.Config {
     max_body: 65_536,
     staff_role: Role.reviewer.rank,
@@ -57,16 +59,18 @@ fn serve(options: saved_state.Options) {
   http_config.validate(host)
   with saved_state.Store = database.open(options) {
     members.add_admin_from_env("ADMIN_NAME", "ADMIN_PASSWORD", database, role: Role.admin.rank)
-    cores.each(config.core_count(port), _ => {
-      http.serve(
-        host,
-        port,
-        http_config,
-        sign_in,
-        http.coded_errors,
-        add_routes,
-        store: database.upkeep(),
-      )
-    })
+    with settings.Given = settings.give(NamedAdmin(database.members(), admin_name else "")) {
+      cores.each(config.core_count(port), _ => {
+        http.serve(
+          host,
+          port,
+          http_config,
+          sign_in,
+          http.coded_errors,
+          add_routes,
+          store: database.upkeep(),
+        )
+      })
+    }
   }
 }
