@@ -1,6 +1,7 @@
 """What the scripts share: starting the built server, and calling it."""
 import hashlib
 import http.client
+import itertools
 import json
 import os
 import subprocess
@@ -11,6 +12,7 @@ from concurrent.futures import ThreadPoolExecutor
 MAX_FILES = 20_000
 MAX_SUBMISSIONS = 10_000
 CALLERS = 16
+LONGEST_REASON = "😀" * 2_000
 
 
 def start():
@@ -18,6 +20,12 @@ def start():
     server = subprocess.Popen([os.environ["PROGRAM"]], env=os.environ | settings, stdout=subprocess.PIPE)
     assert server.stdout.readline(), "the server didn't start"
     return server
+
+
+def restart(server):
+    server.terminate()
+    assert server.wait(120) == 0, "the server didn't stop cleanly"
+    return start()
 
 
 def connect():
@@ -39,6 +47,37 @@ def call(token, method, path, body=None, status=200, query=None):
         print(f"{seconds:6.2f} s  {method} {path[:70]}")
     assert reply.status == status, (reply.status, content[:300])
     return json.loads(content) if "json" in reply.getheader("Content-Type", "") else content
+
+
+def attempt(token, method, path, body, key=None):
+    """Returns the status of a call that may be refused. `key` is an idempotency key."""
+    headers = {"Authorization": f"Bearer {token}", "Content-Type": "application/json"}
+    connection = connect()
+    connection.request(method, path, body, headers | ({"Idempotency-Key": key} if key else {}))
+    status = connection.getresponse().status
+    connection.close()
+    return status
+
+
+def until_refused(send, callers=3):
+    """Calls `send` with 0, 1, 2 and so on, until each caller is refused. Returns their last statuses."""
+    numbers = itertools.count()
+
+    def keep_sending(_):
+        while (status := send(next(numbers))) < 300:
+            pass
+        return status
+
+    with ThreadPoolExecutor(callers) as pool:
+        return set(pool.map(keep_sending, range(callers)))
+
+
+def fill_with_drafts(paths):
+    """Has developers start drafts of empty files at these paths, until the server is full."""
+    manifest = json.dumps({"app": "filler", "version": "1", "files": listing(dict.fromkeys(paths, b""))})
+    developers = [join(f"filler{number}") for number in range(25)]
+    refusals = until_refused(lambda at: attempt(developers[at % 25], "POST", "/submissions", manifest))
+    assert refusals <= {503, 507}, refusals
 
 
 def longest_path(number):
@@ -100,6 +139,10 @@ def catalog(senior, files, verdict):
     component = {"name": "sdk", "version": "1", "files": listing(files)}
     added = call(senior, "POST", "/components", component, 201)["id"]
     return added, call(senior, "PUT", f"/components/{added}/verdict", {"verdict": verdict})
+
+
+def ban_with_longest_reason(senior, component):
+    return call(senior, "PUT", f"/components/{component}/verdict", {"verdict": "banned", "reason": LONGEST_REASON})
 
 
 def decide(reviewer, app, decision, reviewed=(), status=200):

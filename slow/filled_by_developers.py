@@ -1,0 +1,29 @@
+#!/usr/bin/env python3
+"""Has developers fill 4 GB, and then bans, rejects and catalogs after each of two restarts.
+Run it in an empty folder, with the built server's path in PROGRAM and a free port in PORT."""
+import os
+import sys
+
+sys.path.insert(0, os.path.join(os.path.dirname(__file__), "..", "test"))
+from client import MAX_FILES, ban_with_longest_reason, call, catalog, decide, fill_with_drafts, restart
+from client import sign_in, start, submit
+
+os.environ["STET_MEMORY"] = "4G"
+server = start()
+try:
+    admin, ann = sign_in()
+    app = submit(ann, {"spy.js": b"spy"})
+    spy, _ = catalog(admin, {"spy.js": b"spy"}, "pending")
+    fill_with_drafts(f"node_modules/package{k // 20}/{'lib/' * 20}file{k}.js" for k in range(MAX_FILES))
+
+    server = restart(server)
+    assert [it["submission"]["id"] for it in ban_with_longest_reason(admin, spy)["apps"]] == [app]
+    assert call(admin, "GET", f"/reviews/{app}")["counts"]["banned"] == 1
+    decide(admin, app, "rejected")
+    catalog(admin, {"track.js": b"track"}, "banned")
+
+    server = restart(server)
+    assert [it["verdict"] for it in call(admin, "GET", "/components")["items"]] == ["banned"] * 2
+    catalog(admin, {"mine.js": b"mine"}, "banned")
+finally:
+    server.kill()
