@@ -7,7 +7,8 @@ import server/access_test { Customer }
 import server/request_search
 import server/rules
 import server/scenarios {
-  Reply, TestClient, anonymous, as_user, kill, main_host, power_loss, send_sigterm, start, wait,
+  Reply, TestClient, anonymous, as_user, checkpoint, kill, main_host, power_loss, send_sigterm,
+  start, wait,
 }
 import server/two_worlds
 import ./components { Verdict }
@@ -1635,6 +1636,31 @@ test "a ban works when the store is full" {
     ban = set_verdict(sam, id, "banned")
     expect ban.status() == 200 and apps_in(ban) == [(app, 1)]
     expect sam.get("/reviews/{app}").text_at("banned.0.path") == "x/spy"
+  })
+}
+
+test "a ban with any reason works on a full disk, whoever filled it, and after a restart" {
+  set_time_limit(120s)
+  (is_filled_by_staff, has_key) = (each(false, true), each(false, true))
+  with_server(() => {
+    (ann, sam) = (sign_up("ann"), hire("sam", :senior))
+    (id, app) = (add_component(sam, "spy=1", "approved"), submit_app(ann, "x/spy=1"))
+    if is_filled_by_staff { fill_store(sam) }
+    main_host().edit_disk(disk => disk.free_bytes = 0)
+    for length in [2_000, 2_000, 1_000, 500, 1] {
+      expect set_verdict(sam, id, "pending").status() == 200
+      reason = "😀".repeat(length)
+      body = json.object().put("verdict", "banned").put("reason", reason).finish()
+      senior = if has_key { sam.with_header("idempotency-key", "{checkpoint().at}") } else { sam }
+      ban = senior.put("/components/{id}/verdict", body)
+      expect ban.status() == 200 and apps_in(ban) == [(app, 1)]
+
+      send_sigterm()
+      start([])
+      expect sam.get("/components/{id}").json_at("component") == ban.json_at("component")
+      kept = ban.text_at("component.ruling.reason")
+      expect kept == reason or (is_filled_by_staff and kept != "" and reason.starts_with(kept))
+    }
   })
 }
 

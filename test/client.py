@@ -49,14 +49,15 @@ def call(token, method, path, body=None, status=200, query=None):
     return json.loads(content) if "json" in reply.getheader("Content-Type", "") else content
 
 
-def attempt(token, method, path, body, key=None):
-    """Returns the status of a call that may be refused. `key` is an idempotency key."""
+def attempt(token, method, path, body=None, key=None):
+    """Returns the status and the JSON of a call that may be refused. `key` is an idempotency key."""
     headers = {"Authorization": f"Bearer {token}", "Content-Type": "application/json"}
     connection = connect()
-    connection.request(method, path, body, headers | ({"Idempotency-Key": key} if key else {}))
-    status = connection.getresponse().status
+    connection.request(method, path, body, headers | ({"Idempotency-Key": str(key)} if key else {}))
+    reply = connection.getresponse()
+    content = reply.read()
     connection.close()
-    return status
+    return reply.status, json.loads(content or "null")
 
 
 def until_refused(send, callers=3):
@@ -64,7 +65,7 @@ def until_refused(send, callers=3):
     numbers = itertools.count()
 
     def keep_sending(_):
-        while (status := send(next(numbers))) < 300:
+        while (status := send(next(numbers))[0]) < 300:
             pass
         return status
 
@@ -169,7 +170,10 @@ def join(name):
     return call(None, "POST", "/join", {"name": name, "password": f"{name}'s password"})["token"]
 
 
+def log_in_as_admin():
+    return call(None, "POST", "/login", {"name": "admin", "password": "a long password"})["token"]
+
+
 def sign_in():
     """Returns the tokens of the admin and of a new developer."""
-    admin = call(None, "POST", "/login", {"name": "admin", "password": "a long password"})
-    return admin["token"], join("ann")
+    return log_in_as_admin(), join("ann")
