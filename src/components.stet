@@ -22,6 +22,28 @@ pub data Component {
   ruling: Ruling? = none,
 }
 
+// `state.SavedSubmission` says why there's a stand-in.
+pub data SavedComponent {
+  name: Label,
+  version: Label,
+  files: FileSet,
+  verdict: Verdict = :pending,
+  ruling: Ruling? = none,
+}
+
+pub Component is StandIn {
+  fn stand_in(self) -> SavedComponent {
+    Component { name, version, files, verdict, ruling } = self
+    SavedComponent { name, version, files: files.value, verdict, ruling }
+  }
+
+  fn from_stand_in(take saved: SavedComponent) -> Component? {
+    saved.files.shrink_to_fit()
+    SavedComponent { name, version, files, verdict, ruling } = take saved
+    Component { name, version, files: Frozen.of(files), verdict, ruling }
+  }
+}
+
 // With no decision, a component keeps its own verdict, which is where earlier releases saved it.
 pub fn Component.after(self, decision: Decision?) -> Component {
   Decision { verdict, ruling } = decision else return self

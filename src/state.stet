@@ -18,6 +18,30 @@ pub data Submission {
   submitted_at: Moment? = none,
 }
 
+// A list that's read from the store grows by doubling, so it may have room for twice its files.
+// Each row that has one is read through a stand-in that frees the spare room. Otherwise a restart
+// would take up to 30% more memory than the running server did.
+pub data SavedSubmission {
+  developer: Text,
+  app: Label,
+  version: Label,
+  files: FileSet,
+  submitted_at: Moment? = none,
+}
+
+pub Submission is StandIn {
+  fn stand_in(self) -> SavedSubmission {
+    Submission { developer, app, version, files, submitted_at } = self
+    SavedSubmission { developer, app, version, files: files.value, submitted_at }
+  }
+
+  fn from_stand_in(take saved: SavedSubmission) -> Submission? {
+    saved.files.shrink_to_fit()
+    SavedSubmission { developer, app, version, files, submitted_at } = take saved
+    Submission { developer, app, version, files: Frozen.of(files), submitted_at }
+  }
+}
+
 pub data SubmissionIndexes {
   developer: store.Index<Text>,
   files_listed: store.Index<Text>,

@@ -16,3 +16,19 @@ pub type ReviewStatus = Status
 // `signed` has the paths that the reviewer listed. It's Frozen so that reading a status doesn't
 // copy them.
 pub data Review { status: ReviewStatus, ruling: Ruling, signed: Frozen<Set<FilePath>> }
+
+// `state.SavedSubmission` says why there's a stand-in.
+pub data SavedReview { status: ReviewStatus, ruling: Ruling, signed: Set<FilePath> }
+
+pub Review is StandIn {
+  fn stand_in(self) -> SavedReview {
+    Review { status, ruling, signed } = self
+    SavedReview { status, ruling, signed: signed.value }
+  }
+
+  fn from_stand_in(take saved: SavedReview) -> Review? {
+    saved.signed.shrink_to_fit()
+    SavedReview { status, ruling, signed } = take saved
+    Review { status, ruling, signed: Frozen.of(signed) }
+  }
+}
