@@ -29,8 +29,9 @@
    one. Whether they're refused for that depends only on their own submissions.
 9. A developer stores at most 50 GiB in 500,000 files.
 10. The machine's other users can't read submitted apps.
-11. A ban works when the store is full, however large its component is. README.md says how much
-    memory its longest reply needs.
+11. A ban works when the store is full, whoever filled it, and also after a restart. That goes for any
+    component and any reason. README.md says how much memory it needs. Where developers filled the
+    store, rejecting an app and cataloguing one file work too.
 12. At the moment an acceptance is saved, the app has no banned file and none left to review,
     whatever else is happening.
 13. Only a reviewer or above decides on an app, and never on their own.

@@ -5,6 +5,7 @@ import server/http { Anyone, NoLimit, Request, Response, SignedIn }
 import server/members
 import server/verbs { Verbs }
 import ./access { NamedAdmin, Reviewer }
+import ./memory
 import ./roles { Role }
 import ./state { database }
 
@@ -21,6 +22,7 @@ pub fn add_routes(edit router: http.Router<Text>) {
 
 // server/members limits the rate of these two itself.
 fn join(_: Anyone<NoLimit>, request: Request) -> Response {
+  if not memory.has_room(:developer) { fail memory.full() }
   members.sign_up_by_name(request, database)
 }
 

@@ -3,12 +3,12 @@ import error
 import format { Flat }
 import json { Json }
 import server/http { Created, Reply, Request, Response }
-import server/saved_state { Tx }
 import server/verbs { Verbs }
 import ./access { Reviewer, Senior }
 import ./components { Component, Decision, Reason, Ruling, Verdict }
 import ./file_sets { FileSet, Folder, Label, empty_digest }
 import ./limits
+import ./memory
 import ./pages { Page, Wanted }
 import ./state { database, State }
 import ./submissions { Summary, summary_of }
@@ -65,37 +65,44 @@ fn show(_: Reviewer, request: Request, id: Str) -> Response {
 
 data ListedComponent is Json { name: Label, version: Label, files: FileSet }
 
-fn add_from_list(senior: Senior, request: Request, new: ListedComponent) -> Response {
-  request.compute(() => file_sets.check_usable(new.files))
-  component = Component { name: new.name, version: new.version, files: Frozen.of(new.files) }
-  database.write(request, senior.caller, (state, tx) => add(edit state, edit tx, component))
+fn add_from_list(senior: Senior, request: Request, take new: ListedComponent) -> Response {
+  ListedComponent { name, version, files } = take new
+  request.compute(() => file_sets.check_usable(files))
+  add(senior, request, name, version, files)
 }
 
 data ComponentInApp is Json { name: Label, version: Label, folder: Folder }
 
 fn add_from_folder(senior: Senior, request: Request, id: Str, new: ComponentInApp) -> Response {
-  database.write(request, senior.caller, (state, tx) => {
-    files = file_sets.within(access.submitted_app(state, senior.caller.role, id).files, new.folder)
-    error.check(not files.is_empty(), "The app has no such folder.", code: "no_folder")
-    add(edit state, edit tx, Component {
-      name: new.name,
-      version: new.version,
-      files: Frozen.of(files),
-    })
+  files = database.read(request, state => {
+    file_sets.within(access.submitted_app(state, senior.caller.role, id).files, new.folder)
   })
+
+  error.check(not files.is_empty(), "The app has no such folder.", code: "no_folder")
+  add(senior, request, new.name, new.version, files)
 }
 
-fn add(edit state: State, edit tx: Tx, component: Component) -> Response {
-  access.check_senior(tx.role)
+fn add(
+  senior: Senior,
+  request: Request,
+  name: Label,
+  version: Label,
+  take files: FileSet,
+) -> Response {
+  frozen = memory.freeze_if_room(memory.staff_need(files.size), files)
+  database.write(request, senior.caller, (state, tx) => {
+    access.check_senior(tx.role)
+    component = Component { name, version, files: frozen else fail memory.full() }
 
-  // A second entry could keep these files approved after the first one's approval was withdrawn.
-  if state.components.all().any(row => row.value().files == component.files) {
-    fail error.conflict("These files are already in the catalog.", code: "already_catalogued")
-  }
+    // A second entry could keep these files approved after the first one's approval was withdrawn.
+    if state.components.all().any(row => row.value().files == component.files) {
+      fail error.conflict("These files are already in the catalog.", code: "already_catalogued")
+    }
 
-  id = tx.new_id()
-  state.components.insert(id, component)
-  Created(entry_of(state, id, component)).respond()
+    id = tx.new_id()
+    state.components.insert(id, component)
+    Created(entry_of(state, id, component)).respond()
+  })
 }
 
 data NewVerdict is Json { verdict: Verdict, reason: Reason = "" }
@@ -104,6 +111,7 @@ data Ruled is Json { component: Entry }
 data Banned is Json { component: Entry, first_page: Flat<Apps> }
 
 fn set_verdict(senior: Senior, request: Request, id: Str, new: NewVerdict) -> Response {
+  has_memory = new.verdict is :banned or memory.has_room(:ruling)
   saved = database.write(request, senior.caller, (state, tx) => {
     access.check_senior(tx.role)
     tx.allow_when_full()  // A ban can't wait for more disk.
@@ -112,6 +120,7 @@ fn set_verdict(senior: Senior, request: Request, id: Str, new: NewVerdict) -> Re
       fail error.conflict("All of this component's files are empty.", code: "nothing_to_ban")
     }
 
+    if not has_memory { fail memory.full() }
     ruling = Ruling { by: tx.user_id, at: tx.now, reason: new.reason }
     state.decisions.put(id, Decision { verdict: new.verdict, ruling })
     http.json_of(200, Ruled { component: entry_of(state, id, component) })

@@ -12,6 +12,7 @@ import ./components { Reason, Ruling }
 import ./file_sets { FilePath, FileSet, Folder }
 import ./limits
 import ./locating
+import ./memory
 import ./pages { Page, Wanted }
 import ./reports { Report }
 import ./signatures { signatures_for }
@@ -89,7 +90,7 @@ fn decide(caller: Reviewer, request: Request, id: Str, body: http.Later<NewDecis
   files =
     database.read(request, state => access.app_to_decide(state, caller.id, caller.role, id).files)
   new = body.read()
-  signed = Frozen.of(request.compute(() => paths_to_sign(new, files)))
+  paths = request.compute(() => paths_to_sign(new, files))
 
   // The search can take many seconds, so it's kept out of the change, which a ban would wait for.
   placements = database.read(request, state => {
@@ -97,12 +98,14 @@ fn decide(caller: Reviewer, request: Request, id: Str, body: http.Later<NewDecis
     locating.locate(Bundle(files), state.catalog())
   })
 
+  frozen = memory.freeze_if_room(memory.staff_need(paths.size), paths)
   database.write(request, caller, (state, tx) => {
     app = access.app_to_decide(state, tx.user_id, tx.role, id)
     if state.withdrawals.has(id) {
       fail error.conflict("This app has been withdrawn.", code: "withdrawn")
     }
 
+    signed = frozen else fail memory.full()
     ruling = Ruling { by: tx.user_id, at: tx.now, reason: new.reason }
 
     // This comes before the check, so that the signatures that it replaces don't count.

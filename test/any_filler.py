@@ -4,7 +4,7 @@ import json
 import os
 import uuid
 
-from client import LONGEST_REASON, MAX_FILES, attempt, ban_with_longest_reason, call, catalog, decide
+from client import LONGEST_REASON, attempt, ban_with_longest_reason, call, catalog, decide
 from client import listing, log_in_as_admin, restart, sign_in, start, submit, until_refused
 
 # Short paths, one more than a power of two, leave the most room to spare in a list that's grown.
@@ -23,7 +23,9 @@ class Scene:
         self.rejected, self.withdrawn, self.apps = submit(self.ann, FILES), submit(self.ann, FILES), []
         self.sdk, _ = catalog(self.admin, FILES, "pending")
         self.spies = [catalog(self.admin, {"spy.js": b"%d" % at}, "approved")[0] for at in range(20)]
-        uploads = {f"{number}": b"%d" % number for number in range(MAX_FILES)}
+
+        # This takes as large a share of the memory as the largest manifest does of 4 GB.
+        uploads = {f"{number}": b"%d" % number for number in range(5_000)}
         self.draft = call(self.ann, "POST", "/submissions", manifest(uploads), 201)["id"]
         self.manifest = json.dumps(manifest(FILES))
 
