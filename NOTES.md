@@ -90,6 +90,8 @@
 - If several banned components have a file, the report names the one that was catalogued first.
 - The same set of files can be catalogued only once. A component can't be edited or removed, but any
   verdict can be changed, and only the latest is kept.
+- A ban for whose whole reason a full store has no room is saved with the reason's first 200 bytes. Its
+  reply shows what was kept.
 - A component of only empty files that's already stored as banned keeps that verdict until a senior
   changes it. It bans no file and lists no app, and banning it again is refused.
 - Reviewers get the remaining files as a list of links, and download them one by one. There's no

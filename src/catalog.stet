@@ -111,20 +111,12 @@ data Ruled is Json { component: Entry }
 data Banned is Json { component: Entry, first_page: Flat<Apps> }
 
 fn set_verdict(senior: Senior, request: Request, id: Str, new: NewVerdict) -> Response {
-  has_memory = new.verdict is :banned or memory.has_room(:ruling)
-  saved = database.write(request, senior.caller, (state, tx) => {
-    access.check_senior(tx.role)
-    tx.allow_when_full()  // A ban can't wait for more disk.
-    component = error.found(state.components.get(id))
-    if new.verdict is :banned and component.files.all((_, digest) => digest == empty_digest) {
-      fail error.conflict("All of this component's files are empty.", code: "nothing_to_ban")
-    }
-
-    if not has_memory { fail memory.full() }
-    ruling = Ruling { by: tx.user_id, at: tx.now, reason: new.reason }
-    state.decisions.put(id, Decision { verdict: new.verdict, ruling })
-    http.json_of(200, Ruled { component: entry_of(state, id, component) })
-  })
+  saved = save_verdict(senior, request, id, new) catch e {
+    // The last of a full store's reserve only takes a change of about 1 KB.
+    start = new.reason.first_bytes(200)
+    if e.status != 507 or new.verdict is not :banned or start == new.reason { fail e }
+    save_verdict(senior, request, id, NewVerdict { ..new, reason: start })
+  }
 
   if saved.status != 200 or new.verdict is not :banned { return saved }
 
@@ -136,6 +128,23 @@ fn set_verdict(senior: Senior, request: Request, id: Str, new: NewVerdict) -> Re
     component = state.components.get(id) else panic("a component is never removed")
     first_page = Flat(apps_with(state, component, WantedApps {}))
     http.json_of(200, Banned { component: reply.component, first_page })
+  })
+}
+
+fn save_verdict(senior: Senior, request: Request, id: Str, new: NewVerdict) -> Response {
+  has_memory = new.verdict is :banned or memory.has_room(:ruling)
+  database.write(request, senior.caller, (state, tx) => {
+    access.check_senior(tx.role)
+    tx.allow_when_full()  // A ban can't wait for more disk.
+    component = error.found(state.components.get(id))
+    if new.verdict is :banned and component.files.all((_, digest) => digest == empty_digest) {
+      fail error.conflict("All of this component's files are empty.", code: "nothing_to_ban")
+    }
+
+    if not has_memory { fail memory.full() }
+    ruling = Ruling { by: tx.user_id, at: tx.now, reason: new.reason }
+    state.decisions.put(id, Decision { verdict: new.verdict, ruling })
+    http.json_of(200, Ruled { component: entry_of(state, id, component) })
   })
 }
 

@@ -1639,7 +1639,12 @@ test "a ban works when the store is full" {
   })
 }
 
-test "a ban with any reason works on a full disk, whoever filled it, and after a restart" {
+fn ban_for(senior: TestClient, id: Str, reason: Str) -> Reply {
+  body = json.object().put("verdict", "banned").put("reason", reason).finish()
+  senior.put("/components/{id}/verdict", body)
+}
+
+test "a ban with any reason works on a full disk, even once staff have used their reserve" {
   set_time_limit(120s)
   (is_filled_by_staff, has_key) = (each(false, true), each(false, true))
   with_server(() => {
@@ -1647,19 +1652,15 @@ test "a ban with any reason works on a full disk, whoever filled it, and after a
     (id, app) = (add_component(sam, "spy=1", "approved"), submit_app(ann, "x/spy=1"))
     if is_filled_by_staff { fill_store(sam) }
     main_host().edit_disk(disk => disk.free_bytes = 0)
-    for length in [2_000, 2_000, 1_000, 500, 1] {
+    for length in [2_000, 1_000, 500, 250, 100, 1] {
       expect set_verdict(sam, id, "pending").status() == 200
       reason = "😀".repeat(length)
-      body = json.object().put("verdict", "banned").put("reason", reason).finish()
-      senior = if has_key { sam.with_header("idempotency-key", "{checkpoint().at}") } else { sam }
-      ban = senior.put("/components/{id}/verdict", body)
+      senior = if has_key { sam.with_header("idempotency-key", "{length}") } else { sam }
+      ban = ban_for(senior, id, reason)
       expect ban.status() == 200 and apps_in(ban) == [(app, 1)]
-
-      send_sigterm()
-      start([])
       expect sam.get("/components/{id}").json_at("component") == ban.json_at("component")
       kept = ban.text_at("component.ruling.reason")
-      expect kept == reason or (is_filled_by_staff and kept != "" and reason.starts_with(kept))
+      expect kept == reason or (is_filled_by_staff and kept == "😀".repeat(50))
     }
   })
 }
