@@ -1665,6 +1665,47 @@ test "a ban with any reason works on a full disk, even once staff have used thei
   })
 }
 
+type Filler = uploads | manifests | components
+
+// Adds this much, and returns the status.
+fn add_bulk(filler: Filler, ann: TestClient, sam: TestClient, size: Size, number: Int) -> Int {
+  listing = listing_of(size, "{size}-{number}")
+  match filler {
+    :manifests => post_manifest(ann, json.encode(files_of(listing))).status()
+    :components => post_component(sam, listing).status()
+    :uploads => {
+      contents = "{number}".pad_start(size * 100, fill: '0')
+      draft = post_manifest(ann, json.encode(files_of("a={contents}")))
+      if draft.status() != 201 { return draft.status() }
+      upload(ann, draft.text_at("id"), "a", contents).status()
+    }
+  }
+}
+
+test "a ban works after a crash, whichever of the service's users filled the disk" {
+  set_time_limit(120s)
+  first = each(Filler.all)
+  with_server(() => {
+    (ann, sam) = (sign_up("ann"), hire("sam", :senior))
+    (id, app) = (add_component(sam, "spy=1", "approved"), submit_app(ann, "x/spy=1"))
+    main_host().edit_disk(disk => disk.free_bytes = 3_500_000)
+    for filler in [first, :manifests, :components] {
+      for size in [2_000, 101] {
+        var number = 0
+        while add_bulk(filler, ann, sam, size, number) != 507 { number += 1 }
+      }
+    }
+
+    power_loss()
+    start([])
+    ban = ban_for(sam, id, "😀".repeat(2_000))
+    expect ban.status() == 200 and apps_in(ban) == [(app, 1)]
+    expect ban.text_at("component.ruling.reason") == "😀".repeat(2_000)
+    expect decide(sam, app, "rejected").status() == 200
+    _ = add_component(sam, "track=2", "banned")
+  })
+}
+
 fn free_bytes() -> Int { main_host().edit_disk(disk => disk.free_bytes) }
 
 // The reserve has to last for every verdict until the disk is mended.
