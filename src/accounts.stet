@@ -5,8 +5,8 @@ import server/http { Anyone, NoLimit, Request, Response, SignedIn }
 import server/members
 import server/verbs { Verbs }
 import ./access { NamedAdmin, Reviewer }
-import ./memory
 import ./roles { Role }
+import ./room { room_for }
 import ./state { database }
 
 pub fn add_routes(edit router: http.Router<Text>) {
@@ -22,7 +22,7 @@ pub fn add_routes(edit router: http.Router<Text>) {
 
 // server/members limits the rate of these two itself.
 fn join(_: Anyone<NoLimit>, request: Request) -> Response {
-  if not memory.has_room(:developer) { fail memory.full() }
+  room_for(:developer).check()
   members.sign_up_by_name(request, database)
 }
 

@@ -8,8 +8,8 @@ import ./access { Reviewer, Senior }
 import ./components { Component, Decision, Reason, Ruling, Verdict }
 import ./file_sets { FileSet, Folder, Label, empty_digest }
 import ./limits
-import ./memory
 import ./pages { Page, Wanted }
+import ./room { room_for, staff_need }
 import ./state { database, State }
 import ./submissions { Summary, summary_of }
 import ./usage
@@ -89,10 +89,11 @@ fn add(
   version: Label,
   take files: FileSet,
 ) -> Response {
-  frozen = memory.freeze_if_room(memory.staff_need(files.size), files)
+  room = room_for(staff_need(files.size))
+  frozen = room.freeze(files)
   database.write(request, senior.caller, (state, tx) => {
     access.check_senior(tx.role)
-    component = Component { name, version, files: frozen else fail memory.full() }
+    component = Component { name, version, files: frozen else fail room.refusal() }
 
     // A second entry could keep these files approved after the first one's approval was withdrawn.
     if state.components.all().any(row => row.value().files == component.files) {
@@ -132,7 +133,7 @@ fn set_verdict(senior: Senior, request: Request, id: Str, new: NewVerdict) -> Re
 }
 
 fn save_verdict(senior: Senior, request: Request, id: Str, new: NewVerdict) -> Response {
-  has_memory = new.verdict is :banned or memory.has_room(:ruling)
+  room = room_for(:ruling)
   database.write(request, senior.caller, (state, tx) => {
     access.check_senior(tx.role)
     tx.allow_when_full()  // A ban can't wait for more disk.
@@ -141,7 +142,7 @@ fn save_verdict(senior: Senior, request: Request, id: Str, new: NewVerdict) -> R
       fail error.conflict("All of this component's files are empty.", code: "nothing_to_ban")
     }
 
-    if not has_memory { fail memory.full() }
+    if new.verdict is not :banned { room.check() }
     ruling = Ruling { by: tx.user_id, at: tx.now, reason: new.reason }
     state.decisions.put(id, Decision { verdict: new.verdict, ruling })
     http.json_of(200, Ruled { component: entry_of(state, id, component) })

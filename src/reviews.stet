@@ -12,9 +12,9 @@ import ./components { Reason, Ruling }
 import ./file_sets { FilePath, FileSet, Folder }
 import ./limits
 import ./locating
-import ./memory
 import ./pages { Page, Wanted }
 import ./reports { Report }
+import ./room { room_for, staff_need }
 import ./signatures { signatures_for }
 import ./state { database, State, Submission }
 import ./statuses { Review, ReviewStatus, Status, SubmittedStatus }
@@ -98,14 +98,15 @@ fn decide(caller: Reviewer, request: Request, id: Str, body: http.Later<NewDecis
     locating.locate(Bundle(files), state.catalog())
   })
 
-  frozen = memory.freeze_if_room(memory.staff_need(paths.size), paths)
+  room = room_for(staff_need(paths.size))
+  frozen = room.freeze(paths)
   database.write(request, caller, (state, tx) => {
     app = access.app_to_decide(state, tx.user_id, tx.role, id)
     if state.withdrawals.has(id) {
       fail error.conflict("This app has been withdrawn.", code: "withdrawn")
     }
 
-    signed = frozen else fail memory.full()
+    signed = frozen else fail room.refusal()
     ruling = Ruling { by: tx.user_id, at: tx.now, reason: new.reason }
 
     // This comes before the check, so that the signatures that it replaces don't count.

@@ -9,8 +9,8 @@ import server/verbs { Verbs }
 import ./access
 import ./file_sets { FileSet, Label }
 import ./limits
-import ./memory
 import ./pages { Page, Wanted }
+import ./room { room_for }
 import ./state { database, State, Submission }
 import ./statuses { Status }
 
@@ -56,13 +56,14 @@ pub fn summary_of(state: State, id: Str, submission: Submission) -> Summary {
 fn create(caller: SignedIn<Text>, request: Request, manifest: Manifest) -> Response {
   Manifest { app, version, files } = manifest
   request.compute(() => file_sets.check_usable(files))
-  frozen = memory.freeze_if_room(:manifest, files)
+  room = room_for(:manifest)
+  frozen = room.freeze(files)
   database.write(request, caller, (state, tx) => {
     if not has_room(state, tx.user_id) {
       fail error.conflict("You can hold at most 10,000 submissions.", code: "too_many_submissions")
     }
 
-    listed = frozen else fail memory.full()
+    listed = frozen else fail room.refusal()
     id = tx.new_id()
     submission = Submission { developer: tx.user_id, app, version, files: listed }
     state.submissions.insert(id, submission)
@@ -110,7 +111,7 @@ fn upload(
   id: Str,
   path: http.Rest,
 ) {
-  has_memory = memory.has_room(:developer)
+  room = room_for(:developer)
   attachments.receive(
     request,
     rules.caller(caller),
@@ -120,7 +121,7 @@ fn upload(
     database,
     (state, tx) => {
       _ = listed_digest(state, tx.user_id, id, path.text)
-      if not has_memory { fail memory.full() }
+      room.check()
       tx.user_id
     },
     (state, tx, file) => {
@@ -145,10 +146,10 @@ pub fn listed_digest(state: State, developer: Str, id: Str, path: Str) -> Text {
 }
 
 fn submit(caller: SignedIn<Text>, request: Request, id: Str) -> Response {
-  has_memory = memory.has_room(:developer)
+  room = room_for(:developer)
   database.write(request, caller, (state, tx) => {
     submitted = Submission { ..complete_draft(state, tx.user_id, id), submitted_at: tx.now }
-    if not has_memory { fail memory.full() }
+    room.check()
     state.submissions.put(id, submitted)
     http.json_of(200, summary_of(state, id, submitted))
   })
@@ -184,10 +185,10 @@ fn discard(caller: SignedIn<Text>, request: Request, id: Str) -> Response {
 }
 
 fn withdraw(caller: SignedIn<Text>, request: Request, id: Str) -> Response {
-  has_memory = memory.has_room(:developer)
+  room = room_for(:developer)
   database.write(request, caller, (state, tx) => {
     app = app_to_withdraw(state, tx.user_id, id)
-    if not has_memory { fail memory.full() }
+    room.check()
     if not state.withdrawals.has(id) { state.withdrawals.insert(id, tx.now) }
     http.json_of(200, summary_of(state, id, app))
   })
