@@ -43,8 +43,8 @@ data Entry {
 Entry is Json { writes_null = true }
 
 fn entry_of(state: State, id: Str, stored: Component) -> Entry {
-  Component { name, version, files, verdict, ruling } = stored.after(state.decisions.get(id))
-  Entry { id, name, version, file_count: files.size, verdict, ruling }
+  Component { name, version, verdict, ruling, .. } = stored.after(state.decisions.get(id))
+  Entry { id, name, version, file_count: stored.files.size, verdict, ruling }
 }
 
 fn list(_: Reviewer, request: Request, wanted: Wanted) -> Page<Entry> {
@@ -93,7 +93,7 @@ fn add(
   frozen = room.freeze(files)
   database.write(request, senior.caller, (state, tx) => {
     access.check_senior(tx.role)
-    component = Component { name, version, files: frozen else fail room.refusal() }
+    component = Component(name, version, frozen else fail room.refusal())
 
     // A second entry could keep these files approved after the first one's approval was withdrawn.
     if state.components.all().any(row => row.value().files == component.files) {

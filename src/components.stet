@@ -1,6 +1,6 @@
 // A known third-party component, and what was decided about it.
 import json { Json }
-import ./file_sets { FileSet, Label }
+import ./file_sets { FileSet, Fingerprints, Label, are_fingerprints_of, fingerprints_of }
 
 pub type Verdict = pending | approved | banned
 pub Verdict is Json
@@ -14,15 +14,23 @@ pub Ruling is Json
 pub data Decision { verdict: Verdict, ruling: Ruling }
 
 // The paths are relative to the component's own folder, whatever an app calls that.
-pub data Component {
-  name: Label,
-  version: Label,
-  files: Frozen<FileSet>,
-  verdict: Verdict = :pending,
-  ruling: Ruling? = none,
+pub type Component {
+  pub name: Label,
+  pub version: Label,
+  pub readonly files: Frozen<FileSet>,
+  pub readonly fingerprints: Frozen<Fingerprints>,
+  pub verdict: Verdict = :pending,
+  pub ruling: Ruling? = none,
+}
+  claim are_fingerprints_of(@fingerprints, @files)
+
+pub fn Component.new(name: Label, version: Label, files: Frozen<FileSet>) -> Component {
+  claim identical(result.files, files)
+
+  Component { name, version, files, fingerprints: Frozen.of(fingerprints_of(files)) }
 }
 
-// `state.SavedSubmission` says why there's a stand-in.
+// `state.SavedSubmission` says why there's a stand-in. It also leaves out the fingerprints.
 pub data SavedComponent {
   name: Label,
   version: Label,
@@ -33,14 +41,14 @@ pub data SavedComponent {
 
 pub Component is StandIn {
   fn stand_in(self) -> SavedComponent {
-    Component { name, version, files, verdict, ruling } = self
+    Component { name, version, files, verdict, ruling, .. } = self
     SavedComponent { name, version, files: files.value, verdict, ruling }
   }
 
   fn from_stand_in(take saved: SavedComponent) -> Component? {
     saved.files.shrink_to_fit()
     SavedComponent { name, version, files, verdict, ruling } = take saved
-    Component { name, version, files: Frozen.of(files), verdict, ruling }
+    Component { ..Component(name, version, Frozen.of(files)), verdict, ruling }
   }
 }
 

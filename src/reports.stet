@@ -188,7 +188,7 @@ fn explain_bans(files: FileSet, catalog: Catalog, paths: [Text]) -> List<BannedF
   claim result.size == paths.size and every at in 0..paths.size { result[at].path == paths[at] }
   claim every file in result { is_explained(file, files, catalog) }
 
-  bans = triage.banned_contents(catalog)
+  bans = triage.banned_contents(files, catalog)
   paths.map(path => {
     origin = bans[files[path]]
     BannedFile { path, component_id: origin.component_id, catalogued_as: origin.path }

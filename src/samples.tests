@@ -21,7 +21,9 @@ pub fn files_of(listing: Str) -> FileSet {
 }
 
 pub fn component_of(listing: Str, verdict: Verdict = :pending) -> Component {
-  Component { name: "sdk", version: "1", files: Frozen.of(files_of(listing)), verdict }
+  var component = Component("sdk", "1", Frozen.of(files_of(listing)))
+  component.verdict = verdict
+  component
 }
 
 // The components' ids are "0", "1" and so on.

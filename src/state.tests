@@ -151,6 +151,7 @@ test "a verdict that an earlier release saved stands until there's a new one" {
 
   ruling = Ruling { by: "sam", at: Moment.epoch(), reason: "we read it" }
   state.decisions.put("sdk", Decision { verdict: later, ruling })
-  expect state.catalog().values()
-    == [component_of("other=1", earlier), Component { ..component_of("sdk=1", later), ruling }]
+  var ruled = component_of("sdk=1", later)
+  ruled.ruling = ruling
+  expect state.catalog().values() == [component_of("other=1", earlier), ruled]
 }

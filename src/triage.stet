@@ -65,7 +65,8 @@ pub fn sort_files(
       == Int(result.cleared.has(path) and not is_approved(path, bundle.files, catalog, placements))
   }
 
-  (bans, approved) = (banned_contents(catalog), approved_paths(bundle, catalog, placements))
+  bans = banned_contents(bundle.files, catalog)
+  approved = approved_paths(bundle, catalog, placements)
   var triage = Triage {}
   for path, digest in bundle.files {
     if bans.has(digest) {
@@ -93,26 +94,32 @@ pub spec fn bans_as(catalog: Catalog, component_id: Str, path: Str, digest: Str)
     and component.files.get(path) == digest
 }
 
-// Returns the digest of each banned file. If several components have one, it gives the oldest.
-pub fn banned_contents(catalog: Catalog) -> Map<Str, Origin> {
-  claim every digest: Text { result.has(digest) == is_banned(catalog, digest) }
+// Returns the digest of each of the app's banned files. If several components have one, it gives
+// the oldest. A ban waits while an acceptance runs this, so it reads no files of an unrelated
+// component.
+pub fn banned_contents(files: FileSet, catalog: Catalog) -> Map<Str, Origin> {
+  claim every digest: Text {
+    result.has(digest) == (has_contents(files, digest) and is_banned(catalog, digest))
+  }
+
   claim every digest, origin in result {
     bans_as(catalog, origin.component_id, origin.path, digest)
   }
 
+  (digests, prints) = (file_sets.nonempty_digests(files), file_sets.fingerprints_of(files))
   var bans = Map<Str, Origin>()
   for component_id, component in catalog {
     invariant every digest: Text {
-      if bans.has(digest) { is_banned(catalog, digest) }
+      if bans.has(digest) { digests.has(digest) and is_banned(catalog, digest) }
     }
 
     invariant every id, done in catalog {
       if not _rest.has(id) and done.verdict is :banned {
-        every _, digest in done.files { digest == empty_digest or bans.has(digest) }
+        every _, digest in done.files { not digests.has(digest) or bans.has(digest) }
       }
     }
 
-    if component.verdict is not :banned { continue }
+    if component.verdict is not :banned or not prints.has_any(component.fingerprints) { continue }
     spec earlier = bans
     for path, digest in component.files {
       invariant every known: Text {
@@ -120,11 +127,12 @@ pub fn banned_contents(catalog: Catalog) -> Map<Str, Origin> {
       }
 
       invariant every done, known in component.files {
-        _rest.has(done) or known == empty_digest or bans.has(known)
+        _rest.has(done) or not digests.has(known) or bans.has(known)
       }
 
-      if digest == empty_digest { continue }
-      if not bans.has(digest) { bans[digest] = Origin { component_id, path } }
+      if digests.has(digest) and not bans.has(digest) {
+        bans[digest] = Origin { component_id, path }
+      }
     }
   }
 

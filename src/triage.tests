@@ -41,7 +41,7 @@ test "a banned file is found under any name, even inside an approved component" 
 
 test "a banned file is traced to the oldest banned component that has it" {
   catalog = catalog_of([("a=1", :approved), ("x=2 b=1", :banned), ("c=1", :banned)])
-  origin = banned_contents(catalog)[digest_of("1")]
+  origin = banned_contents(files_of("logo.png=1"), catalog)[digest_of("1")]
   expect origin.component_id == "1" and origin.path == "b"
 }
 

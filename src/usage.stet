@@ -1,5 +1,5 @@
 // Finds the apps that contain a component.
-import ./file_sets { FileSet, empty_digest, has_contents }
+import ./file_sets { FileSet, empty_digest, has_contents, nonempty_digests }
 import ./state { State, Submission }
 
 // `matching_files` counts the app's files that have the contents of one of the component's, and
@@ -59,7 +59,7 @@ pub fn apps_containing(state: State, component: FileSet, from: Str, limit: PageS
   claim result.total
     == state.submissions.contents().filter((_, app) => contains(app, component)).size()
 
-  digests = digests_to_match(component)
+  digests = nonempty_digests(component)
   is_first_page = state.submissions.get(from)?.submitted_at is none
   var found = List<Usage>(), total: Size = 0, has_more = false
   spec var counted = SpecMap<Text, Submission>()
@@ -159,17 +159,6 @@ pub fn follow_pages(states: [State], component: FileSet, limit: PageSize) -> Lis
   }
 
   none
-}
-
-fn digests_to_match(component: FileSet) -> Set<Str> {
-  claim every digest: Text { result.has(digest) == is_match(component, digest) }
-
-  var digests = Set<Str>()
-  for _, digest in component {
-    if digest != empty_digest { digests.add(digest) }
-  }
-
-  digests
 }
 
 fn count_matching(files: FileSet, digests: Set<Str>) -> Size {
