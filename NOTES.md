@@ -1,11 +1,7 @@
 # Notes
 
-## Open question
-- May a developer withdraw an app that's already accepted or rejected? The ticket names only a draft
-  as what can't be withdrawn. For now they can't, and get 409 `cannot_withdraw`, since only a reviewer
-  changes a decision. Otherwise a developer could take a rejection out of the queue for good, or end
-  an acceptance whose signatures clear their other versions. Once a reviewer sets the app back to
-  `waiting`, it can be withdrawn.
+## Open questions
+None.
 
 ## Rules that must always hold
 1. A file is cleared exactly when it isn't banned, and either is in an exact copy of an approved
@@ -35,7 +31,8 @@
 12. At the moment an acceptance is saved, the app has no banned file and none left to review,
     whatever else is happening.
 13. Only a reviewer or above decides on an app, and never on their own.
-14. Only its own developer withdraws an app.
+14. Only its own developer withdraws an app, and only while it's waiting. An accepted or rejected app
+    can't be withdrawn, unless a reviewer sets it back to `waiting`.
 15. Once an app is withdrawn it stays so, and no decision on it is saved afterwards, whatever else is
     happening.
 16. An acknowledged upload can be downloaded with exactly those bytes once its app is submitted, unless
@@ -90,15 +87,12 @@
 - If several banned components have a file, the report names the one that was catalogued first.
 - The same set of files can be catalogued only once. A component can't be edited or removed, but any
   verdict can be changed, and only the latest is kept.
-- A ban for whose whole reason a full store has no room is saved with the reason's first 200 bytes. Its
-  reply shows what was kept.
 - A component of only empty files that's already stored as banned keeps that verdict until a senior
   changes it. It bans no file and lists no app, and banning it again is refused.
 - Reviewers get the remaining files as a list of links, and download them one by one. There's no
   archive.
-- Every upload replaces its developer's stored copy of those contents, which counts once toward the
-  quotas. A download that's under way finishes, but one that was dropped and is resumed afterwards gets
-  the whole file again.
+- Every upload replaces its developer's stored copy of those contents. A download that's under way
+  finishes, but one that was dropped and is resumed afterwards gets the whole file again.
 - Reviewers don't see drafts, and a ban doesn't list them until they're submitted.
 - Developers don't see reports or the catalog, since those would help them to get around a ban.
 - Anyone who can reach the service may join, and quotas are for each account. Whoever runs it must
