@@ -14,7 +14,8 @@ in memory, at about 200 bytes for each file that they list, or over 1 KB if it h
 
 Control who can reach it. Anyone who can may join, and quotas are for each account. One account may
 take over 1 GB of memory and 50 GiB of disk, and nobody can remove it or its apps. So a stranger with
-enough accounts could fill the server, and stop all new submissions.
+enough accounts could fill the server, and stop all new submissions. Thousands of stalled uploads from
+one account can make others' uploads and downloads get 503.
 
 With the server running, this submits an app, approves one of its folders, fetches what's left and
 accepts the app. It then submits an update, withdraws it, and bans that folder's component. It needs
@@ -85,7 +86,7 @@ all that those below it can.
 | Senior | `POST /components` | Catalogs `name`, `version` and `files`, with paths from the component's own folder |
 | | `POST /reviews/:id/components` | The same, from a `folder` of a submitted app |
 | | `PUT /components/:id/verdict` | Sets `verdict` to `approved`, `banned` or `pending`, with an optional `reason`. A ban returns the first 10,000 `apps`, with `total` and `next` |
-| Admin | `PUT /members/:id/role` | Sets a member's `role` |
+| Admin | `PUT /members/:id/role` | Sets a member's `role`. Only the admin whom `ADMIN_NAME` names at this start lowers an admin, and never themselves. Others get 403 `outranked` |
 
 The four paged lists take `limit`, and `from`, which is the previous page's `next`. That's null on
 the last page. A component's list takes a `limit` of 1 to 10,000, which is also its default, and a
@@ -111,7 +112,7 @@ The last two name one such file in `field`, as in `files.util.js`.
 Withdrawing an app returns its summary, with the status `withdrawn`. Doing it again changes nothing.
 An unknown id or someone else's app gets 404, whatever the caller's role. A draft, or an app that's
 accepted or rejected, gets 409 `cannot_withdraw`. A withdrawn app can't be submitted again, but its
-developer may start a new one with the same name, version and files.
+developer may start a new one with the same name, version and files. Withdrawing frees no quota.
 
 While a submission is accepted, each file that's signed in it is cleared there, and in the
 developer's other submissions with exactly the same `app`, if it has the same path and contents and
@@ -150,20 +151,64 @@ over the cap before there was one keeps everything, and can still upload, submit
 A report, a decision or a page of a ban's list gets 60 s and 1 GiB. A report's time grows with the
 matches between the app's files and the catalog's. A license that's in 20,000 folders and in 2,000
 components takes about 1 s, or 15 s with the longest paths, and about 40 s with deep paths that aren't
-ASCII. An acceptance takes about as long as the report. Other writes wait for its last check, which
-takes under 1 s for the largest app, or about 2 s if its other versions have a million signed files
-with the longest paths.
+ASCII. Files that the app doesn't have add about 0.02 s a million, whatever their verdict.
 
-When the disk or memory is full, new manifests get 507, but a ban still works. Give the server at
-least 4 GB (`STET_MEMORY`), since a full one has only about 2% left for requests, and 10,000 apps with
-the longest names make a page of 26 MB. If that doesn't fit, the ban is saved but gets 500, and its
-list has to be read with a smaller `limit`.
+An acceptance takes about as long as the report. Other writes wait for its last check, which takes
+under 1 s for the largest app, or about 2 s if its other versions have a million signed files with the
+longest paths. Accepting the largest app inside 32 nested approved components held up other writes for
+4 s. That check reads no files of a banned component that shares none with the app.
 
 Reviewers unpack apps on their own disks. So paths that some disk would merge, such as `ß` and `ss`
 or `sdk./x` and `sdk/y`, get 400 with the error `path_clash`. One that Windows would take for
 something else, such as `C:/x` or `NUL`, gets `path_reserved`, and so does a file or folder name of
 over 255 bytes, or with any of `< > " | ? *`. Such paths that are already stored still upload and
 download, so an older app may have files that Windows can't save. NOTES.md has the exact rules.
+
+## When the server is full
+
+A ban works whoever filled the server, before and after a restart. For that, everything else that adds
+data gets 507 sooner. Reading, signing in, discarding a draft and giving out roles aren't held back.
+
+| Memory in use | What gets 507 `memory` from then on |
+|-|-|
+| 62% of `STET_MEMORY` | New manifests |
+| 64% | Uploading, submitting, withdrawing and joining |
+| 68% | Components of over 100 files, and acceptances that sign over 100 |
+| 70% | All other components, decisions and verdicts, apart from bans |
+
+The first three rows also get 507 `full` while the disk has less free than one and a half times the
+journal, which is the files directly in data/. After a crash the store saves nothing until it has
+copied that. So if something else fills the disk, free that much before you restart.
+
+So where developers filled the server, staff can still reject an app, catalog one file and ban it. But
+a full server may refuse a withdrawal, or a large app's report, remaining files or acceptance. What's
+left holds some 10,000 bans with the longest reason in 4 GB. If a ban's whole reason doesn't fit in
+the memory or on the disk, the ban is saved with the first 200 bytes.
+
+Give the server at least 4 GB, since 10,000 apps with the longest names make a page of 26 MB. If that
+doesn't fit, the ban is saved but gets 500, and its list has to be read with a smaller `limit`.
+
+**Data that an earlier release filled needs more memory,** since that one stopped at 75%. Give it a
+quarter more, such as 5 GB in place of 4, or a half more if it's mostly the catalog. Back up data/
+before you upgrade, since an earlier release can't be relied on to open it afterwards.
+
+## Recovering
+
+**If an admin's password leaks,** replace the admin. Passwords can't be changed, and a new
+`ADMIN_PASSWORD` does nothing to an account that exists.
+1. Restart with a new `ADMIN_PASSWORD`, and an `ADMIN_NAME` that no account has. Check that you can
+   sign in with them. If you can't, someone had taken the name, so restart with another.
+2. Get the old admin's `id`, which `POST /login` returns for the leaked password.
+3. As the new admin, send `{"role":"developer"}` to `PUT /members/:id/role`. That applies from the
+   account's next request, in all of its sessions. Naming it again doesn't bring the role back.
+4. Do the same for each account that the intruder gave a role. No route lists the members, but the
+   log has the caller and the `id` of each call to that route.
+5. Check the verdicts and decisions whose `ruling.by` is one of those accounts, since they still stand.
+
+**If the disk loses or damages a stored file,** its download gets 503 or is cut short. `missing`
+doesn't notice. Have the file's developer start a draft that lists the same contents, and upload the
+file even though it isn't missing. That mends it in all of their apps, and counts once toward their
+quotas. They can then submit the draft or discard it.
 
 ## How far it's checked
 
@@ -218,6 +263,9 @@ These are proved too, but aren't checked again as the server runs:
 - The checks on access let a developer add a submission while under the cap, reach their own, submit
   a complete draft and withdraw a waiting app. They let a reviewer reach any submitted app, and decide
   on any but their own.
+- The check on giving out roles refuses all but admins. It gives the permission that can lower an admin
+  only to the named admin, and never for their own account. Finding that admin by `ADMIN_NAME` is only
+  tested, and so is that the usual permission can't lower one.
 - The routes that read the queue, reports, submitted files or the catalog are only open to staff.
 
 The proofs of what a developer learns cover the functions that src/privacy.stet lists, and trust each
@@ -234,10 +282,10 @@ them is only tested, with smaller ones.
   new ban reaches reports and blocks acceptances, is only tested.
 - For reports and a ban's list, they cover the functions that work out the answers. The routes that
   call those and write the JSON are only tested.
-- They don't show that a request fits in the server's time, memory or disk. So it isn't proved that a
-  ban works on a full server, and REVIEWS.md has a case where it doesn't.
+- They don't show that a request fits in the server's time, memory or disk. So it's only tested that a
+  ban works on a full server.
 - They cover the record of each upload, and trust the storage library with its bytes. A file that the
-  disk has lost still counts as uploaded.
+  disk has lost still counts as uploaded, and that a new upload mends it is only tested.
 - They trust sign-in to say who is calling and in what role. The order of the roles, and that staff
   means reviewers and above, are only tested.
 - Files are compared by SHA-256, and one counts as empty if it has the SHA-256 of zero bytes.
@@ -248,13 +296,15 @@ them is only tested, with smaller ones.
 model); that the oldest banned component is the one that's named; the refusal of a ban that would
 cover nothing; that a valid request is saved and answered; that an acceptance signs just the listed
 paths, and is refused only when it should be (against a plain model); the statuses that are shown, and
-the queue; giving out roles; downloads; file modes; the checks on paths (against a plain model, and
+the queue; giving out roles (against a plain model); downloads; file modes; the checks on paths (against a plain model, and
 not on real Windows or Mac disks); and crashes, races and full disks, including a ban on one.
 
 These scripts run the built server:
 - test/largest.py: the largest manifest.
 - test/largest_acceptance.py: the largest app with every file signed, its next version, and its
   withdrawal.
+- test/any_filler.py: bans and restarts, once each route that adds data has filled a small memory.
+- test/repeated_upload.py: downloads while their files are uploaded again.
 - test/equal_files.py: many files with the same contents, in both an app and the catalog.
 - test/longest_page.py: a ban of 10,001 apps with the longest names.
 - test/private_files.py: the modes of all that it saves, under a umask of 022.
@@ -264,3 +314,5 @@ These scripts run the built server:
   they're withdrawn, and another ban among 510,000 small submissions.
 - slow/many_versions.py: a full quota of accepted versions of the largest app.
 - slow/full_memory.py: a ban with the longest page, when 4 GB of memory is full.
+- slow/filled_by_developers.py, slow/filled_by_everyone.py: bans and restarts, when 4 GB is full.
+- slow/many_bans.py: one-file apps beside a million banned files on a full server, and beside five million.

@@ -1,5 +1,7 @@
 # Reviews
 
+The three bugs below have since been fixed, and the admin who's named at a start can now lower another.
+
 ## 2027-01-08, of d84bc41
 
 ### Bugs, worst first
