@@ -2049,3 +2049,123 @@ test "a developer can't tell who accepted their app, or which files were signed"
     )
   })
 }
+
+test "the health check needs no token" {
+  with_server(() => {
+    reply = anonymous().get("/healthz")
+    expect reply.status() == 200 and reply.body == "ok"
+  })
+}
+
+test "signing out ends just that session, even after a restart" {
+  with_server(() => {
+    _ = sign_up("ann")
+    (first, second) = (log_in("ann"), log_in("ann"))
+    expect second.post("/logout", "").status() == 204
+    for _ in 0..2 {
+      expect second.get("/submissions").status() == 401
+      expect first.get("/submissions").status() == 200
+      send_sigterm()
+      start([])
+    }
+  })
+}
+
+test "the catalog comes oldest first, in pages of 50 unless a limit of 1 to 200 is given" {
+  with_server(() => {
+    sam = hire("sam", :senior)
+    ids = List.filled_by(51, number => post_component(sam, "a={number}").text_at("id"))
+    first = sam.get("/components")
+    second = sam.get("/components?from={first.text_at("next")}")
+    expect queued(first) == ids[..50] and queued(second) == ids[50..] and is_last(second)
+    expect queued(sam.get("/components?limit=200")) == ids
+    for limit in [0, 201] { expect sam.get("/components?limit={limit}").status() == 400 }
+    expect sam.get("/components?from=junk").body == first.body
+  })
+}
+
+test "a comparison is with the top folder, unless it names another that ends in a slash" {
+  with_server(() => {
+    sam = hire("sam", :senior)
+    sdk = post_component(sam, "a=1 b=2").text_at("id")
+    app = submit_app(sign_up("ann"), "a=1 x/a=1 x/b=9")
+    comparison = "/reviews/{app}/components/{sdk}"
+    expect sam.get(comparison).body
+      == `{"identical":["a"],"changed":[],"missing":["b"],"extra":["x/a","x/b"]}`
+    expect sam.get("{comparison}?folder=none/").body
+      == `{"identical":[],"changed":[],"missing":["a","b"],"extra":[]}`
+
+    refused = sam.get("{comparison}?folder=x")
+    expect refused.status() == 400 and refused.text_at("field") == "folder"
+    expect sam.get("/reviews/{app}/components/unknown").status() == 404
+  })
+}
+
+test "the name and the version of an app or a component have 1 to 200 characters" {
+  (route, field, other) = each(
+    ("/submissions", "app", "version"),
+    ("/submissions", "version", "app"),
+    ("/components", "name", "version"),
+    ("/components", "version", "name"),
+  )
+  with_server(() => {
+    sam = hire("sam", :senior)
+    rest = json.object().put(other, "1").put("files", files_of("a=1"))
+    for body in [rest.put(field, "é".repeat(201)), rest.put(field, ""), rest] {
+      refused = sam.post(route, body.finish())
+      expect refused.status() == 400 and refused.text_at("field") == field
+    }
+
+    expect sam.post(route, rest.put(field, "é".repeat(200)).finish()).status() == 201
+  })
+}
+
+test "a withdrawn app's folder is catalogued, but only once, and only if the app has it" {
+  with_server(() => {
+    (ann, sam) = (sign_up("ann"), hire("sam", :senior))
+    app = submit_app(ann, "lib/c=3 lib/d=4 main.js=0")
+    expect withdraw(ann, app).status() == 200
+    added = catalog_folder(sam, app, "lib/")
+    expect added.status() == 201 and added.int_at("file_count") == 2
+    expect added.text_at("verdict") == "pending" and added.json_at("ruling") == "null"
+
+    expect is_refused(catalog_folder(sam, app, "lib/"), 409, "already_catalogued")
+    renamed =
+      json.object().put("name", "other").put("version", "2").put("files", files_of("c=3 d=4"))
+    expect is_refused(sam.post("/components", renamed.finish()), 409, "already_catalogued")
+    expect is_refused(catalog_folder(sam, app, "none/"), 400, "no_folder")
+  })
+}
+
+test "a download is an attachment of plain bytes, even if it's a web page" {
+  with_server(() => {
+    app = submit_app(sign_up("ann"), "www/index.html=<script>spy()</script>")
+    reply = download(hire("rae", :reviewer), app, "www/index.html")
+    expect reply.body == "<script>spy()</script>"
+    expect reply.header("content-type") == "application/octet-stream"
+    expect reply.header("content-disposition")
+      == `attachment; filename="index.html"; filename*=UTF-8''index.html`
+  })
+}
+
+test "a verdict's reason has at most 2,000 characters, and may be left out" {
+  with_server(() => {
+    sam = hire("sam", :senior)
+    id = post_component(sam, "a=1").text_at("id")
+    longest = "é".repeat(2_000)
+    approval = json.object().put("verdict", "approved").put("reason", longest).finish()
+    expect sam.put("/components/{id}/verdict", approval).status() == 200
+    refused = ban_for(sam, id, "{longest}é")
+    expect refused.status() == 400 and refused.text_at("field") == "reason"
+    approved = sam.get("/components/{id}")
+    expect approved.text_at("component.verdict") == "approved"
+    expect approved.text_at("component.ruling.reason") == longest
+
+    expect sam.put("/components/{id}/verdict", `{"verdict":"banned"}`).status() == 200
+    kill()
+    start([])
+    banned = sam.get("/components/{id}")
+    expect banned.text_at("component.verdict") == "banned"
+    expect banned.text_at("component.ruling.reason") == ""
+  })
+}
