@@ -1,8 +1,9 @@
 import sim
-import ./components { Decision, Ruling, Verdict }
+import ./components { GivenVerdict, Verdict }
 import ./locating
 import ./reports
 import ./samples { component_of, files_of }
+import ./rulings { Ruling }
 
 test "a verdict that's given after the search for components still counts" {
   (earlier, later) = (each(Verdict.all), each(Verdict.all))
@@ -13,7 +14,7 @@ test "a verdict that's given after the search for components still counts" {
   placements = locating.locate(Bundle(files), state.catalog())
 
   ruling = Ruling { by: "sam", at: Moment.epoch(), reason: "" }
-  state.decisions.put("sdk", Decision { verdict: later, ruling })
+  state.verdicts.put("sdk", GivenVerdict { verdict: later, ruling })
   if later is :approved {
     check_all_cleared(state, app, placements)
   } else {

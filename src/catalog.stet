@@ -5,7 +5,7 @@ import json { Json }
 import server/http { Created, Reply, Request, Response }
 import server/verbs { Verbs }
 import ./access { Reviewer, Senior }
-import ./components { Component, Decision, Reason, Ruling, Verdict }
+import ./components { Component, GivenVerdict, Verdict }
 import ./file_sets { FileSet, Folder, Label, empty_digest }
 import ./limits
 import ./pages { Page, Wanted }
@@ -13,6 +13,7 @@ import ./room { room_for, staff_need }
 import ./state { database, State }
 import ./submissions { Summary, summary_of }
 import ./usage
+import ./rulings { Reason, Ruling }
 
 pub fn add_routes(edit router: http.Router<Text>) {
   // The routes that write take a Senior, and `State.rules` has the proof for those.
@@ -43,7 +44,7 @@ data Entry {
 Entry is Json { writes_null = true }
 
 fn entry_of(state: State, id: Str, stored: Component) -> Entry {
-  Component { name, version, verdict, ruling, .. } = stored.after(state.decisions.get(id))
+  Component { name, version, verdict, ruling, .. } = stored.after(state.verdicts.get(id))
   Entry { id, name, version, file_count: stored.files.size, verdict, ruling }
 }
 
@@ -144,7 +145,7 @@ fn save_verdict(senior: Senior, request: Request, id: Str, new: NewVerdict) -> R
 
     if new.verdict is not :banned { room.check() }
     ruling = Ruling { by: tx.user_id, at: tx.now, reason: new.reason }
-    state.decisions.put(id, Decision { verdict: new.verdict, ruling })
+    state.verdicts.put(id, GivenVerdict { verdict: new.verdict, ruling })
     http.json_of(200, Ruled { component: entry_of(state, id, component) })
   })
 }

@@ -1,17 +1,13 @@
-// A known third-party component, and what was decided about it.
+// A known third-party component, and its verdict.
 import json { Json }
 import ./file_sets { FileSet, Fingerprints, Label, are_fingerprints_of, fingerprints_of }
+import ./rulings { Ruling }
 
 pub type Verdict = pending | approved | banned
 pub Verdict is Json
 
-pub type Reason = Text where it.char_count() <= 2_000
-
-// Who gave the current verdict, when and why.
-pub data Ruling { by: Text, at: Moment, reason: Reason }
-pub Ruling is Json
-
-pub data Decision { verdict: Verdict, ruling: Ruling }
+// A verdict as a senior gave it.
+pub data GivenVerdict { verdict: Verdict, ruling: Ruling }
 
 // The paths are relative to the component's own folder, whatever an app calls that.
 pub type Component {
@@ -52,9 +48,9 @@ pub Component is StandIn {
   }
 }
 
-// With no decision, a component keeps its own verdict, which is where earlier releases saved it.
-pub fn Component.after(self, decision: Decision?) -> Component {
-  Decision { verdict, ruling } = decision else return self
+// With no later verdict, a component keeps its own, which is where earlier releases saved it.
+pub fn Component.after(self, latest: GivenVerdict?) -> Component {
+  GivenVerdict { verdict, ruling } = latest else return self
   Component { ..self, verdict, ruling }
 }
 

@@ -1230,7 +1230,7 @@ type Step =
   | reject(Version)
   | reopen(Version)
   | withdraw(Version)
-  | rule(Verdict)
+  | give_verdict(Verdict)
 
 const model_paths: List<Text> = ["a", "b", "sdk/c"]
 
@@ -1332,7 +1332,7 @@ test "decisions, withdrawals and reports agree with a plain model" (
           for at in 0..3 { model.check_report(admin, apps, at) }
           continue
         }
-        :rule(verdict) => {
+        :give_verdict(verdict) => {
           expect set_verdict(admin, sdk, verdict.name).status() == 200
           model.verdict = verdict
           for at in 0..3 { model.check_report(admin, apps, at) }

@@ -4,10 +4,10 @@ import error
 import server/attachments
 import server/http { Response }
 import ./access
-import ./components { Component, Decision }
+import ./components { Component, GivenVerdict }
 import ./pages { Page, Wanted }
 import ./state { State, Submission }
-import ./statuses { Review }
+import ./statuses { Decision }
 import ./submissions { Summary }
 
 // Each of a developer's routes that reads the state. Add a case for each new one.
@@ -52,13 +52,13 @@ pub fn catalog_is_hidden(
   call: Call,
   id: Str,
   component: Component,
-  decision: Decision?,
+  verdict: GivenVerdict?,
 ) -> ProofOnly<Bool> fails nothing {
   claim result
 
   before = outcome_of(state, developer, call)
   state.components.put(id, component)
-  if decision is some(given) { state.decisions.put(id, given) }
+  if verdict is some(given) { state.verdicts.put(id, given) }
   after = outcome_of(state, developer, call)
   proof_only(identical(before, after))
 }
@@ -94,35 +94,35 @@ pub fn reviewer_and_signatures_are_hidden(
   developer: Str,
   call: Call,
   id: Str,
-  review: Review,
+  decision: Decision,
 ) -> ProofOnly<Bool> fails nothing {
   claim result
 
   if call is :list(_) { return proof_only(true) }
-  was = state.reviews.get(id) else return proof_only(true)
-  if review.status != was.status or review.ruling.reason != was.ruling.reason {
+  was = state.app_decisions.get(id) else return proof_only(true)
+  if decision.status != was.status or decision.ruling.reason != was.ruling.reason {
     return proof_only(true)
   }
 
   before = outcome_of(state, developer, call)
-  state.reviews.put(id, review)
+  state.app_decisions.put(id, decision)
   after = outcome_of(state, developer, call)
   proof_only(identical(before, after))
 }
 
-pub fn others_reviews_are_hidden(
+pub fn others_decisions_are_hidden(
   edit state: State,
   developer: Str,
   call: Call,
   id: Str,
-  review: Review,
+  decision: Decision,
 ) -> ProofOnly<Bool> fails nothing {
   claim result
 
   if call is :list(_) { return proof_only(true) }
   if state.submissions.get(id) is some(it) and it.developer == developer { return proof_only(true) }
   before = outcome_of(state, developer, call)
-  state.reviews.put(id, review)
+  state.app_decisions.put(id, decision)
   after = outcome_of(state, developer, call)
   proof_only(identical(before, after))
 }

@@ -8,7 +8,6 @@ import server/verbs { Verbs }
 import ./acceptance
 import ./access { Reviewer }
 import ./bundles { Bundle }
-import ./components { Reason, Ruling }
 import ./file_sets { FilePath, FileSet, Folder }
 import ./limits
 import ./locating
@@ -17,8 +16,9 @@ import ./reports { Report }
 import ./room { room_for, staff_need }
 import ./signatures { signatures_for }
 import ./state { database, State, Submission }
-import ./statuses { Review, ReviewStatus, Status, SubmittedStatus }
+import ./statuses { Decision, DecisionStatus, Status, SubmittedStatus }
 import ./submissions { Summary, summary_of }
+import ./rulings { Reason, Ruling }
 
 pub fn add_routes(edit router: http.Router<Text>) {
   claim before http.Router.adds(_, route, _) { route.entry is :staff }
@@ -68,14 +68,14 @@ fn show(caller: Reviewer, request: Request, id: Str) -> Response {
     app = access.submitted_app(state, caller.role, id)
     http.json_of(200, Standing {
       status: state.status_of(id, app),
-      ruling: state.reviews.get(id)?.ruling,
+      ruling: state.app_decisions.get(id)?.ruling,
       report: Flat(report_for(state, app)),
     })
   })
 }
 
-// This isn't a ReviewStatus, whose refusal in a body would list every case of Status.
-table NewStatus | value: ReviewStatus {
+// This isn't a DecisionStatus, whose refusal in a body would list every case of Status.
+table NewStatus | value: DecisionStatus {
   accepted      | :accepted
   rejected      | :rejected
   waiting       | :waiting
@@ -110,7 +110,7 @@ fn decide(caller: Reviewer, request: Request, id: Str, body: http.Later<NewDecis
     ruling = Ruling { by: tx.user_id, at: tx.now, reason: new.reason }
 
     // This comes before the check, so that the signatures that it replaces don't count.
-    state.reviews.put(id, Review { status: new.status.value, ruling, signed })
+    state.app_decisions.put(id, Decision { status: new.status.value, ruling, signed })
     if new.status is :accepted { acceptance.check_all_cleared(state, app, placements) }
     http.json_of(200, Decided { submission: summary_of(state, id, app), ruling })
   })

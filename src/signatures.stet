@@ -6,9 +6,9 @@ pub type Signatures = Map<Text, Text>
 
 // Whether submission `id` is an accepted version of this app, in which this file is signed.
 pub spec fn signs(state: State, id: Str, app: Submission, path: Str) -> Bool {
-  state.reviews.row(id) is some(review)
-    and review.status is :accepted
-    and review.signed.has(path)
+  state.app_decisions.row(id) is some(decision)
+    and decision.status is :accepted
+    and decision.signed.has(path)
     and state.submissions.row(id) is some(version)
     and version.developer == app.developer
     and version.app == app.app
@@ -48,12 +48,12 @@ pub fn signatures_for(state: State, app: Submission) -> Signatures {
     }
 
     id = row.key()
-    review = state.reviews.get(id) else continue
-    if review.status is not :accepted { continue }
+    decision = state.app_decisions.get(id) else continue
+    if decision.status is not :accepted { continue }
     version = row.value()
     if version.app != app.app { continue }
     spec earlier = found
-    for path in review.signed {
+    for path in decision.signed {
       invariant every known, first in earlier { found.get(known) == first }
       invariant every known, first in found {
         earlier.get(known) == first or (first == id and signs(state, id, app, known))

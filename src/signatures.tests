@@ -1,17 +1,17 @@
-import ./components { Ruling }
 import ./samples { files_of }
-import ./statuses { Review, ReviewStatus }
+import ./statuses { Decision, DecisionStatus }
+import ./rulings { Ruling }
 
 fn version_of(listing: Str) -> Submission {
   files = Frozen.of(files_of(listing))
   Submission { developer: "ann", app: "maps", version: "1", files, submitted_at: Moment.epoch() }
 }
 
-fn add_signed(edit state: State, id: Str, version: Submission, status: ReviewStatus = :accepted) {
+fn add_signed(edit state: State, id: Str, version: Submission, status: DecisionStatus = :accepted) {
   ruling = Ruling { by: "rae", at: Moment.epoch(), reason: "" }
   signed = Frozen.of(Set.of(version.files.keys()))
   state.submissions.put(id, version)
-  state.reviews.put(id, Review { status, ruling, signed })
+  state.app_decisions.put(id, Decision { status, ruling, signed })
 }
 
 test "a signature carries to the same path and contents, even of an empty file" {

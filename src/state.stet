@@ -3,10 +3,10 @@ import server/attachments
 import server/saved_state { Tx }
 import server/store
 import ./acceptance { is_all_cleared }
-import ./components { Catalog, Component, Decision }
+import ./components { Catalog, Component, GivenVerdict }
 import ./file_sets { FileSet, Label, has_contents }
 import ./roles { Role }
-import ./statuses { Review, Status }
+import ./statuses { Decision, Status }
 
 // One version of an app, which is a draft until it's submitted. Its files are Frozen so that
 // reading the row doesn't copy them.
@@ -63,36 +63,41 @@ pub type State {
   // aren't shared between developers, who could then submit a file knowing only its digest.
   pub contents: store.Table<(Text, Text), attachments.File> = store.Table(),
 
-  // A row's own verdict may be out of date, so only read that from `Component.after` its decision.
+  // A row's own verdict may be out of date, so only read that from `Component.after`.
   pub components: store.Table<Text, Component> = store.Table(),
 
   // Each component's latest verdict. A change saves whole rows, so these are kept apart from the
   // lists of files, for which a full store has no room.
-  pub decisions: store.Table<Text, Decision> = store.Table(),
+  pub verdicts: store.Table<Text, GivenVerdict> = store.Table(),
 
   // The latest decision on each submitted app that has had one, by the submission's id.
-  pub reviews: store.Table<Text, Review> = store.Table(),
+  pub app_decisions: store.Table<Text, Decision> = store.Table(),
 
   // When each withdrawn app was withdrawn, by the submission's id.
   pub withdrawals: store.Table<Text, Moment> = store.Table(),
 }
 
-pub State is store.Tables
+// Earlier releases saved these two tables under the names on the right, so those can't change. Nor
+// can a field be called `decisions`, since that's the saved name of the verdicts.
+pub State is store.Tables {
+  verdicts as "decisions"
+  app_decisions as "reviews"
+}
 
 pub fn State.catalog(self) -> Catalog {
   claim every id: Text {
-    identical(result.get(id), @components.row(id).map(stored => stored.after(@decisions.row(id))))
+    identical(result.get(id), @components.row(id).map(stored => stored.after(@verdicts.row(id))))
   }
 
   var catalog = Catalog()
-  for id, stored in @components.all().to_map() { catalog[id] = stored.after(@decisions.get(id)) }
+  for id, stored in @components.all().to_map() { catalog[id] = stored.after(@verdicts.get(id)) }
   catalog
 }
 
 pub fn State.status_of(self, id: Str, submission: Submission) -> Status {
   if submission.submitted_at is none { return :draft }
   if @withdrawals.has(id) { return :withdrawn }
-  @reviews.read(id, review => review.status) else :waiting
+  @app_decisions.read(id, decision => decision.status) else :waiting
 }
 
 // Returns the paths in the manifest whose contents haven't been uploaded yet.
@@ -259,9 +264,9 @@ spec fn State.has_no_duplicate_component(self) -> Bool {
 
 spec fn State.accepts_only_cleared_apps(self, before: State) -> Bool {
   every id: Text {
-    if @reviews.row(id) is some(review)
-        and review.status is :accepted
-        and not identical(before.reviews.row(id), some(review)) {
+    if @app_decisions.row(id) is some(decision)
+        and decision.status is :accepted
+        and not identical(before.app_decisions.row(id), some(decision)) {
       @submissions.row(id) is some(app) and is_all_cleared(self, app)
     }
   }
@@ -273,7 +278,7 @@ spec fn State.keeps_apps_withdrawn(self, before: State) -> Bool {
     if before.submissions.row(id) is some(was) and before.status_of(id, was) is :withdrawn {
       @submissions.row(id) is some(app)
         and @status_of(id, app) is :withdrawn
-        and identical(@reviews.row(id), before.reviews.row(id))
+        and identical(@app_decisions.row(id), before.app_decisions.row(id))
     }
   }
 }
@@ -281,8 +286,8 @@ spec fn State.keeps_apps_withdrawn(self, before: State) -> Bool {
 // A withdrawal mustn't hide a rejection, or an acceptance whose signatures still clear files.
 spec fn State.has_no_hidden_decision(self) -> Bool {
   every id: Text {
-    if @reviews.row(id) is some(review) and review.status is not :waiting {
-      @submissions.row(id) is some(app) and @status_of(id, app) == review.status
+    if @app_decisions.row(id) is some(decision) and decision.status is not :waiting {
+      @submissions.row(id) is some(app) and @status_of(id, app) == decision.status
     }
   }
 }
@@ -302,7 +307,7 @@ pub State is saved_state.Stored {
 
   fn rules(before: State, after: State, edit tx: Tx) {
     // A new table won't compile until it's listed here.
-    State { submissions, contents, components, decisions, reviews, withdrawals } = after
+    State { submissions, contents, components, verdicts, app_decisions, withdrawals } = after
 
     only_own = submissions.all_old_rows(before.submissions, row => row.developer == tx.user_id)
       and submissions.all_new_values(
@@ -358,7 +363,7 @@ pub State is saved_state.Stored {
     }
 
     by_senior = components.all_changes(before.components, (_, _, _) => tx.role >= Role.senior.rank)
-      and decisions.all_changes(before.decisions, (_, _, _) => tx.role >= Role.senior.rank)
+      and verdicts.all_changes(before.verdicts, (_, _, _) => tx.role >= Role.senior.rank)
     kept_by_senior = tx.keeps_rule("only a senior reviewer changes the catalog", by_senior)
     proved require kept_by_senior
 
@@ -369,7 +374,7 @@ pub State is saved_state.Stored {
     kept_same_files = tx.keeps_rule("a component keeps its files for good", same_files)
     proved require kept_same_files
 
-    by_reviewer = reviews.all_changes(before.reviews, (id, _, _) => {
+    by_reviewer = app_decisions.all_changes(before.app_decisions, (id, _, _) => {
       tx.role >= Role.reviewer.rank
         and submissions.get(id) is some(app)
         and app.submitted_at is not none
@@ -394,7 +399,8 @@ pub State is saved_state.Stored {
     kept_stays_withdrawn = tx.keeps_rule("a withdrawn app stays withdrawn", stays_withdrawn)
     proved require kept_stays_withdrawn
 
-    not_withdrawn = reviews.all_changes(before.reviews, (id, _, _) => not withdrawals.has(id))
+    not_withdrawn =
+      app_decisions.all_changes(before.app_decisions, (id, _, _) => not withdrawals.has(id))
     kept_not_withdrawn = tx.keeps_rule("nobody decides on a withdrawn app", not_withdrawn)
     proved require kept_not_withdrawn
 

@@ -1,8 +1,9 @@
 // These tests break each rule in `State.rules` on purpose. The routes never do, so nothing else
 // would notice if a rule were weakened or removed.
-import ./components { Ruling, Verdict }
+import ./components { Verdict }
 import ./samples { component_of, digest_of, files_of }
-import ./statuses { ReviewStatus }
+import ./statuses { DecisionStatus }
+import ./rulings { Ruling }
 
 fn submission_by(developer: Str) -> Submission {
   Submission { developer, app: "maps", version: "1", files: Frozen.of(files_of("a.js=a")) }
@@ -13,9 +14,9 @@ fn submitted(listing: Str) -> Submission {
   Submission { ..submission_by("ann"), files, submitted_at: Moment.epoch() }
 }
 
-fn review_by(reviewer: Str, status: ReviewStatus) -> Review {
+fn decision_by(reviewer: Str, status: DecisionStatus) -> Decision {
   ruling = Ruling { by: reviewer, at: Moment.epoch(), reason: "" }
-  Review { status, ruling, signed: Frozen.of(Set()) }
+  Decision { status, ruling, signed: Frozen.of(Set()) }
 }
 
 // Returns whether the rules let `user_id` make this edit, starting from a State in which Ann has
@@ -28,8 +29,8 @@ fn is_allowed(user_id: Str, make_edit: fn(edit State), role: Role = :developer) 
     before.submissions.put(id, submitted("sent.js=sent"))
   }
 
-  before.reviews.put("accepted", review_by("rae", :accepted))
-  before.reviews.put("rejected", review_by("rae", :rejected))
+  before.app_decisions.put("accepted", decision_by("rae", :accepted))
+  before.app_decisions.put("rejected", decision_by("rae", :rejected))
   before.withdrawals.put("withdrawn", Moment.epoch())
   add_upload(edit before, "ann", "sent")
   before.submissions.put("uploaded", submission_by("cy"))
@@ -107,15 +108,19 @@ test "only a senior reviewer changes the catalog" {
   expect is_allowed("sam", state => state.components.put(id, approved), role)
     == (role is :senior | :admin)
 
-  ban = Decision { verdict: :banned, ruling: Ruling { by: "sam", at: Moment.epoch(), reason: "" } }
-  expect is_allowed("sam", state => state.decisions.put("sdk", ban), role)
+  ban = GivenVerdict {
+    verdict: :banned,
+    ruling: Ruling { by: "sam", at: Moment.epoch(), reason: "" },
+  }
+
+  expect is_allowed("sam", state => state.verdicts.put("sdk", ban), role)
     == (role is :senior | :admin)
 }
 
 test "only a reviewer decides, on someone else's submitted app" {
   (user, role) = (each("ann", "rae"), each(Role.all))
   id = each("sent", "draft", "unknown")
-  expect is_allowed(user, state => state.reviews.put(id, review_by(user, :rejected)), role)
+  expect is_allowed(user, state => state.app_decisions.put(id, decision_by(user, :rejected)), role)
     == (user == "rae" and role is not :developer and id == "sent")
 }
 
@@ -134,8 +139,8 @@ test "a withdrawn app stays withdrawn" {
 }
 
 test "nobody decides on a withdrawn app" {
-  review = review_by("rae", each(:accepted, :rejected, :waiting))
-  expect not is_allowed("rae", state => state.reviews.put("withdrawn", review), :admin)
+  decision = decision_by("rae", each(:accepted, :rejected, :waiting))
+  expect not is_allowed("rae", state => state.app_decisions.put("withdrawn", decision), :admin)
 }
 
 test "a component keeps its files for good" {
@@ -150,7 +155,7 @@ test "a verdict that an earlier release saved stands until there's a new one" {
   expect state.catalog()["sdk"].verdict == earlier
 
   ruling = Ruling { by: "sam", at: Moment.epoch(), reason: "we read it" }
-  state.decisions.put("sdk", Decision { verdict: later, ruling })
+  state.verdicts.put("sdk", GivenVerdict { verdict: later, ruling })
   var ruled = component_of("sdk=1", later)
   ruled.ruling = ruling
   expect state.catalog().values() == [component_of("other=1", earlier), ruled]

@@ -98,7 +98,7 @@ pub fn progress(state: State, developer: Str, id: Str) -> Response {
   submission = access.own_submission(state, developer, id)
   http.json_of(200, Progress {
     submission: summary_of(state, id, submission),
-    reason: state.reviews.get(id)?.ruling.reason else "",
+    reason: state.app_decisions.get(id)?.ruling.reason else "",
     files: submission.files,
     missing: state.missing_paths(submission),
   })
