@@ -10,7 +10,7 @@ import ./triage
 spec fn is_banned(state: State, digest: Str) -> Bool {
   digest != empty_digest and any id: Text {
     state.components.row(id) is some(stored)
-      and stored.after(state.verdicts.row(id)).verdict is :banned
+      and stored.current(state.verdicts.row(id)).verdict is :banned
       and has_contents(stored.files, digest)
   }
 }
@@ -18,7 +18,7 @@ spec fn is_banned(state: State, digest: Str) -> Bool {
 spec fn is_in_approved_copy(state: State, app: Submission, path: Str) -> Bool {
   any id: Text {
     state.components.row(id) is some(stored)
-      and stored.after(state.verdicts.row(id)).verdict is :approved
+      and stored.current(state.verdicts.row(id)).verdict is :approved
       and any folder: Text {
         path.starts_with(folder) and is_exact_copy(app.files, folder, stored.files)
       }

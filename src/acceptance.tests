@@ -2,7 +2,7 @@ import sim
 import ./components { GivenVerdict, Verdict }
 import ./locating
 import ./reports
-import ./samples { component_of, files_of }
+import ./samples { files_of, stored_component_of }
 import ./rulings { Ruling }
 
 test "a verdict that's given after the search for components still counts" {
@@ -10,7 +10,7 @@ test "a verdict that's given after the search for components still counts" {
   files = Frozen.of(files_of("sdk/a=1"))
   app = Submission { developer: "ann", app: "maps", version: "1", files }
   var state = State {}
-  state.components.put("sdk", component_of("a=1", earlier))
+  state.components.put("sdk", stored_component_of("a=1", earlier))
   placements = locating.locate(Bundle(files), state.catalog())
 
   ruling = Ruling { by: "sam", at: Moment.epoch(), reason: "" }
@@ -40,8 +40,8 @@ test "files that an app doesn't have cost its report and acceptance no memory, w
   for at, (verdict, count, is_related) in components {
     shared = "marker= spy={if is_related { "spy" } else { "other" }}"
     padding = List.filled_by(count, number => "lib/{number}={at}-{number}").join(" ")
-    lean.components.put("{at}", component_of(shared, verdict))
-    padded.components.put("{at}", component_of("{shared} {padding}", verdict))
+    lean.components.put("{at}", stored_component_of(shared, verdict))
+    padded.components.put("{at}", stored_component_of("{shared} {padding}", verdict))
   }
 
   expect bytes_to_triage(padded, app) == bytes_to_triage(lean, app)

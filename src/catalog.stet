@@ -5,7 +5,7 @@ import json { Json }
 import server/http { Created, Reply, Request, Response }
 import server/verbs { Verbs }
 import ./access { Reviewer, Senior }
-import ./components { Component, GivenVerdict, Verdict }
+import ./components { Component, GivenVerdict, StoredComponent, Verdict }
 import ./file_sets { FileSet, Folder, Label, empty_digest }
 import ./limits
 import ./pages { Page, Wanted }
@@ -43,15 +43,16 @@ data Entry {
 
 Entry is Json { writes_null = true }
 
-fn entry_of(state: State, id: Str, stored: Component) -> Entry {
-  Component { name, version, verdict, ruling, .. } = stored.after(state.verdicts.get(id))
-  Entry { id, name, version, file_count: stored.files.size, verdict, ruling }
+fn entry_of(state: State, id: Str) -> Entry {
+  component = state.component(id) else panic("the component is in this state")
+  Component { name, version, files, verdict, ruling, .. } = component
+  Entry { id, name, version, file_count: files.size, verdict, ruling }
 }
 
 fn list(_: Reviewer, request: Request, wanted: Wanted) -> Page<Entry> {
   database.read(request, state => {
     all = state.components.all()
-    pages.of(all.page(wanted.from, wanted.limit, (id, stored) => entry_of(state, id, stored)))
+    pages.of(all.page(wanted.from, wanted.limit, (id, _) => entry_of(state, id)))
   })
 }
 
@@ -59,8 +60,8 @@ data Details is Json { component: Entry, files: FileSet }
 
 fn show(_: Reviewer, request: Request, id: Str) -> Response {
   database.read(request, state => {
-    component = error.found(state.components.get(id))
-    http.json_of(200, Details { component: entry_of(state, id, component), files: component.files })
+    component = error.found(state.component(id))
+    http.json_of(200, Details { component: entry_of(state, id), files: component.files })
   })
 }
 
@@ -94,7 +95,7 @@ fn add(
   frozen = room.freeze(files)
   database.write(request, senior.caller, (state, tx) => {
     access.check_senior(tx.role)
-    component = Component(name, version, frozen else fail room.refusal())
+    component = StoredComponent(name, version, frozen else fail room.refusal())
 
     // A second entry could keep these files approved after the first one's approval was withdrawn.
     if state.components.all().any(row => row.value().files == component.files) {
@@ -103,7 +104,7 @@ fn add(
 
     id = tx.new_id()
     state.components.insert(id, component)
-    Created(entry_of(state, id, component)).respond()
+    Created(entry_of(state, id)).respond()
   })
 }
 
@@ -127,7 +128,7 @@ fn set_verdict(senior: Senior, request: Request, id: Str, new: NewVerdict) -> Re
   body = saved.bytes() else panic("the change's reply has a body")
   reply = json.decode<Ruled>(body) catch _ { panic("the change replies with a Ruled") }
   database.read(request, state => {
-    component = state.components.get(id) else panic("a component is never removed")
+    component = state.component(id) else panic("a component is never removed")
     first_page = Flat(apps_with(state, component, WantedApps {}))
     http.json_of(200, Banned { component: reply.component, first_page })
   })
@@ -138,7 +139,7 @@ fn save_verdict(senior: Senior, request: Request, id: Str, new: NewVerdict) -> R
   database.write(request, senior.caller, (state, tx) => {
     access.check_senior(tx.role)
     tx.allow_when_full()  // A ban can't wait for more disk.
-    component = error.found(state.components.get(id))
+    component = error.found(state.component(id))
     if new.verdict is :banned and component.files.all((_, digest) => digest == empty_digest) {
       fail error.conflict("All of this component's files are empty.", code: "nothing_to_ban")
     }
@@ -146,7 +147,7 @@ fn save_verdict(senior: Senior, request: Request, id: Str, new: NewVerdict) -> R
     if new.verdict is not :banned { room.check() }
     ruling = Ruling { by: tx.user_id, at: tx.now, reason: new.reason }
     state.verdicts.put(id, GivenVerdict { verdict: new.verdict, ruling })
-    http.json_of(200, Ruled { component: entry_of(state, id, component) })
+    http.json_of(200, Ruled { component: entry_of(state, id) })
   })
 }
 
@@ -158,7 +159,7 @@ Apps is Json { writes_null = true }
 
 fn list_apps(_: Reviewer, request: Request, id: Str, wanted: WantedApps) -> Response {
   database.read(request, state => {
-    component = error.found(state.components.get(id))
+    component = error.found(state.component(id))
     http.json_of(200, apps_with(state, component, wanted))
   })
 }

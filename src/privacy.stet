@@ -4,7 +4,7 @@ import error
 import server/attachments
 import server/http { Response }
 import ./access
-import ./components { Component, GivenVerdict }
+import ./components { GivenVerdict, StoredComponent }
 import ./pages { Page, Wanted }
 import ./state { State, Submission }
 import ./statuses { Decision }
@@ -51,7 +51,7 @@ pub fn catalog_is_hidden(
   developer: Str,
   call: Call,
   id: Str,
-  component: Component,
+  component: StoredComponent,
   verdict: GivenVerdict?,
 ) -> ProofOnly<Bool> fails nothing {
   claim result

@@ -139,7 +139,7 @@ fn compare(
 ) -> Response {
   database.read(request, state => {
     app = access.submitted_app(state, caller.role, id)
-    component = error.found(state.components.get(component_id))
+    component = error.found(state.component(component_id))
     http.json_of(200, locating.compare(Bundle(app.files), place.folder, component.files))
   })
 }

@@ -2,7 +2,7 @@
 // and its contents.
 import codec
 import sha256
-import ./components { Catalog, Component, Verdict }
+import ./components { Catalog, Component, StoredComponent, Verdict }
 import ./file_sets { Digest, FileSet }
 
 pub fn digest_of(contents: [u8]) -> Digest { codec.hex(sha256.sha256(contents)) }
@@ -20,10 +20,15 @@ pub fn files_of(listing: Str) -> FileSet {
   files
 }
 
-pub fn component_of(listing: Str, verdict: Verdict = :pending) -> Component {
-  var component = Component("sdk", "1", Frozen.of(files_of(listing)))
-  component.verdict = verdict
-  component
+// A row with a verdict of its own, as an earlier release saved it.
+pub fn stored_component_of(listing: Str, verdict: Verdict = :pending) -> StoredComponent {
+  var stored = StoredComponent("sdk", "1", Frozen.of(files_of(listing)))
+  stored.verdict = verdict
+  stored
+}
+
+pub fn component_of(listing: Str, verdict: Verdict) -> Component {
+  stored_component_of(listing, verdict).current(none)
 }
 
 // The components' ids are "0", "1" and so on.

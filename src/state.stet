@@ -3,7 +3,7 @@ import server/attachments
 import server/saved_state { Tx }
 import server/store
 import ./acceptance { is_all_cleared }
-import ./components { Catalog, Component, GivenVerdict }
+import ./components { Catalog, Component, GivenVerdict, StoredComponent }
 import ./file_sets { FileSet, Label, has_contents }
 import ./roles { Role }
 import ./statuses { Decision, Status }
@@ -63,8 +63,8 @@ pub type State {
   // aren't shared between developers, who could then submit a file knowing only its digest.
   pub contents: store.Table<(Text, Text), attachments.File> = store.Table(),
 
-  // A row's own verdict may be out of date, so only read that from `Component.after`.
-  pub components: store.Table<Text, Component> = store.Table(),
+  // `State.component` and `State.catalog` give these with their current verdicts.
+  pub components: store.Table<Text, StoredComponent> = store.Table(),
 
   // Each component's latest verdict. A change saves whole rows, so these are kept apart from the
   // lists of files, for which a full store has no room.
@@ -84,13 +84,17 @@ pub State is store.Tables {
   app_decisions as "reviews"
 }
 
+pub fn State.component(self, id: Str) -> Component? {
+  @components.get(id).map(stored => stored.current(@verdicts.get(id)))
+}
+
 pub fn State.catalog(self) -> Catalog {
   claim every id: Text {
-    identical(result.get(id), @components.row(id).map(stored => stored.after(@verdicts.row(id))))
+    identical(result.get(id), @components.row(id).map(stored => stored.current(@verdicts.row(id))))
   }
 
   var catalog = Catalog()
-  for id, stored in @components.all().to_map() { catalog[id] = stored.after(@verdicts.get(id)) }
+  for id, stored in @components.all().to_map() { catalog[id] = stored.current(@verdicts.get(id)) }
   catalog
 }
 

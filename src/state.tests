@@ -1,7 +1,7 @@
 // These tests break each rule in `State.rules` on purpose. The routes never do, so nothing else
 // would notice if a rule were weakened or removed.
 import ./components { Verdict }
-import ./samples { component_of, digest_of, files_of }
+import ./samples { component_of, digest_of, files_of, stored_component_of }
 import ./statuses { DecisionStatus }
 import ./rulings { Ruling }
 
@@ -35,7 +35,7 @@ fn is_allowed(user_id: Str, make_edit: fn(edit State), role: Role = :developer) 
   add_upload(edit before, "ann", "sent")
   before.submissions.put("uploaded", submission_by("cy"))
   add_upload(edit before, "cy", "a")
-  before.components.put("sdk", component_of("a=1"))
+  before.components.put("sdk", stored_component_of("a=1"))
   var after = copy before, tx = saved_state.fake_tx(user_id, Moment.epoch(), role: role.rank)
   make_edit(edit after)
   saved_state.run_rules(before, after, edit tx)
@@ -104,7 +104,7 @@ test "a developer lists at most 1,000,000 files" {
 
 test "only a senior reviewer changes the catalog" {
   (id, role) = (each("sdk", "new"), each(Role.all))
-  approved = component_of("a=1", :approved)
+  approved = stored_component_of("a=1", :approved)
   expect is_allowed("sam", state => state.components.put(id, approved), role)
     == (role is :senior | :admin)
 
@@ -144,19 +144,28 @@ test "nobody decides on a withdrawn app" {
 }
 
 test "a component keeps its files for good" {
-  expect not is_allowed("sam", state => state.components.put("sdk", component_of("a=2")), :senior)
+  expect not is_allowed(
+    "sam",
+    state => state.components.put("sdk", stored_component_of("a=2")),
+    :senior,
+  )
   expect not is_allowed("sam", state => state.components.remove("sdk"), :senior)
 }
 
 test "a verdict that an earlier release saved stands until there's a new one" {
   (earlier, later) = (each(Verdict.all), each(Verdict.all))
   var state = State {}
-  for id in ["other", "sdk"] { state.components.put(id, component_of("{id}=1", earlier)) }
-  expect state.catalog()["sdk"].verdict == earlier
+  for id in ["other", "sdk"] {
+    state.components.put(id, stored_component_of("{id}=1", earlier))
+  }
+
+  expect state.catalog()["sdk"].verdict == earlier and state.component("sdk")?.verdict == earlier
 
   ruling = Ruling { by: "sam", at: Moment.epoch(), reason: "we read it" }
   state.verdicts.put("sdk", GivenVerdict { verdict: later, ruling })
-  var ruled = component_of("sdk=1", later)
-  ruled.ruling = ruling
+  var stored = stored_component_of("sdk=1", later)
+  stored.ruling = ruling
+  ruled = stored.current(none)
   expect state.catalog().values() == [component_of("other=1", earlier), ruled]
+  expect state.component("sdk") == ruled
 }
