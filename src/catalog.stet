@@ -110,28 +110,25 @@ fn add(
 
 data NewVerdict is Json { verdict: Verdict, reason: Reason = "" }
 
-data Ruled is Json { component: Entry }
-data Banned is Json { component: Entry, first_page: Flat<Apps> }
+data VerdictReply is Json { component: Entry }
+data BanReply is Json { component: Entry, first_page: Flat<Apps> }
 
 fn set_verdict(senior: Senior, request: Request, id: Str, new: NewVerdict) -> Response {
-  saved = save_verdict(senior, request, id, new) catch e {
-    // The last of a full store's reserve only takes a change of about 1 KB.
-    start = new.reason.first_bytes(200)
-    if e.status != 507 or new.verdict is not :banned or start == new.reason { fail e }
-    save_verdict(senior, request, id, NewVerdict { ..new, reason: start })
+  if new.verdict is not :banned { return save_verdict(senior, request, id, new) }
+  add_first_page(request, id, save_ban(senior, request, id, new.reason))
+}
+
+// The last of a full store's reserve only takes a change of about 1 KB. A ban fits in that if its
+// reason is this short.
+const short_reason_bytes = 200
+
+// A ban has to work in a full store, so it gives up most of its reason if that doesn't fit.
+fn save_ban(senior: Senior, request: Request, id: Str, reason: Reason) -> Response {
+  save_verdict(senior, request, id, NewVerdict { verdict: :banned, reason }) catch e {
+    if e.status != 507 or reason.size <= short_reason_bytes { fail e }
+    short_reason = reason.first_bytes(short_reason_bytes)
+    save_verdict(senior, request, id, NewVerdict { verdict: :banned, reason: short_reason })
   }
-
-  if saved.status != 200 or new.verdict is not :banned { return saved }
-
-  // The search reads every app, so it's kept out of the change, which other writers wait for. The
-  // component may have a later verdict by then, so only its files are read again.
-  body = saved.bytes() else panic("the change's reply has a body")
-  reply = json.decode<Ruled>(body) catch _ { panic("the change replies with a Ruled") }
-  database.read(request, state => {
-    component = state.component(id) else panic("a component is never removed")
-    first_page = Flat(apps_with(state, component, WantedApps {}))
-    http.json_of(200, Banned { component: reply.component, first_page })
-  })
 }
 
 fn save_verdict(senior: Senior, request: Request, id: Str, new: NewVerdict) -> Response {
@@ -147,8 +144,29 @@ fn save_verdict(senior: Senior, request: Request, id: Str, new: NewVerdict) -> R
     if new.verdict is not :banned { room.check() }
     ruling = Ruling { by: tx.user_id, at: tx.now, reason: new.reason }
     state.verdicts.put(id, GivenVerdict { verdict: new.verdict, ruling })
-    http.json_of(200, Ruled { component: entry_of(state, id) })
+    http.json_of(200, VerdictReply { component: entry_of(state, id) })
   })
+}
+
+// Adds the apps that a ban affects to the reply that saved it. The search reads every app, so it's
+// kept out of the change, which other writers wait for.
+fn add_first_page(request: Request, id: Str, saved: Response) -> Response {
+  if saved.status != 200 { return saved }  // It has no entry to add to.
+  entry = entry_in(saved)
+  database.read(request, state => {
+    component = state.component(id) else panic("a component is never removed")
+    first_page = Flat(apps_with(state, component, WantedApps {}))
+    http.json_of(200, BanReply { component: entry, first_page })
+  })
+}
+
+// Only the change's own reply is sure to have the verdict that it saved. The state may have a later
+// one by now, and a repeat under an idempotency key gets the stored reply without running the
+// change.
+fn entry_in(saved: Response) -> Entry {
+  body = saved.bytes() else panic("the change's reply has a body")
+  reply = json.decode<VerdictReply>(body) catch _ { panic("the change's reply is a VerdictReply") }
+  reply.component
 }
 
 data WantedApps is http.Query { from: Text = "", limit: usage.PageSize = usage.max_page_size }

@@ -10,7 +10,7 @@ import ./access { Reviewer }
 import ./bundles { Bundle }
 import ./file_sets { FilePath, FileSet, Folder }
 import ./limits
-import ./locating
+import ./locating { Placement }
 import ./pages { Page, Wanted }
 import ./reports { Report }
 import ./room { room_for, staff_need }
@@ -93,10 +93,7 @@ fn decide(caller: Reviewer, request: Request, id: Str, body: http.Later<NewDecis
   paths = request.compute(() => paths_to_sign(new, files))
 
   // The search can take many seconds, so it's kept out of the change, which a ban would wait for.
-  placements = database.read(request, state => {
-    if new.status is not :accepted or state.withdrawals.has(id) { return [] }
-    locating.locate(Bundle(files), state.catalog())
-  })
+  placements = database.read(request, state => placements_to_check(state, id, files, new.status))
 
   room = room_for(staff_need(paths.size))
   frozen = room.freeze(paths)
@@ -114,6 +111,21 @@ fn decide(caller: Reviewer, request: Request, id: Str, body: http.Later<NewDecis
     if new.status is :accepted { acceptance.check_all_cleared(state, app, placements) }
     http.json_of(200, Decided { submission: summary_of(state, id, app), ruling })
   })
+}
+
+// Only an acceptance is checked against the components in the app.
+fn placements_to_check(
+  state: State,
+  id: Str,
+  files: FileSet,
+  status: NewStatus,
+) -> List<Placement> {
+  if status is not :accepted { return [] }
+
+  // This only spares the search. Refusing is left to the change, since the app may be withdrawn in
+  // between, and a repeat of an earlier decision has to get its first reply.
+  if state.withdrawals.has(id) { return [] }
+  locating.locate(Bundle(files), state.catalog())
 }
 
 fn paths_to_sign(new: NewDecision, files: FileSet) -> Set<FilePath> {
