@@ -7,28 +7,28 @@ import server/verbs { Verbs }
 import ./access { Reviewer, Senior }
 import ./components { Component, GivenVerdict, StoredComponent, Verdict }
 import ./file_sets { FileSet, Folder, Label, empty_digest }
-import ./limits
 import ./pages { Page, Wanted }
 import ./room { room_for, staff_need }
+import ./route_options
+import ./rulings { Reason, Ruling }
 import ./state { database, State }
 import ./submissions { Summary, summary_of }
 import ./usage
-import ./rulings { Reason, Ruling }
 
 pub fn add_routes(edit router: http.Router<Text>) {
   // The routes that write take a Senior, and `State.rules` has the proof for those.
   claim before http.Router.adds(_, route, _) { route.entry is :staff or route.writes }
 
   router.read("GET /components", list)
-  router.with(limits.long_read, group => {
+  router.with(route_options.long_read, group => {
     group.read("GET /components/:id", show)
     group.read("GET /components/:id/apps", list_apps)
     group.write("PUT /components/:id/verdict", set_verdict)  // A ban reads the same list.
   })
 
-  router.with(limits.long_write, group => {
+  router.with(route_options.long_write, group => {
     group.write("POST /reviews/:id/components", add_from_folder)
-    group.with(limits.large_body, large => large.write("POST /components", add_from_list))
+    group.with(route_options.large_body, large => large.write("POST /components", add_from_list))
   })
 }
 

@@ -22,7 +22,7 @@ pub type Call =
 
 // What the route reads, and makes its reply from.
 type Outcome =
-  | has_room(Bool)
+  | is_under_cap(Bool)
   | page(Page<Summary>)
   | response(Response)
   | digest(Text)
@@ -32,7 +32,7 @@ type Outcome =
 
 fn read_for(state: State, developer: Str, call: Call) -> Outcome {
   match call {
-    :create => :has_room(submissions.has_room(state, developer))
+    :create => :is_under_cap(submissions.is_under_cap(state, developer))
     :list(wanted) => :page(submissions.own_page(state, developer, wanted))
     :show(id) => :response(submissions.progress(state, developer, id))
     :upload(id, path) => :digest(submissions.listed_digest(state, developer, id, path))

@@ -9,27 +9,27 @@ import ./acceptance
 import ./access { Reviewer }
 import ./bundles { Bundle }
 import ./file_sets { FilePath, FileSet, Folder }
-import ./limits
 import ./locating { Placement }
 import ./pages { Page, Wanted }
 import ./reports { Report }
 import ./room { room_for, staff_need }
+import ./route_options
+import ./rulings { Reason, Ruling }
 import ./signatures { signatures_for }
 import ./state { database, State, Submission }
 import ./statuses { Decision, DecisionStatus, Status, SubmittedStatus }
 import ./submissions { Summary, summary_of }
-import ./rulings { Reason, Ruling }
 
 pub fn add_routes(edit router: http.Router<Text>) {
   claim before http.Router.adds(_, route, _) { route.entry is :staff }
 
   router.stream("GET /reviews/:id/files/*", download_file)
-  router.with(limits.long_read, group => {
+  router.with(route_options.long_read, group => {
     group.read("GET /reviews", list)  // A page may pass over every other app.
     group.read("GET /reviews/:id", show)
     group.read("GET /reviews/:id/components/:component_id", compare)
     group.read("GET /reviews/:id/remaining", list_remaining)
-    group.with(limits.large_body, large => large.write("PUT /reviews/:id/decision", decide))
+    group.with(route_options.large_body, large => large.write("PUT /reviews/:id/decision", decide))
   })
 }
 

@@ -8,9 +8,9 @@ import server/rules
 import server/verbs { Verbs }
 import ./access
 import ./file_sets { FileSet, Label }
-import ./limits
 import ./pages { Page, Wanted }
 import ./room { room_for }
+import ./route_options
 import ./state { database, State, Submission }
 import ./statuses { Status }
 
@@ -20,11 +20,11 @@ const max_submissions = 10_000  // for each developer, counting drafts and submi
 pub fn add_routes(edit router: http.Router<Text>) {
   router.read("GET /submissions", list)
   router.write("POST /submissions/:id/withdraw", withdraw)
-  router.with(limits.long_read, group => group.read("GET /submissions/:id", show))
-  router.with(limits.long_write, group => {
+  router.with(route_options.long_read, group => group.read("GET /submissions/:id", show))
+  router.with(route_options.long_write, group => {
     group.write("POST /submissions/:id/submit", submit)
     group.write("DELETE /submissions/:id", discard)
-    group.with(limits.large_body, large => large.write("POST /submissions", create))
+    group.with(route_options.large_body, large => large.write("POST /submissions", create))
   })
 
   router.with(
@@ -59,7 +59,7 @@ fn create(caller: SignedIn<Text>, request: Request, manifest: Manifest) -> Respo
   room = room_for(:manifest)
   frozen = room.freeze(files)
   database.write(request, caller, (state, tx) => {
-    if not has_room(state, tx.user_id) {
+    if not is_under_cap(state, tx.user_id) {
       fail error.conflict("You can hold at most 10,000 submissions.", code: "too_many_submissions")
     }
 
@@ -71,7 +71,7 @@ fn create(caller: SignedIn<Text>, request: Request, manifest: Manifest) -> Respo
   })
 }
 
-pub fn has_room(state: State, developer: Str) -> Bool {
+pub fn is_under_cap(state: State, developer: Str) -> Bool {
   claim result == (state.submissions.rows_with(it => it.developer, developer).size() < 10_000)
 
   state.submissions.count_by(it => it.developer, developer) < max_submissions

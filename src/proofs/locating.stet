@@ -51,8 +51,8 @@ spec fn is_listing(inside: [Str], files: FileSet, folder: Str) -> Bool {
     }
 }
 
-// Whether the app has a file at the component's `path`, and if `digest` is given, with those
-// contents.
+// Whether the app has a file at the component's `path`, and if `must_match` is true, whether its
+// contents are `digest`.
 spec fn has_at(files: FileSet, folder: Str, path: Str, digest: Str, must_match: Bool) -> Bool {
   files.get("{folder}{path}") is some(found) and (found == digest or not must_match)
 }

@@ -1,4 +1,4 @@
-// Limits for the routes that handle a whole set of files. Each leaves room for the largest set: the
+// Options for the routes that handle a whole set of files. Each allows for the largest set: the
 // most files, with the longest paths, each in deep folders of its own.
 import server/http
 
