@@ -1,6 +1,7 @@
 // A known third-party component, and its verdict.
 import json { Json }
-import ./file_sets { FileSet, Fingerprints, Label, are_fingerprints_of, fingerprints_of }
+import ./file_sets { FileSet, Label }
+import ./fingerprints { Fingerprints, are_fingerprints_of, fingerprints_of }
 import ./rulings { Ruling }
 
 pub type Verdict = pending | approved | banned

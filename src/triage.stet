@@ -3,6 +3,7 @@
 import ./bundles { Bundle }
 import ./components { Catalog }
 import ./file_sets { FileSet, empty_digest, has_contents, is_exact_copy, is_folder }
+import ./fingerprints { fingerprints_of }
 import ./locating { Placement }
 import ./signatures { Signatures }
 
@@ -106,7 +107,7 @@ pub fn banned_contents(files: FileSet, catalog: Catalog) -> Map<Str, Origin> {
     bans_as(catalog, origin.component_id, origin.path, digest)
   }
 
-  (digests, prints) = (file_sets.nonempty_digests(files), file_sets.fingerprints_of(files))
+  (digests, prints) = (file_sets.nonempty_digests(files), fingerprints_of(files))
   var bans = Map<Str, Origin>()
   for component_id, component in catalog {
     invariant every digest: Text {
