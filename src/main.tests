@@ -2,21 +2,28 @@
 import file_details
 import io
 import json
-import tasks
 import server/access_test { Customer }
 import server/request_search
-import server/rules
 import server/scenarios {
-  Reply, TestClient, anonymous, as_user, checkpoint, kill, main_host, power_loss, send_sigterm,
-  start, wait,
+  Reply, TestClient, anonymous, kill, main_host, power_loss, send_sigterm, start, wait,
 }
 import server/two_worlds
 import ./components { Verdict }
 import ./locating { Tally }
 import ./reports { Report }
-import ./samples { contents_of, digest_of, files_of }
-import ./state { Submission }
+import ./samples { digest_of, files_of }
 import ./statuses { Status }
+import ./scenes/readings {
+  app_ids_in, apps_in, column, counts, findings, is_last, is_refused, missing, one_identical,
+  remaining, signed, status_of, two_identical,
+}
+import ./scenes/set_ups { own_files, set_up_maps, set_up_versions, version_1 }
+import ./scenes/steps {
+  add_component, at_once, catalog_folder, decide, discard, download, hire, id_of, join, log_in,
+  post_component, post_manifest, post_raw_component, post_raw_manifest, put_decision, race,
+  set_role, set_verdict, sign_up, sign_up_with_drafts, start_draft, submit, submit_app, upload,
+  upload_app, withdraw,
+}
 
 with scenarios
 
@@ -24,23 +31,9 @@ fn with_server(scene: fn()) {
   scenarios.run(main, settings: ["ADMIN_NAME=admin", "ADMIN_PASSWORD=admin password"], scene)
 }
 
-fn credentials(name: Str) -> Text { "name={name}&password={name}+password" }
-
-fn log_in(name: Str) -> TestClient {
-  as_user(name).with_login(anonymous().post("/login", credentials(name), :form))
-}
-
-fn sign_up(name: Str) -> TestClient {
-  as_user(name).with_login(anonymous().post("/join", credentials(name), :form))
-}
-
-fn post_manifest(developer: TestClient, files_json: Str, app: Str = "maps") -> Reply {
-  developer.post("/submissions", `{"app":"` + app + `","version":"1","files":` + files_json + "}")
-}
-
 test "a manifest starts a submission" {
   with_server(() => {
-    files = json.encode(files_of("a.js=a lib/b.js=b"))
+    files = "a.js=a lib/b.js=b"
     reply = post_manifest(sign_up("ann"), files)
     expect reply.status() == 201 and reply.int_at("file_count") == 2
     expect post_manifest(anonymous(), files).status() == 401
@@ -52,31 +45,16 @@ test "a manifest needs files, each with one plain path and a digest" {
     ann = sign_up("ann")
     digest = json.quote(digest_of("a"))
     for files in ["", `"a":"12"`, `"../a":` + digest, "\"a\":{digest},\"a\":{digest}"] {
-      expect post_manifest(ann, "\{{files}}").status() == 400
+      expect post_raw_manifest(ann, "\{{files}}").status() == 400
     }
   })
 }
 
 test "a manifest whose paths clash is refused, and one of them is named" {
   with_server(() => {
-    reply = post_manifest(sign_up("ann"), json.encode(files_of("A.js=1 a.js=2")))
-    expect reply.status() == 400 and reply.text_at("error") == "path_clash"
-    expect reply.text_at("field") == "files.a.js"
+    reply = post_manifest(sign_up("ann"), "A.js=1 a.js=2")
+    expect is_refused(reply, 400, "path_clash", field: "files.a.js")
   })
-}
-
-// Returns the new submission's id.
-fn start_draft(developer: TestClient, listing: Str, app: Str = "maps") -> Text {
-  post_manifest(developer, json.encode(files_of(listing)), app).text_at("id")
-}
-
-fn upload(developer: TestClient, id: Str, path: Str, contents: [u8]) -> Reply {
-  escaped = path.split('/').map(part => part.percent_encode()).join("/")
-  developer.call_with_bytes("PUT", "/submissions/{id}/files/{escaped}", contents)
-}
-
-fn missing(developer: TestClient, id: Str) -> Text {
-  developer.get("/submissions/{id}").json_at("missing")
 }
 
 test "a file is accepted only with the path and the digest in the manifest" {
@@ -119,33 +97,17 @@ test "a developer lists and reaches only their own submissions" {
   })
 }
 
-// Returns the id of a draft that has all of its files.
-fn upload_app(developer: TestClient, listing: Str, app: Str = "maps") -> Text {
-  id = start_draft(developer, listing, app)
-  for (path, contents) in contents_of(listing) {
-    expect upload(developer, id, path, contents).status() == 204
-  }
-
-  id
-}
-
-fn submit_app(developer: TestClient, listing: Str, app: Str = "maps") -> Text {
-  id = upload_app(developer, listing, app)
-  expect developer.post("/submissions/{id}/submit", "").status() == 200
-  id
-}
-
 test "an app can't be submitted until every file is there, or changed afterward" {
   with_server(() => {
     ann = sign_up("ann")
     id = start_draft(ann, "a.js=one")
-    expect ann.post("/submissions/{id}/submit", "").text_at("error") == "files_missing"
+    expect submit(ann, id).text_at("error") == "files_missing"
     expect upload(ann, id, "a.js", "one").status() == 204
-    expect ann.post("/submissions/{id}/submit", "").status() == 200
+    expect submit(ann, id).status() == 200
 
-    expect ann.post("/submissions/{id}/submit", "").text_at("error") == "submitted"
+    expect submit(ann, id).text_at("error") == "submitted"
     expect upload(ann, id, "a.js", "one").status() == 409
-    expect ann.delete("/submissions/{id}").status() == 409
+    expect discard(ann, id).status() == 409
   })
 }
 
@@ -154,7 +116,7 @@ test "discarding a draft frees only the uploads that nothing else lists" {
     ann = sign_up("ann")
     _ = submit_app(ann, "a.js=one")
     draft = upload_app(ann, "a.js=one b.js=two")
-    expect ann.delete("/submissions/{draft}").status() == 204
+    expect discard(ann, draft).status() == 204
     expect ann.get("/submissions/{draft}").status() == 404
     expect missing(ann, start_draft(ann, "a.js=one b.js=two")) == `["b.js"]`
   })
@@ -164,60 +126,33 @@ test "when a draft is submitted and discarded at once, just one of those happens
   with_server(() => {
     ann = sign_up("ann")
     id = upload_app(ann, "a.js=one")
-    calls = [("POST", "/submissions/{id}/submit"), ("DELETE", "/submissions/{id}")]
-    statuses = simulate(only: [], () => {
-      tasks.map_index(2, at => ann.call(calls[at].0, calls[at].1, "").status())
-    })
-
-    if statuses[0] == 200 {
-      expect statuses[1] == 409 and missing(ann, id) == "[]"
+    (submitted, discarded) = race(() => submit(ann, id), () => discard(ann, id))
+    if submitted.status() == 200 {
+      expect discarded.status() == 409 and missing(ann, id) == "[]"
     } else {
-      expect statuses == [404, 204]
+      expect submitted.status() == 404 and discarded.status() == 204
     }
   })
 }
 
-// Signs up a developer who has this many drafts from an earlier release, with the ids "0", "1" and
-// so on. They're put straight in the store, since today's routes may refuse them.
-fn sign_up_with_drafts(name: Str, count: Int, listing: Str) -> TestClient {
-  joined = anonymous().post("/join", credentials(name), :form)
-  (developer, files) = (joined.text_at("id"), Frozen.of(files_of(listing)))
-  draft = Submission { developer, app: "maps", version: "1", files }
-  send_sigterm()
-  main_host().run_function(() => {
-    with saved_state.Store = database.open() {
-      database.change(rules.no_caller(), (state, tx) => {
-        saved_state.act_as(edit tx, developer)
-        for number in 0..count { state.submissions.insert("{number}", draft) }
-      })
-    }
-  })
-
-  start([])
-  as_user(name).with_login(joined)
-}
-
-fn post_one_more(developer: TestClient) -> Reply {
-  post_manifest(developer, json.encode(files_of("b=2")))
-}
-
-fn is_over_cap(reply: Reply) -> Bool {
-  reply.status() == 409 and reply.text_at("error") == "too_many_submissions"
-}
+const over_cap = "too_many_submissions"
 
 test "a developer may hold 10,000 submissions, and only a discard frees a place" {
   set_time_limit(120s)
   with_server(() => {
     (ann, bo) = (sign_up_with_drafts("ann", 9_999, "a=1"), sign_up("bo"))
     _ = submit_app(ann, "a=1")
-    expect is_over_cap(post_one_more(ann)) and post_one_more(bo).status() == 201
-    expect ann.post("/submissions/0/submit", "").status() == 200
-    expect is_over_cap(post_one_more(ann))
-    expect withdraw(ann, "0").status() == 200 and is_over_cap(post_one_more(ann))
+    expect is_refused(post_manifest(ann, "b=2"), 409, over_cap)
+      and post_manifest(bo, "b=2").status() == 201
+    expect submit(ann, "0").status() == 200
+    expect is_refused(post_manifest(ann, "b=2"), 409, over_cap)
+    expect withdraw(ann, "0").status() == 200
+      and is_refused(post_manifest(ann, "b=2"), 409, over_cap)
 
-    expect ann.delete("/submissions/1").status() == 204
-    replies = simulate(only: [], () => tasks.map_index(2, _ => post_one_more(ann)))
-    expect replies.count(reply => reply.status() == 201) == 1 and replies.count(is_over_cap) == 1
+    expect discard(ann, "1").status() == 204
+    replies = at_once(2, _ => post_manifest(ann, "b=2"))
+    expect replies.count(reply => reply.status() == 201) == 1
+    expect replies.count(reply => is_refused(reply, 409, over_cap)) == 1
   })
 }
 
@@ -226,13 +161,13 @@ test "a developer who was already over the cap keeps everything, and can do all 
   with_server(() => {
     ann = sign_up_with_drafts("ann", 10_002, "a=1")
     expect upload(ann, "10001", "a", "1").status() == 204
-    expect ann.post("/submissions/10001/submit", "").status() == 200
+    expect submit(ann, "10001").status() == 200
     for id in 0..3 {
-      expect is_over_cap(post_one_more(ann))
-      expect ann.delete("/submissions/{id}").status() == 204
+      expect is_refused(post_manifest(ann, "b=2"), 409, over_cap)
+      expect discard(ann, "{id}").status() == 204
     }
 
-    expect post_one_more(ann).status() == 201
+    expect post_manifest(ann, "b=2").status() == 201
   })
 }
 
@@ -242,50 +177,38 @@ fn serve_with_small_quotas() -> u8 {
   0
 }
 
+// Each developer may store 10 bytes in 3 files.
+fn with_small_quotas(scene: fn()) { scenarios.run(serve_with_small_quotas, scene) }
+
 test "an upload is refused past its developer's quota of bytes or files, and only theirs" {
   (stored, status, code) =
     each(("a=12345 b=67890", 403, "over_quota"), ("a=1 b=2 c=3", 507, "too_many_files"))
-  scenarios.run(serve_with_small_quotas, () => {
+  with_small_quotas(() => {
     (ann, bo) = (sign_up("ann"), sign_up("bo"))
     (full, draft) = (upload_app(ann, stored), start_draft(ann, "new=n"))
     refused = upload(ann, draft, "new", "n")
-    expect refused.status() == status and refused.text_at("error") == code
+    expect is_refused(refused, status, code)
     expect missing(ann, draft) == `["new"]`
     expect upload(bo, start_draft(bo, "new=n"), "new", "n").status() == 204
 
-    expect ann.delete("/submissions/{full}").status() == 204
+    expect discard(ann, full).status() == 204
     expect upload(ann, draft, "new", "n").status() == 204
   })
-}
-
-fn set_role(by: TestClient, id: Str, role: Role) -> Reply {
-  by.put("/members/{id}/role", json.object().put("role", role.name).finish())
-}
-
-fn hire(name: Str, role: Role) -> TestClient {
-  joined = anonymous().post("/join", credentials(name), :form)
-  expect set_role(log_in("admin"), joined.text_at("id"), role).status() == 204
-  as_user(name).with_login(joined)
 }
 
 test "only an admin gives a role, or takes it away" {
   with_server(() => {
     (admin, sam) = (log_in("admin"), hire("sam", :senior))
-    joined = anonymous().post("/join", credentials("rae"), :form)
-    (id, rae) = (joined.text_at("id"), as_user("rae").with_login(joined))
-    for by in [rae, sam] { expect set_role(by, id, :reviewer).status() == 403 }
+    (rae, id) = join("rae")
+    for by in [rae, sam] { expect set_role(by, id, "reviewer").status() == 403 }
     expect rae.get("/reviews").status() == 403
 
-    expect set_role(admin, id, :reviewer).status() == 204
+    expect set_role(admin, id, "reviewer").status() == 204
     expect rae.get("/reviews").status() == 200
-    expect set_role(admin, id, :developer).status() == 204
+    expect set_role(admin, id, "developer").status() == 204
     expect rae.get("/reviews").status() == 403
-    expect set_role(admin, "nobody", :reviewer).status() == 404
+    expect set_role(admin, "nobody", "reviewer").status() == 404
   })
-}
-
-fn id_of(name: Str) -> Text {
-  anonymous().post("/login", credentials(name), :form).text_at("id")
 }
 
 fn restart_naming(name: Str) {
@@ -300,10 +223,10 @@ test "the admin who's named at a restart lowers the old one, for good" {
     restart_naming("admin2")
     admin2 = log_in("admin2")
     for by in [leaked, admin2] {
-      expect is_refused(set_role(by, id_of("admin2"), :developer), 403, "outranked")
+      expect is_refused(set_role(by, id_of("admin2"), "developer"), 403, "outranked")
     }
 
-    expect set_role(admin2, id_of("admin"), :developer).status() == 204
+    expect set_role(admin2, id_of("admin"), "developer").status() == 204
     for former in [leaked, log_in("admin")] {
       expect former.get("/reviews").status() == 403
       expect set_verdict(former, sdk, "approved").status() == 403
@@ -311,7 +234,7 @@ test "the admin who's named at a restart lowers the old one, for good" {
 
     restart_naming("admin")
     expect log_in("admin").get("/reviews").status() == 403
-    expect set_role(log_in("admin"), id_of("admin2"), :developer).status() == 403
+    expect set_role(log_in("admin"), id_of("admin2"), "developer").status() == 403
   })
 }
 
@@ -319,8 +242,8 @@ test "an admin can make another admin, but only the named one lowers one" {
   with_server(() => {
     (admin, bea, cy) = (log_in("admin"), hire("bea", :admin), hire("cy", :admin))
     sdk = post_component(admin, "a=1").text_at("id")
-    expect is_refused(set_role(bea, id_of("cy"), :reviewer), 403, "outranked")
-    expect set_role(admin, id_of("cy"), :reviewer).status() == 204
+    expect is_refused(set_role(bea, id_of("cy"), "reviewer"), 403, "outranked")
+    expect set_role(admin, id_of("cy"), "reviewer").status() == 204
     expect cy.get("/reviews").status() == 200 and set_verdict(cy, sdk, "approved").status() == 403
   })
 }
@@ -344,7 +267,8 @@ test "only the admin who's named at this start lowers an admin, and never themse
         :give(by, to, role) => {
           lowers_another = named == by and to != by and role is not :admin
           is_allowed = roles[by] is :admin and (roles[to] is not :admin or lowers_another)
-          expect set_role(clients[by], ids[to], role).status() == if is_allowed { 204 } else { 403 }
+          expect set_role(clients[by], ids[to], role.name).status()
+            == if is_allowed { 204 } else { 403 }
           if is_allowed { roles[to] = role }
         }
         :restart_naming(at) => {
@@ -368,18 +292,15 @@ test "a named account that's made an admin later can't lower one" {
   with_server(() => {
     (admin, bea) = (log_in("admin"), sign_up("bea"))
     restart_naming("bea")
-    expect set_role(admin, id_of("bea"), :admin).status() == 204
-    expect is_refused(set_role(bea, id_of("admin"), :developer), 403, "outranked")
+    expect set_role(admin, id_of("bea"), "admin").status() == 204
+    expect is_refused(set_role(bea, id_of("admin"), "developer"), 403, "outranked")
   })
 }
 
 test "when two admins lower each other at once, the named one stays" {
   with_server(() => {
     (admins, ids) = ([log_in("admin"), hire("bea", :admin)], [id_of("admin"), id_of("bea")])
-    statuses = simulate(only: [], () => {
-      tasks.map_index(2, at => set_role(admins[at], ids[1 - at], :developer).status())
-    })
-
+    statuses = at_once(2, at => set_role(admins[at], ids[1 - at], "developer").status())
     expect statuses == [204, 403]
     expect admins.map(it => it.get("/reviews").status()) == [200, 403]
   })
@@ -395,21 +316,11 @@ test "a reviewer lists submitted apps and downloads their files, but sees no dra
     expect listed.int_at("items.size") == 2
     expect listed.text_at("items.0.id") == second and listed.text_at("items.1.id") == first
 
-    expect rae.get("/reviews/{first}/files/lib/a.js").body == "one"
-    expect rae.get("/reviews/{first}/files/b.js").status() == 404
-    expect rae.get("/reviews/{draft}/files/lib/a.js").status() == 404
-    expect ann.get("/reviews/{first}/files/lib/a.js").status() == 403
+    expect download(rae, first, "lib/a.js").body == "one"
+    expect download(rae, first, "b.js").status() == 404
+    expect download(rae, draft, "lib/a.js").status() == 404
+    expect download(ann, first, "lib/a.js").status() == 403
   })
-}
-
-fn post_component(by: TestClient, listing: Str) -> Reply {
-  files = json.encode(files_of(listing))
-  by.post("/components", `{"name":"sdk","version":"1","files":` + files + "}")
-}
-
-fn set_verdict(by: TestClient, id: Str, verdict: Str) -> Reply {
-  body = json.object().put("verdict", verdict).put("reason", "we read it").finish()
-  by.put("/components/{id}/verdict", body)
 }
 
 test "a senior reviewer catalogs a component and gives it a verdict, which a reviewer only reads" {
@@ -437,17 +348,9 @@ test "the same files are catalogued once, even if they're sent together in anoth
   with_server(() => {
     sam = hire("sam", :senior)
     listings = ["a=1 b=2", "b=2 a=1"]
-    statuses = simulate(only: [], () => {
-      tasks.map_index(2, at => post_component(sam, listings[at]).status())
-    })
-
+    statuses = at_once(2, at => post_component(sam, listings[at]).status())
     expect statuses.sorted() == [201, 409]
   })
-}
-
-fn catalog_folder(senior: TestClient, app: Str, folder: Str) -> Reply {
-  body = json.object().put("name", "sdk").put("version", "1").put("folder", folder).finish()
-  senior.post("/reviews/{app}/components", body)
 }
 
 test "a folder of a submitted app is catalogued by its relative paths" {
@@ -458,22 +361,6 @@ test "a folder of a submitted app is catalogued by its relative paths" {
     expect sam.get("/components/{id}").json_at("files") == json.encode(files_of("a=1 lib/b=2"))
     for folder in ["sdk", "other/"] { expect catalog_folder(sam, app, folder).status() == 400 }
   })
-}
-
-// Returns the new component's id.
-fn add_component(senior: TestClient, listing: Str, verdict: Str) -> Text {
-  id = post_component(senior, listing).text_at("id")
-  expect set_verdict(senior, id, verdict).status() == 200
-  id
-}
-
-fn counts(reviewer: TestClient, app: Str) -> (Int, Int, Int) {
-  report = reviewer.get("/reviews/{app}")
-  (
-    report.int_at("counts.cleared"),
-    report.int_at("counts.banned"),
-    report.int_at("counts.needs_review"),
-  )
 }
 
 test "a report says what was recognized, what's banned and what's left" {
@@ -516,13 +403,6 @@ test "an app that was submitted earlier follows each change of verdict" {
   })
 }
 
-// Returns each listed app's submission, and how many of its files match.
-fn apps_in(reply: Reply) -> List<(Text, Int)> {
-  List.filled_by(reply.int_at("apps.size"), at => {
-    (reply.text_at("apps.{at}.submission.id"), reply.int_at("apps.{at}.matching_files"))
-  })
-}
-
 test "a ban lists every submitted app that has any of the component, however it's hidden" {
   with_server(() => {
     (ann, bo, sam) = (sign_up("ann"), sign_up("bo"), hire("sam", :senior))
@@ -537,15 +417,11 @@ test "a ban lists every submitted app that has any of the component, however it'
     expect apps_in(set_verdict(sam, id, "banned")) == listed
     for (app, matching) in listed { expect counts(sam, app).1 == matching }
 
-    expect ann.post("/submissions/{draft}/submit", "").status() == 200
+    expect submit(ann, draft).status() == 200
     expect apps_in(sam.get("/components/{id}/apps")) == listed[..] + [(draft, 1)]
     expect ann.get("/components/{id}/apps").status() == 403
   })
 }
-
-fn ids_in(reply: Reply) -> List<Text> { apps_in(reply).map(((id, _)) => id) }
-
-fn is_last(page: Reply) -> Bool { page.json_at("next") == "null" }
 
 test "a ban's list comes whole by default, or in pages of the size that's asked for" {
   with_server(() => {
@@ -555,16 +431,16 @@ test "a ban's list comes whole by default, or in pages of the size that's asked 
     _ = upload_app(ann, "a=1")
     _ = submit_app(ann, "a=2")
     ban = set_verdict(sam, id, "banned")
-    expect ids_in(ban) == apps and ban.int_at("total") == 3 and is_last(ban)
+    expect app_ids_in(ban) == apps and ban.int_at("total") == 3 and is_last(ban)
 
     list = "/components/{id}/apps"
     first = sam.get("{list}?limit=2")
-    expect ids_in(first) == apps[..2] and first.int_at("total") == 3
+    expect app_ids_in(first) == apps[..2] and first.int_at("total") == 3
     second = sam.get("{list}?limit=2&from={first.text_at("next")}")
-    expect ids_in(second) == apps[2..] and second.int_at("total") == 3 and is_last(second)
+    expect app_ids_in(second) == apps[2..] and second.int_at("total") == 3 and is_last(second)
     for query in ["", "?limit=3", "?limit=10000"] {
       whole = sam.get("{list}{query}")
-      expect ids_in(whole) == apps and is_last(whole)
+      expect app_ids_in(whole) == apps and is_last(whole)
     }
 
     for limit in ["0", "10001", "-1", "1.5", "all"] {
@@ -585,9 +461,9 @@ test "an older draft that's submitted between pages is counted, and makes no app
     apps = List.filled_by(3, _ => submit_app(ann, "a=1"))
     _ = submit_app(ann, "a=2")
     first = sam.get("/components/{id}/apps?limit=2")
-    expect ann.post("/submissions/{draft}/submit", "").status() == 200
+    expect submit(ann, draft).status() == 200
     second = sam.get("/components/{id}/apps?limit=2&from={first.text_at("next")}")
-    expect ids_in(second) == apps[2..] and second.int_at("total") == 4 and is_last(second)
+    expect app_ids_in(second) == apps[2..] and second.int_at("total") == 4 and is_last(second)
   })
 }
 
@@ -630,16 +506,16 @@ test "the pages have each app once, whatever is submitted or discarded between t
       for at, plan in plans {
         if plan.turn != turn { continue }
         if plan.is_discarded {
-          expect ann.delete("/submissions/{drafts[at]}").status() == 204
+          expect discard(ann, drafts[at]).status() == 204
         } else {
-          expect ann.post("/submissions/{drafts[at]}/submit", "").status() == 200
+          expect submit(ann, drafts[at]).status() == 200
           if plan.has_component { matching.push(drafts[at]) }
         }
       }
 
       if turn == 0 { at_first = matching }
       page = admin.get("{list}&from={from}")
-      ids = ids_in(page)
+      ids = app_ids_in(page)
       expect ids.size <= limit and page.int_at("total") == matching.size
       for id in ids {
         expect matching.has(id) and not seen.has(id)
@@ -660,17 +536,8 @@ test "an app that's submitted during a ban is caught either way" {
   with_server(() => {
     (ann, sam) = (sign_up("ann"), hire("sam", :senior))
     (id, app) = (add_component(sam, "a=1", "approved"), upload_app(ann, "x/a=1"))
-    replies = simulate(only: [], () => {
-      tasks.map_index(2, at => {
-        if at == 0 {
-          set_verdict(sam, id, "banned")
-        } else {
-          ann.post("/submissions/{app}/submit", "")
-        }
-      })
-    })
-
-    expect replies.all(reply => reply.status() == 200)
+    (ban, submitted) = race(() => set_verdict(sam, id, "banned"), () => submit(ann, app))
+    expect ban.status() == 200 and submitted.status() == 200
     expect counts(sam, app) == (0, 1, 0)
     expect apps_in(sam.get("/components/{id}/apps")) == [(app, 1)]
   })
@@ -693,28 +560,12 @@ test "each of several verdicts that are given at once is answered with its own" 
     sam = hire("sam", :senior)
     id = post_component(sam, "a=1").text_at("id")
     verdicts = ["banned", "approved", "pending", "banned", "pending", "approved"]
-    replies = simulate(only: [], () => {
-      tasks.map_index(verdicts.size, at => set_verdict(sam, id, verdicts[at]))
-    })
-
+    replies = at_once(verdicts.size, at => set_verdict(sam, id, verdicts[at]))
     for at, reply in replies {
       expect reply.text_at("component.verdict") == verdicts[at]
       expect reply.contains(`"apps"`) == (verdicts[at] == "banned")
     }
   })
-}
-
-// Downloads each file that needs review, and returns their listing.
-fn remaining(reviewer: TestClient, app: Str) -> Text {
-  listed = reviewer.get("/reviews/{app}/remaining")
-  files = List.filled_by(listed.int_at("files.size"), at => {
-    contents = reviewer.get(listed.text_at("files.{at}.url")).body
-    expect listed.text_at("files.{at}.sha256") == digest_of(contents)
-    expect listed.int_at("files.{at}.size") == contents.size
-    "{listed.text_at("files.{at}.path")}={contents}"
-  })
-
-  files.join(" ")
 }
 
 test "the download has the files that need review, and no others" {
@@ -730,15 +581,6 @@ test "the download has the files that need review, and no others" {
     expect remaining(rae, all_cleared) == ""
   })
 }
-
-// Returns each component in the report, with its kind, its folder and how its files compare.
-fn findings(reviewer: TestClient, app: Str) -> List<(Text, Text, Text, Tally)> {
-  report = json.decode<Report>(reviewer.get("/reviews/{app}").body)
-  report.components.map(it => (it.component_id, Text(it.kind.name), it.folder, it.files))
-}
-
-const one_identical = Tally { identical: 1, changed: 0, missing: 0, extra: 0 }
-const two_identical = Tally { ..one_identical, identical: 2 }
 
 test "an empty file is never banned and flags no app, but still counts in a comparison" {
   with_server(() => {
@@ -778,7 +620,7 @@ test "an empty file is never banned and flags no app, but still counts in a comp
     // A component of only empty files can't be banned, and is only found whole.
     marker = add_component(sam, "__init__.py=", "approved")
     refused = set_verdict(sam, marker, "banned")
-    expect refused.status() == 409 and refused.text_at("error") == "nothing_to_ban"
+    expect is_refused(refused, 409, "nothing_to_ban")
     expect sam.get("/components/{marker}").text_at("component.verdict") == "approved"
     marked = submit_app(ann, "a/__init__.py= b/__init__.py= b/x.py=x")
     expect counts(sam, marked) == (1, 0, 2)
@@ -839,7 +681,7 @@ test "a component whose files are all empty can't be banned, and trying changes 
     before = sam.get("/components/{id}").body
     wait(1s)  // so that a new ruling would show
     reply = set_verdict(sam, id, "banned")
-    expect reply.status() == 409 and reply.text_at("error") == "nothing_to_ban"
+    expect is_refused(reply, 409, "nothing_to_ban")
     expect sam.get("/components/{id}").body == before
   })
 }
@@ -861,7 +703,7 @@ test "a stored path that Windows can't hold still loads, uploads and downloads" 
     listing = names.map(name => "{name}={name}").join(" ")
     (ann, sam) = (sign_up_with_drafts("ann", 1, listing), hire("sam", :senior))
     for name in names { expect upload(ann, "0", name, name).status() == 204 }
-    expect ann.post("/submissions/0/submit", "").status() == 200
+    expect submit(ann, "0").status() == 200
     expect remaining(sam, "0") == listing
 
     ban = set_verdict(sam, catalog_folder(sam, "0", "").text_at("id"), "banned")
@@ -886,12 +728,8 @@ test "neither a manifest nor a component can list paths that wouldn't unpack as 
       ("*.js=1", "path_reserved", "*.js"),
       ("{long_name}=1", "path_reserved", long_name),
     ] {
-      for reply in [
-        post_manifest(sam, json.encode(files_of(listing))),
-        post_component(sam, listing),
-      ] {
-        expect reply.status() == 400 and reply.text_at("error") == code
-        expect reply.text_at("field") == "files.{path}"
+      for reply in [post_manifest(sam, listing), post_component(sam, listing)] {
+        expect is_refused(reply, 400, code, field: "files.{path}")
       }
     }
   })
@@ -902,9 +740,8 @@ test "a manifest and a component can list other punctuation, and a full-width qu
     sam = hire("sam", :senior)
     for name in ["a？.js", "it's [1] #2 (a+b) 100%.js"] {
       files = json.object().put(name, digest_of("a")).finish()
-      expect post_manifest(sam, files).status() == 201
-      component = `{"name":"sdk","version":"1","files":` + files + "}"
-      expect sam.post("/components", component).status() == 201
+      expect post_raw_manifest(sam, files).status() == 201
+      expect post_raw_component(sam, files).status() == 201
     }
   })
 }
@@ -913,46 +750,20 @@ test "a manifest can't list a name that no URL could reach" {
   with_server(() => {
     ann = sign_up("ann")
     for name in ["..;/a", ".;a", "a;.", "a;..;b"] {
-      expect post_manifest(ann, json.object().put(name, digest_of("a")).finish()).status() == 400
+      files = json.object().put(name, digest_of("a")).finish()
+      expect post_raw_manifest(ann, files).status() == 400
     }
   })
 }
 
-// Returns Ann and Rae, a reviewer, with the ids of an approved SDK and of Ann's first version.
-fn set_up_maps() -> (TestClient, TestClient, Text, Text) {
-  sdk = add_component(log_in("admin"), "a.js=a b.js=b", "approved")
-  (ann, rae) = (sign_up("ann"), hire("rae", :reviewer))
-  (ann, rae, sdk, submit_app(ann, version_1))
-}
-
-const version_1 = "main.js=main util.js=util sdk/a.js=a sdk/b.js=b"
 const version_2 = "main.js=newer util.js=util sdk/a.js=a sdk/b.js=b"
-const own_files: List<Text> = ["main.js", "util.js"]
-
-fn put_decision(by: TestClient, app: Str, body: Str) -> Reply {
-  by.put("/reviews/{app}/decision", body)
-}
-
-fn decide(by: TestClient, app: Str, status: Str, reviewed: [Text] = []) -> Reply {
-  var body = json.object().put("status", status)
-  if not reviewed.is_empty() { body = body.put("reviewed", reviewed) }
-  put_decision(by, app, body.finish())
-}
-
-fn status_of(reviewer: TestClient, app: Str) -> Text {
-  reviewer.get("/reviews/{app}").text_at("status")
-}
-
-fn is_refused(reply: Reply, status: Int, code: Str) -> Bool {
-  reply.status() == status and reply.text_at("error") == code
-}
 
 test "a submission is a draft, and then waits with no ruling and no reason" {
   with_server(() => {
     (ann, rae) = (sign_up("ann"), hire("rae", :reviewer))
-    expect post_one_more(ann).text_at("status") == "draft"
+    expect post_manifest(ann, "b=2").text_at("status") == "draft"
     app = upload_app(ann, "a=1")
-    expect ann.post("/submissions/{app}/submit", "").text_at("status") == "waiting"
+    expect submit(ann, app).text_at("status") == "waiting"
     own = ann.get("/submissions")
     expect own.text_at("items.0.status") == "draft" and own.text_at("items.1.status") == "waiting"
     expect ann.get("/submissions/{app}").text_at("reason") == ""
@@ -964,8 +775,8 @@ test "a submission is a draft, and then waits with no ruling and no reason" {
 test "a developer is told the latest decision and its reason, but not who made it" {
   with_server(() => {
     (ann, rae, _, app) = set_up_maps()
-    rae_id = anonymous().post("/login", credentials("rae"), :form).text_at("id")
-    decided = put_decision(rae, app, `{"status":"rejected","reason":"Crashes at start"}`)
+    rae_id = id_of("rae")
+    decided = decide(rae, app, "rejected", reason: "Crashes at start")
     expect decided.status() == 200 and decided.text_at("ruling.by") == rae_id
     expect decided.text_at("ruling.reason") == "Crashes at start"
     expect rae.get("/reviews/{app}").json_at("ruling") == decided.json_at("ruling")
@@ -1009,8 +820,8 @@ test "a decision needs a known status, and its reason has at most 2,000 characte
     for status in ["draft", "approved", ""] { expect decide(rae, app, status).status() == 400 }
     expect put_decision(rae, app, "\{}").status() == 400
     for (length, status, then) in [(2_001, 400, "waiting"), (2_000, 200, "rejected")] {
-      body = json.object().put("status", "rejected").put("reason", "é".repeat(length)).finish()
-      expect put_decision(rae, app, body).status() == status and status_of(rae, app) == then
+      reply = decide(rae, app, "rejected", reason: "é".repeat(length))
+      expect reply.status() == status and status_of(rae, app) == then
     }
   })
 }
@@ -1031,10 +842,6 @@ test "a decision with another status is told just the three that it may have" {
   })
 }
 
-fn queued(page: Reply) -> List<Text> {
-  List.filled_by(page.int_at("items.size"), at => page.text_at("items.{at}.id"))
-}
-
 test "the queue of one status has full pages, and keeps its place as apps are decided" {
   with_server(() => {
     (ann, rae, _, first) = set_up_maps()
@@ -1044,16 +851,16 @@ test "the queue of one status has full pages, and keeps its place as apps are de
 
     expect decide(rae, third, "rejected").status() == 200
     page = rae.get("/reviews?status=waiting&limit=2")
-    expect queued(page) == [fifth, fourth]
-    for app in queued(page) { expect decide(rae, app, "rejected").status() == 200 }
+    expect column(page, "id") == [fifth, fourth]
+    for app in column(page, "id") { expect decide(rae, app, "rejected").status() == 200 }
     next = rae.get("/reviews?status=waiting&limit=2&from={page.text_at("next")}")
-    expect queued(next) == [second, first] and is_last(next)
+    expect column(next, "id") == [second, first] and is_last(next)
 
     expect decide(rae, third, "waiting").status() == 200
-    expect queued(rae.get("/reviews?status=waiting")) == [third, second, first]
+    expect column(rae.get("/reviews?status=waiting"), "id") == [third, second, first]
     rejected = rae.get("/reviews?status=rejected&limit=2")
-    expect queued(rejected) == [fifth, fourth] and is_last(rejected)
-    expect queued(rae.get("/reviews")) == [fifth, fourth, third, second, first]
+    expect column(rejected, "id") == [fifth, fourth] and is_last(rejected)
+    expect column(rae.get("/reviews"), "id") == [fifth, fourth, third, second, first]
   })
 }
 
@@ -1073,7 +880,7 @@ test "each input of a few words is refused with a message that names just those 
   with_server(() => {
     (_, rae, sdk, app) = set_up_maps()
     admin = log_in("admin")
-    member = anonymous().post("/join", credentials("bo"), :form).text_at("id")
+    (_, member) = join("bo")
     replies = Map.of(
       words + ["nonsense"],
       word => (
@@ -1082,7 +889,7 @@ test "each input of a few words is refused with a message that names just those 
           "decision" => decide(rae, app, word)
           "queue" => rae.get("/reviews?status={word}")
           "verdict" => set_verdict(admin, sdk, word)
-          else => admin.put("/members/{member}/role", json.object().put("role", word).finish())
+          else => set_role(admin, member, word)
         },
       ),
     )
@@ -1096,28 +903,20 @@ test "each input of a few words is refused with a message that names just those 
   })
 }
 
-// Returns each signed file's path, and the submission in which it was signed.
-fn signed(reviewer: TestClient, app: Str) -> List<(Text, Text)> {
-  report = json.decode<Report>(reviewer.get("/reviews/{app}").body)
-  report.signed.map(it => (it.path, it.submission_id))
-}
-
-fn is_unreviewed(reply: Reply, path: Str) -> Bool {
-  is_refused(reply, 409, "files_unreviewed") and reply.text_at("field") == "files.{path}"
-}
-
 test "an app is accepted once every file that needs review is signed" {
   with_server(() => {
     (ann, rae, _, app) = set_up_maps()
-    expect is_unreviewed(decide(rae, app, "accepted", ["main.js"]), "util.js")
+    refused = decide(rae, app, "accepted", ["main.js"])
+    expect is_refused(refused, 409, "files_unreviewed", field: "files.util.js")
     expect status_of(rae, app) == "waiting" and counts(rae, app) == (2, 0, 2)
     expect rae.get("/reviews/{app}").json_at("ruling") == "null"
 
     expect decide(rae, app, "accepted", own_files).text_at("submission.status") == "accepted"
     expect counts(rae, app) == (4, 0, 0) and remaining(rae, app) == ""
     expect signed(rae, app) == [("main.js", app), ("util.js", app)]
-    expect queued(rae.get("/reviews?status=accepted")) == [app]
-    expect queued(rae.get("/reviews")) == [app] and queued(rae.get("/reviews?status=waiting")) == []
+    expect column(rae.get("/reviews?status=accepted"), "id") == [app]
+    expect column(rae.get("/reviews"), "id") == [app]
+      and column(rae.get("/reviews?status=waiting"), "id") == []
     expect ann.get("/submissions/{app}").text_at("submission.status") == "accepted"
   })
 }
@@ -1178,7 +977,8 @@ test "a signature lasts only as long as the decision that listed it" {
       expect remaining(rae, app) == "util.js=util"
     }
 
-    expect is_unreviewed(decide(rae, second, "accepted", ["util.js"]), "main.js")
+    refused = decide(rae, second, "accepted", ["util.js"])
+    expect is_refused(refused, 409, "files_unreviewed", field: "files.main.js")
     expect decide(rae, second, "accepted", own_files).status() == 200
     expect counts(rae, third) == (4, 0, 0) and counts(rae, first) == (3, 0, 1)
   })
@@ -1194,7 +994,7 @@ test "an accepted app's report follows the catalog, and a ban keeps it from bein
     expect remaining(rae, app) == "sdk/a.js=a sdk/b.js=b"
 
     ban = set_verdict(admin, post_component(admin, "spy.js=util").text_at("id"), "banned")
-    expect ids_in(ban) == [app] and ban.text_at("apps.0.submission.status") == "accepted"
+    expect app_ids_in(ban) == [app] and ban.text_at("apps.0.submission.status") == "accepted"
     expect counts(rae, app) == (1, 1, 2) and signed(rae, app) == [("main.js", app)]
 
     before = rae.get("/reviews/{app}").body
@@ -1234,8 +1034,9 @@ type Step =
 
 const model_paths: List<Text> = ["a", "b", "sdk/c"]
 
-// The ticket's rules for one app, whose versions each have `model_paths`. A file's contents are its
-// path, with a ! if it's changed. The catalog has only the unchanged sdk/.
+// The rules on clearing, deciding and withdrawing, for one app whose versions each have
+// `model_paths`. A file's contents are its path, with a ! if it's changed. The catalog has only the
+// unchanged sdk/.
 type Model {
   is_changed: [[Bool; 3]; 3],
   verdict: Verdict = :pending,
@@ -1352,23 +1153,16 @@ test "an acceptance during a ban is saved before it, or is refused" {
   with_server(() => {
     (_, rae, sdk, app) = set_up_maps()
     admin = log_in("admin")
-    replies = simulate(only: [], () => {
-      tasks.map_index(2, at => {
-        if at == 0 {
-          decide(rae, app, "accepted", own_files)
-        } else {
-          set_verdict(admin, sdk, "banned")
-        }
-      })
-    })
+    (acceptance, ban) =
+      race(() => decide(rae, app, "accepted", own_files), () => set_verdict(admin, sdk, "banned"))
 
     // The ban's list is read after the ban is saved.
-    expect status_of(rae, app) == replies[1].text_at("apps.0.submission.status")
+    expect status_of(rae, app) == ban.text_at("apps.0.submission.status")
     if status_of(rae, app) == "accepted" {
-      expect replies[0].status() == 200
-      expect replies[0].text_at("ruling.at") <= replies[1].text_at("component.ruling.at")
+      expect acceptance.status() == 200
+      expect acceptance.text_at("ruling.at") <= ban.text_at("component.ruling.at")
     } else {
-      expect is_refused(replies[0], 409, "has_banned_files")
+      expect is_refused(acceptance, 409, "has_banned_files")
     }
   })
 }
@@ -1381,10 +1175,7 @@ test "two versions can't both give up their signatures by relying on each other'
       expect decide(rae, app, "accepted", own_files).status() == 200
     }
 
-    statuses = simulate(only: [], () => {
-      tasks.map_index(2, at => decide(rae, apps[at], "accepted").status())
-    })
-
+    statuses = at_once(2, at => decide(rae, apps[at], "accepted").status())
     expect statuses.sorted() == [200, 409]
     for app in apps { expect counts(rae, app) == (4, 0, 0) }
   })
@@ -1412,32 +1203,6 @@ test "whatever fails, an acceptance is kept with its signatures, or not at all" 
   })
 }
 
-fn submit_version(developer: TestClient, version: Int) -> Text {
-  manifest = json.object()
-    .put("app", "maps")
-    .put("version", "{version}")
-    .object("files", json.object().put("main.js", digest_of("main")))
-  id = developer.post("/submissions", manifest.finish()).text_at("id")
-  expect upload(developer, id, "main.js", "main").status() == 204
-  expect developer.post("/submissions/{id}/submit", "").text_at("status") == "waiting"
-  id
-}
-
-// Returns Ann and Rae, a reviewer, with the ids of Ann's versions 1 to 5.
-fn set_up_versions() -> (TestClient, TestClient, Map<Int, Text>) {
-  (ann, rae) = (sign_up("ann"), hire("rae", :reviewer))
-  var ids = Map<Int, Text>()
-  for version in 1..=5 { ids[version] = submit_version(ann, version) }
-  (ann, rae, ids)
-}
-
-fn withdraw(by: TestClient, app: Str) -> Reply { by.post("/submissions/{app}/withdraw", "") }
-
-// Returns this field of each of the page's items, with spaces between.
-fn column(page: Reply, field: Str) -> Text {
-  List.filled_by(page.int_at("items.size"), at => page.text_at("items.{at}.{field}")).join(" ")
-}
-
 test "an app is withdrawn for good, and its developer may submit a new one like it" {
   with_server(() => {
     (ann, rae, ids) = set_up_versions()
@@ -1448,12 +1213,12 @@ test "an app is withdrawn for good, and its developer may submit a new one like 
       wait(1s)  // so that a second withdrawal would be a change
     }
 
-    expect is_refused(ann.post("/submissions/{ids[3]}/submit", ""), 409, "submitted")
-    expect is_refused(ann.delete("/submissions/{ids[3]}"), 409, "submitted")
-    again = submit_version(ann, 3)
-    expect again != ids[3] and queued(rae.get("/reviews"))[0] == again
+    expect is_refused(submit(ann, ids[3]), 409, "submitted")
+    expect is_refused(discard(ann, ids[3]), 409, "submitted")
+    again = submit_app(ann, "main.js=main", version: "3")
+    expect again != ids[3] and column(rae.get("/reviews"), "id")[0] == again
     expect column(ann.get("/submissions"), "status")
-      == "waiting waiting withdrawn waiting waiting waiting"
+      == ["waiting", "waiting", "withdrawn", "waiting", "waiting", "waiting"]
   })
 }
 
@@ -1470,9 +1235,9 @@ test "nobody withdraws someone else's app, an unknown one or a draft" {
     expect is_refused(withdraw(ann, draft), 409, "cannot_withdraw")
     expect decide(rae, ids[1], "withdrawn").status() == 400
     expect column(ann.get("/submissions"), "status")
-      == "waiting waiting withdrawn waiting waiting draft"
+      == ["waiting", "waiting", "withdrawn", "waiting", "waiting", "draft"]
 
-    expect withdraw(rae, submit_version(rae, 1)).text_at("status") == "withdrawn"
+    expect withdraw(rae, submit_app(rae, "main.js=main")).text_at("status") == "withdrawn"
   })
 }
 
@@ -1486,7 +1251,7 @@ test "a decided app can't be withdrawn until a reviewer sets it back to waiting"
       expect rae.get("/reviews/{app}").body == before
     }
 
-    reopened = put_decision(rae, app, `{"status":"waiting","reason":"Wrong build"}`)
+    reopened = decide(rae, app, "waiting", reason: "Wrong build")
     expect withdraw(ann, app).text_at("status") == "withdrawn"
     expect ann.get("/submissions/{app}").text_at("reason") == "Wrong build"
     expect rae.get("/reviews/{app}").json_at("ruling") == reopened.json_at("ruling")
@@ -1507,7 +1272,7 @@ test "withdrawing an app hides it from no ban, and its report and files can stil
 test "a decision on a withdrawn app is refused, after any 403 or 400 and before any other 409" {
   with_server(() => {
     (ann, rae, ids) = set_up_versions()
-    (app, raes) = (ids[3], submit_version(rae, 1))
+    (app, raes) = (ids[3], submit_app(rae, "main.js=main"))
     expect withdraw(ann, app).status() == 200 and withdraw(rae, raes).status() == 200
     expect decide(ann, app, "waiting").status() == 403
     expect is_refused(decide(rae, raes, "waiting"), 403, "own_app")
@@ -1530,10 +1295,8 @@ test "when an app is withdrawn and decided at once, just one of those happens" {
   (status, reviewed): (Text, List<Text>) = each(("accepted", own_files), ("rejected", []))
   with_server(() => {
     (ann, rae, _, app) = set_up_maps()
-    replies = simulate(only: [], () => {
-      tasks.map_index(3, at => {
-        if at == 0 { decide(rae, app, status, reviewed) } else { withdraw(ann, app) }
-      })
+    replies = at_once(3, at => {
+      if at == 0 { decide(rae, app, status, reviewed) } else { withdraw(ann, app) }
     })
 
     if replies[0].status() == 200 {
@@ -1566,10 +1329,10 @@ test "the queue leaves out a withdrawn app unless it's asked for, even after a r
     expect withdraw(ann, ids[3]).text_at("status") == "withdrawn"
     for _ in 0..2 {
       expect column(ann.get("/submissions"), "status")
-        == "waiting waiting withdrawn waiting waiting"
-      expect column(rae.get("/reviews"), "version") == "5 4 2 1"
-      expect column(rae.get("/reviews?status=waiting"), "version") == "5 4 2 1"
-      expect column(rae.get("/reviews?status=withdrawn"), "version") == "3"
+        == ["waiting", "waiting", "withdrawn", "waiting", "waiting"]
+      expect column(rae.get("/reviews"), "version") == ["5", "4", "2", "1"]
+      expect column(rae.get("/reviews?status=waiting"), "version") == ["5", "4", "2", "1"]
+      expect column(rae.get("/reviews?status=withdrawn"), "version") == ["3"]
       power_loss()
       start([])
     }
@@ -1580,18 +1343,18 @@ test "the queue has full pages, and keeps its place as apps are withdrawn" {
   with_server(() => {
     (ann, rae, ids) = set_up_versions()
     page = rae.get("/reviews?limit=2")
-    expect column(page, "version") == "5 4"
+    expect column(page, "version") == ["5", "4"]
     for version in [4, 3] { expect withdraw(ann, ids[version]).status() == 200 }
     next = rae.get("/reviews?limit=2&from={page.text_at("next")}")
-    expect column(next, "version") == "2 1" and is_last(next)
-    expect column(rae.get("/reviews?limit=2"), "version") == "5 2"
+    expect column(next, "version") == ["2", "1"] and is_last(next)
+    expect column(rae.get("/reviews?limit=2"), "version") == ["5", "2"]
 
     expect withdraw(ann, ids[1]).status() == 200 and is_last(rae.get("/reviews?limit=2"))
     withdrawn = rae.get("/reviews?status=withdrawn&limit=2")
-    expect column(withdrawn, "version") == "4 3"
+    expect column(withdrawn, "version") == ["4", "3"]
     for version in [5, 2] { expect withdraw(ann, ids[version]).status() == 200 }
     rest = rae.get("/reviews?status=withdrawn&limit=2&from={withdrawn.text_at("next")}")
-    expect column(rest, "version") == "2 1" and is_last(rest)
+    expect column(rest, "version") == ["2", "1"] and is_last(rest)
   })
 }
 
@@ -1631,17 +1394,12 @@ test "a ban works when the store is full" {
     (ann, sam) = (sign_up("ann"), hire("sam", :senior))
     (id, app) = (add_component(sam, listing, "approved"), submit_app(ann, "x/spy=1"))
     fill_store(sam)
-    expect post_one_more(ann).status() == 507
+    expect post_manifest(ann, "b=2").status() == 507
 
     ban = set_verdict(sam, id, "banned")
     expect ban.status() == 200 and apps_in(ban) == [(app, 1)]
     expect sam.get("/reviews/{app}").text_at("banned.0.path") == "x/spy"
   })
-}
-
-fn ban_for(senior: TestClient, id: Str, reason: Str) -> Reply {
-  body = json.object().put("verdict", "banned").put("reason", reason).finish()
-  senior.put("/components/{id}/verdict", body)
 }
 
 test "a ban with any reason works on a full disk, even once staff have used their reserve" {
@@ -1656,7 +1414,7 @@ test "a ban with any reason works on a full disk, even once staff have used thei
       expect set_verdict(sam, id, "pending").status() == 200
       reason = "😀".repeat(length)
       senior = if has_key { sam.with_header("idempotency-key", "{length}") } else { sam }
-      ban = ban_for(senior, id, reason)
+      ban = set_verdict(senior, id, "banned", reason)
       expect ban.status() == 200 and apps_in(ban) == [(app, 1)]
       expect sam.get("/components/{id}").json_at("component") == ban.json_at("component")
       kept = ban.text_at("component.ruling.reason")
@@ -1671,11 +1429,11 @@ type Filler = uploads | manifests | components
 fn add_bulk(filler: Filler, ann: TestClient, sam: TestClient, size: Size, number: Int) -> Int {
   listing = listing_of(size, "{size}-{number}")
   match filler {
-    :manifests => post_manifest(ann, json.encode(files_of(listing))).status()
+    :manifests => post_manifest(ann, listing).status()
     :components => post_component(sam, listing).status()
     :uploads => {
       contents = "{number}".pad_start(size * 100, fill: '0')
-      draft = post_manifest(ann, json.encode(files_of("a={contents}")))
+      draft = post_manifest(ann, "a={contents}")
       if draft.status() != 201 { return draft.status() }
       upload(ann, draft.text_at("id"), "a", contents).status()
     }
@@ -1698,7 +1456,7 @@ test "a ban works after a crash, whichever of the service's users filled the dis
 
     power_loss()
     start([])
-    ban = ban_for(sam, id, "😀".repeat(2_000))
+    ban = set_verdict(sam, id, "banned", "😀".repeat(2_000))
     expect ban.status() == 200 and apps_in(ban) == [(app, 1)]
     expect ban.text_at("component.ruling.reason") == "😀".repeat(2_000)
     expect decide(sam, app, "rejected").status() == 200
@@ -1754,7 +1512,7 @@ test "whatever fails, what was acknowledged is kept, and a submitted app has all
     (uploaded, submitted, banned) = simulate(
       () => (
         upload(ann, app, "main", "hello"),
-        ann.post("/submissions/{app}/submit", ""),
+        submit(ann, app),
         set_verdict(sam, component, "banned"),
       )
     )
@@ -1764,10 +1522,10 @@ test "whatever fails, what was acknowledged is kept, and a submitted app has all
     if submitted.end is :status(200) { expect is_submitted }
     if not is_submitted {
       if missing(ann, app) != "[]" { expect upload(ann, app, "main", "hello").status() == 204 }
-      expect ann.post("/submissions/{app}/submit", "").status() == 200
+      expect submit(ann, app).status() == 200
     }
 
-    expect sam.get("/reviews/{app}/files/main").body == "hello"
+    expect download(sam, app, "main").body == "hello"
     if banned.end is :status(200) { expect counts(sam, app) == (0, 1, 1) }
   })
 }
@@ -1776,17 +1534,8 @@ test "a draft that's discarded during an upload leaves nothing behind" {
   with_server(() => {
     ann = sign_up("ann")
     id = start_draft(ann, "a=1")
-    statuses = simulate(only: [], () => {
-      tasks.map_index(2, at => {
-        if at == 0 {
-          upload(ann, id, "a", "1").status()
-        } else {
-          ann.delete("/submissions/{id}").status()
-        }
-      })
-    })
-
-    expect statuses == [204, 204] or statuses == [404, 204]
+    (uploaded, discarded) = race(() => upload(ann, id, "a", "1"), () => discard(ann, id))
+    expect uploaded.status() is 204 | 404 and discarded.status() == 204
     expect missing(ann, start_draft(ann, "a=1")) == `["a"]`
   })
 }
@@ -1807,10 +1556,6 @@ fn damage_stored(contents: Str, damage: Damage) {
   })
 }
 
-fn download(reviewer: TestClient, app: Str, path: Str = "main.js") -> Reply {
-  reviewer.get("/reviews/{app}/files/{path}")
-}
-
 test "uploading a file again mends a stored copy that's lost or damaged" {
   (damage, is_discarded) = (each(Damage.all), each(false, true))
   with_server(() => {
@@ -1824,9 +1569,9 @@ test "uploading a file again mends a stored copy that's lost or damaged" {
     expect download(rae, first).status() == 503
     expect upload(ann, second, "main.js", "start()").status() == 204
     if is_discarded {
-      expect ann.delete("/submissions/{second}").status() == 204
+      expect discard(ann, second).status() == 204
     } else {
-      expect ann.post("/submissions/{second}/submit", "").status() == 200
+      expect submit(ann, second).status() == 200
     }
 
     for _ in 0..2 {
@@ -1860,9 +1605,9 @@ test "every app has a file's bytes from its upload until the disk next fails" (
           expect reply.status() == if is_right { 204 } else { 422 }
           if is_right { is_sound[which] = true }
           if is_discarded {
-            expect ann.delete("/submissions/{draft}").status() == 204
+            expect discard(ann, draft).status() == 204
           } else {
-            expect ann.post("/submissions/{draft}/submit", "").status() == 200
+            expect submit(ann, draft).status() == 200
             apps.push((draft, which))
           }
         }
@@ -1890,7 +1635,7 @@ test "every app has a file's bytes from its upload until the disk next fails" (
 
 test "a file that's uploaded again counts once, even at the quota" {
   (listing, damage) = (each("a=123456 b=7890", "a=123456 b=7 c=8"), each(Damage.all))
-  scenarios.run(serve_with_small_quotas, () => {
+  with_small_quotas(() => {
     ann = sign_up("ann")
     draft = upload_app(ann, listing)
     for _ in 0..3 {
@@ -1898,7 +1643,7 @@ test "a file that's uploaded again counts once, even at the quota" {
       damage_stored("123456", damage)
     }
 
-    expect ann.delete("/submissions/{draft}").status() == 204
+    expect discard(ann, draft).status() == 204
     _ = upload_app(ann, listing.replace("123456", "654321"))
   })
 }
@@ -1907,16 +1652,14 @@ test "uploading a healthy file again breaks no download that's under way" {
   with_server(() => {
     (ann, rae) = (sign_up("ann"), hire("rae", :reviewer))
     (app, draft) = (submit_app(ann, "main.js=start()"), start_draft(ann, "main.js=start()"))
-    simulate(only: [], () => {
-      tasks.each_index(4, at => {
-        for _ in 0..5 {
-          if at == 0 {
-            expect upload(ann, draft, "main.js", "start()").status() == 204
-          } else {
-            expect download(rae, app).body == "start()"
-          }
+    _ = at_once(4, at => {
+      for _ in 0..5 {
+        if at == 0 {
+          expect upload(ann, draft, "main.js", "start()").status() == 204
+        } else {
+          expect download(rae, app).body == "start()"
         }
-      })
+      }
     })
   })
 }
@@ -1938,9 +1681,8 @@ fn set_up_developer(name: Str) -> Customer {
   _ = upload_app(developer, "{name}.js={name}-draft")
   _ = add_component(senior, "spy={name}-main", "banned")
   expect catalog_folder(senior, app, "sdk/").status() == 201
-  expect reviewer.get("/reviews/{app}/files/main").status() == 200
-  rejection = json.object().put("status", "rejected").put("reason", "{name}-reason").finish()
-  expect put_decision(reviewer, app, rejection).status() == 200
+  expect download(reviewer, app, "main").status() == 200
+  expect decide(reviewer, app, "rejected", reason: "{name}-reason").status() == 200
   accepted = submit_app(developer, "main={name}-mended util={name}-util")
   expect decide(reviewer, accepted, "accepted", ["main", "util"]).status() == 200
   expect withdraw(developer, submit_app(developer, "main={name}-wrong")).status() == 200
@@ -1949,7 +1691,7 @@ fn set_up_developer(name: Str) -> Customer {
   // save something.
   _ = submit_app(developer, "sdk/a={name}-newer-sdk")
   discarded = upload_app(developer, "sdk/a={name}-missing")
-  expect developer.delete("/submissions/{discarded}").status() == 204
+  expect discard(developer, discarded).status() == 204
   _ = start_draft(developer, "sdk/a={name}-missing")
   Customer {
     people: [developer],
@@ -1980,10 +1722,10 @@ fn probe(bo: TestClient, draft: Str, submitted: Str) {
   _ = catalog_folder(bo, submitted, "")
   _ = decide(bo, submitted, "waiting")
   _ = missing(bo, draft)
-  _ = bo.post("/submissions/{draft}/submit", "")
-  _ = bo.delete("/submissions/{draft}")
+  _ = submit(bo, draft)
+  _ = discard(bo, draft)
   _ = bo.get("/submissions/{submit_app(bo, "sdk/a=1 sdk/b=2")}")
-  _ = bo.delete("/submissions/{upload_app(bo, "c=3 d=4")}")
+  _ = discard(bo, upload_app(bo, "c=3 d=4"))
   _ = missing(bo, start_draft(bo, "c=3 d=4"))
   _ = bo.get("/submissions?limit=1")
   _ = withdraw(bo, submitted)
@@ -1998,9 +1740,9 @@ test "a developer can't tell what another has drafted, uploaded, submitted, disc
     _ = worlds.secretly(owner: ann, outsiders: [bo, anonymous()], () => {
       _ = submit_app(ann, "sdk/a=1 sdk/b=2")
       _ = upload_app(ann, "c=3")
-      expect ann.delete("/submissions/{discarded}").status() == 204
+      expect discard(ann, discarded).status() == 204
       expect withdraw(ann, withdrawn).status() == 200
-      post_manifest(ann, json.encode(files_of("e=5")))
+      post_manifest(ann, "e=5")
     })
 
     probe(bo, draft, submitted)
@@ -2030,7 +1772,7 @@ test "a developer can't tell what's been decided on another's app" {
     app = submit_app(sign_up("ann"), "b=2")
     _ = submit_app(bo, "b=2")
     _ = worlds.secretly(owner: admin, outsiders: [bo], () => decide(admin, app, "accepted", ["b"]))
-    _ = bo.delete("/submissions/{app}")
+    _ = discard(bo, app)
     _ = catalog_folder(bo, app, "")
   })
 }
@@ -2077,8 +1819,10 @@ test "the catalog comes oldest first, in pages of 50 unless a limit of 1 to 200 
     ids = List.filled_by(51, number => post_component(sam, "a={number}").text_at("id"))
     first = sam.get("/components")
     second = sam.get("/components?from={first.text_at("next")}")
-    expect queued(first) == ids[..50] and queued(second) == ids[50..] and is_last(second)
-    expect queued(sam.get("/components?limit=200")) == ids
+    expect column(first, "id") == ids[..50]
+      and column(second, "id") == ids[50..]
+      and is_last(second)
+    expect column(sam.get("/components?limit=200"), "id") == ids
     for limit in [0, 201] { expect sam.get("/components?limit={limit}").status() == 400 }
     expect sam.get("/components?from=junk").body == first.body
   })
@@ -2153,9 +1897,8 @@ test "a verdict's reason has at most 2,000 characters, and may be left out" {
     sam = hire("sam", :senior)
     id = post_component(sam, "a=1").text_at("id")
     longest = "é".repeat(2_000)
-    approval = json.object().put("verdict", "approved").put("reason", longest).finish()
-    expect sam.put("/components/{id}/verdict", approval).status() == 200
-    refused = ban_for(sam, id, "{longest}é")
+    expect set_verdict(sam, id, "approved", longest).status() == 200
+    refused = set_verdict(sam, id, "banned", "{longest}é")
     expect refused.status() == 400 and refused.text_at("field") == "reason"
     approved = sam.get("/components/{id}")
     expect approved.text_at("component.verdict") == "approved"
