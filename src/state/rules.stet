@@ -5,7 +5,6 @@ pub State is saved_state.Stored {
   keeps_members = true
   keeps_files = true
 
-  // Each of these is `inline`, so that its `proved require`s are proved for every route.
   fn rules(before: State, after: State, edit tx: Tx) {
     // A new table won't compile until it's listed here.
     State {
@@ -23,11 +22,21 @@ pub State is saved_state.Stored {
     catalog_rules(before, after, edit tx)
     decision_rules(before, after, edit tx)
     withdrawal_rules(before, after, edit tx)
-    whole_state_rules(before, after, edit tx)
+
+    // The rules above look at the rows that changed. These say what then holds of all the rows.
+    // Keep them here, since the routes only prove those above if this function has such a line too.
+    if not tx.skips_proof {
+      proved require after.keeps_listed_uploads(before)
+      proved require after.keeps_apps_withdrawn(before)
+      proved require if before.has_every_submitted_file() { after.has_every_submitted_file() }
+      proved require if before.has_true_digests() { after.has_true_digests() }
+      proved require if before.has_no_duplicate_component() { after.has_no_duplicate_component() }
+      proved require if before.has_no_hidden_decision() { after.has_no_hidden_decision() }
+    }
   }
 }
 
-inline fn submission_rules(before: State, after: State, edit tx: Tx) {
+fn submission_rules(before: State, after: State, edit tx: Tx) {
   State { submissions, .. } = after
 
   only_own = submissions.all_old_rows(before.submissions, row => row.developer == tx.user_id)
@@ -47,7 +56,7 @@ inline fn submission_rules(before: State, after: State, edit tx: Tx) {
   proved require kept_is_complete
 }
 
-inline fn upload_rules(before: State, after: State, edit tx: Tx) {
+fn upload_rules(before: State, after: State, edit tx: Tx) {
   State { contents, .. } = after
 
   own_uploads = contents.all_changes(before.contents, ((owner, _), _, _) => owner == tx.user_id)
@@ -89,7 +98,7 @@ fn State.uploads_removed_since(self, before: State, developer: Str) -> Set<Text>
   removed
 }
 
-inline fn quota_rules(before: State, after: State, edit tx: Tx) {
+fn quota_rules(before: State, after: State, edit tx: Tx) {
   State { submissions, .. } = after
 
   tx.guard_rule(
@@ -110,7 +119,7 @@ inline fn quota_rules(before: State, after: State, edit tx: Tx) {
   }
 }
 
-inline fn catalog_rules(before: State, after: State, edit tx: Tx) {
+fn catalog_rules(before: State, after: State, edit tx: Tx) {
   State { components, verdicts, .. } = after
 
   by_senior = components.all_changes(before.components, (_, _, _) => tx.role >= Role.senior.rank)
@@ -126,7 +135,7 @@ inline fn catalog_rules(before: State, after: State, edit tx: Tx) {
   proved require kept_same_files
 }
 
-inline fn decision_rules(before: State, after: State, edit tx: Tx) {
+fn decision_rules(before: State, after: State, edit tx: Tx) {
   State { submissions, app_decisions, .. } = after
 
   by_reviewer = app_decisions.all_changes(before.app_decisions, (id, _, _) => {
@@ -156,7 +165,7 @@ spec fn State.accepts_only_cleared_apps(self, before: State) -> Bool {
   }
 }
 
-inline fn withdrawal_rules(before: State, after: State, edit tx: Tx) {
+fn withdrawal_rules(before: State, after: State, edit tx: Tx) {
   State { app_decisions, withdrawals, .. } = after
 
   own_waiting_app = withdrawals.all_changes(before.withdrawals, (id, _, _) => {

@@ -1,17 +1,5 @@
-// The rules in rules.stet look at the rows that changed. These say what then holds of all the rows.
-// They're proved for every route, and never run.
+// What holds of all the rows after any change. `State.rules` has these proved, and they never run.
 part of state
-
-inline fn whole_state_rules(before: State, after: State, edit tx: Tx) {
-  if not tx.skips_proof {
-    proved require after.keeps_listed_uploads(before)
-    proved require after.keeps_apps_withdrawn(before)
-    proved require if before.has_every_submitted_file() { after.has_every_submitted_file() }
-    proved require if before.has_true_digests() { after.has_true_digests() }
-    proved require if before.has_no_duplicate_component() { after.has_no_duplicate_component() }
-    proved require if before.has_no_hidden_decision() { after.has_no_hidden_decision() }
-  }
-}
 
 pub proof fn new_state_is_valid() {
   claim State {}.has_every_submitted_file()
