@@ -1,4 +1,5 @@
-// These tests run the real server on a simulated network, disk and clock.
+// The tests here and in scenes/ run the real server on a simulated network, disk and clock. scenes/
+// has a file for each subject, and their helpers are in steps, readings and set_ups.
 import file_details
 import io
 import json
@@ -11,7 +12,7 @@ import server/two_worlds
 import ./components { Verdict }
 import ./locating { Tally }
 import ./reports { Report }
-import ./samples { digest_of, files_of }
+import ./samples { files_of }
 import ./statuses { Status }
 import ./scenes/readings {
   app_ids_in, apps_in, column, counts, findings, is_last, is_refused, missing, one_identical,
@@ -20,155 +21,14 @@ import ./scenes/readings {
 import ./scenes/set_ups { own_files, set_up_maps, set_up_versions, version_1 }
 import ./scenes/steps {
   add_component, at_once, catalog_folder, decide, discard, download, hire, id_of, join, log_in,
-  post_component, post_manifest, post_raw_component, post_raw_manifest, put_decision, race,
-  set_role, set_verdict, sign_up, sign_up_with_drafts, start_draft, submit, submit_app, upload,
-  upload_app, withdraw,
+  post_component, post_manifest, put_decision, race, set_role, set_verdict, sign_up, start_draft,
+  submit, submit_app, upload, upload_app, withdraw,
 }
 
 with scenarios
 
-fn with_server(scene: fn()) {
+pub fn with_server(scene: fn()) {
   scenarios.run(main, settings: ["ADMIN_NAME=admin", "ADMIN_PASSWORD=admin password"], scene)
-}
-
-test "a manifest starts a submission" {
-  with_server(() => {
-    files = "a.js=a lib/b.js=b"
-    reply = post_manifest(sign_up("ann"), files)
-    expect reply.status() == 201 and reply.int_at("file_count") == 2
-    expect post_manifest(anonymous(), files).status() == 401
-  })
-}
-
-test "a manifest needs files, each with one plain path and a digest" {
-  with_server(() => {
-    ann = sign_up("ann")
-    digest = json.quote(digest_of("a"))
-    for files in ["", `"a":"12"`, `"../a":` + digest, "\"a\":{digest},\"a\":{digest}"] {
-      expect post_raw_manifest(ann, "\{{files}}").status() == 400
-    }
-  })
-}
-
-test "a manifest whose paths clash is refused, and one of them is named" {
-  with_server(() => {
-    reply = post_manifest(sign_up("ann"), "A.js=1 a.js=2")
-    expect is_refused(reply, 400, "path_clash", field: "files.a.js")
-  })
-}
-
-test "a file is accepted only with the path and the digest in the manifest" {
-  with_server(() => {
-    ann = sign_up("ann")
-    id = start_draft(ann, "lib/50%é#.js=one empty=")
-    expect upload(ann, id, "other.js", "one").status() == 404
-    expect upload(ann, id, "lib/50%é#.js", "two").status() == 422
-    expect missing(ann, id) == `["lib/50%é#.js","empty"]`
-
-    for _ in 0..2 {
-      expect upload(ann, id, "lib/50%é#.js", "one").status() == 204
-    }
-
-    expect upload(ann, id, "empty", "").status() == 204
-    expect missing(ann, id) == "[]"
-  })
-}
-
-test "a developer uploads the same bytes once, but can't use another developer's" {
-  with_server(() => {
-    (ann, bo) = (sign_up("ann"), sign_up("bo"))
-    expect upload(ann, start_draft(ann, "a.js=one"), "a.js", "one").status() == 204
-    expect missing(ann, start_draft(ann, "moved.js=one b.js=two")) == `["b.js"]`
-    expect missing(bo, start_draft(bo, "a.js=one")) == `["a.js"]`
-  })
-}
-
-test "a developer lists and reaches only their own submissions" {
-  with_server(() => {
-    (ann, bo) = (sign_up("ann"), sign_up("bo"))
-    (first, second) = (start_draft(ann, "a.js=one"), start_draft(ann, "a.js=two"))
-    page = ann.get("/submissions?limit=1")
-    expect page.text_at("items.0.id") == first
-    expect ann.get("/submissions?from={page.text_at("next")}").text_at("items.0.id") == second
-
-    expect bo.get("/submissions").int_at("items.size") == 0
-    expect bo.get("/submissions/{first}").status() == 404
-    expect upload(bo, first, "a.js", "one").status() == 404
-  })
-}
-
-test "an app can't be submitted until every file is there, or changed afterward" {
-  with_server(() => {
-    ann = sign_up("ann")
-    id = start_draft(ann, "a.js=one")
-    expect submit(ann, id).text_at("error") == "files_missing"
-    expect upload(ann, id, "a.js", "one").status() == 204
-    expect submit(ann, id).status() == 200
-
-    expect submit(ann, id).text_at("error") == "submitted"
-    expect upload(ann, id, "a.js", "one").status() == 409
-    expect discard(ann, id).status() == 409
-  })
-}
-
-test "discarding a draft frees only the uploads that nothing else lists" {
-  with_server(() => {
-    ann = sign_up("ann")
-    _ = submit_app(ann, "a.js=one")
-    draft = upload_app(ann, "a.js=one b.js=two")
-    expect discard(ann, draft).status() == 204
-    expect ann.get("/submissions/{draft}").status() == 404
-    expect missing(ann, start_draft(ann, "a.js=one b.js=two")) == `["b.js"]`
-  })
-}
-
-test "when a draft is submitted and discarded at once, just one of those happens" {
-  with_server(() => {
-    ann = sign_up("ann")
-    id = upload_app(ann, "a.js=one")
-    (submitted, discarded) = race(() => submit(ann, id), () => discard(ann, id))
-    if submitted.status() == 200 {
-      expect discarded.status() == 409 and missing(ann, id) == "[]"
-    } else {
-      expect submitted.status() == 404 and discarded.status() == 204
-    }
-  })
-}
-
-const over_cap = "too_many_submissions"
-
-test "a developer may hold 10,000 submissions, and only a discard frees a place" {
-  set_time_limit(120s)
-  with_server(() => {
-    (ann, bo) = (sign_up_with_drafts("ann", 9_999, "a=1"), sign_up("bo"))
-    _ = submit_app(ann, "a=1")
-    expect is_refused(post_manifest(ann, "b=2"), 409, over_cap)
-      and post_manifest(bo, "b=2").status() == 201
-    expect submit(ann, "0").status() == 200
-    expect is_refused(post_manifest(ann, "b=2"), 409, over_cap)
-    expect withdraw(ann, "0").status() == 200
-      and is_refused(post_manifest(ann, "b=2"), 409, over_cap)
-
-    expect discard(ann, "1").status() == 204
-    replies = at_once(2, _ => post_manifest(ann, "b=2"))
-    expect replies.count(reply => reply.status() == 201) == 1
-    expect replies.count(reply => is_refused(reply, 409, over_cap)) == 1
-  })
-}
-
-test "a developer who was already over the cap keeps everything, and can do all but add to it" {
-  set_time_limit(120s)
-  with_server(() => {
-    ann = sign_up_with_drafts("ann", 10_002, "a=1")
-    expect upload(ann, "10001", "a", "1").status() == 204
-    expect submit(ann, "10001").status() == 200
-    for id in 0..3 {
-      expect is_refused(post_manifest(ann, "b=2"), 409, over_cap)
-      expect discard(ann, "{id}").status() == 204
-    }
-
-    expect post_manifest(ann, "b=2").status() == 201
-  })
 }
 
 fn serve_with_small_quotas() -> u8 {
@@ -178,133 +38,7 @@ fn serve_with_small_quotas() -> u8 {
 }
 
 // Each developer may store 10 bytes in 3 files.
-fn with_small_quotas(scene: fn()) { scenarios.run(serve_with_small_quotas, scene) }
-
-test "an upload is refused past its developer's quota of bytes or files, and only theirs" {
-  (stored, status, code) =
-    each(("a=12345 b=67890", 403, "over_quota"), ("a=1 b=2 c=3", 507, "too_many_files"))
-  with_small_quotas(() => {
-    (ann, bo) = (sign_up("ann"), sign_up("bo"))
-    (full, draft) = (upload_app(ann, stored), start_draft(ann, "new=n"))
-    refused = upload(ann, draft, "new", "n")
-    expect is_refused(refused, status, code)
-    expect missing(ann, draft) == `["new"]`
-    expect upload(bo, start_draft(bo, "new=n"), "new", "n").status() == 204
-
-    expect discard(ann, full).status() == 204
-    expect upload(ann, draft, "new", "n").status() == 204
-  })
-}
-
-test "only an admin gives a role, or takes it away" {
-  with_server(() => {
-    (admin, sam) = (log_in("admin"), hire("sam", :senior))
-    (rae, id) = join("rae")
-    for by in [rae, sam] { expect set_role(by, id, "reviewer").status() == 403 }
-    expect rae.get("/reviews").status() == 403
-
-    expect set_role(admin, id, "reviewer").status() == 204
-    expect rae.get("/reviews").status() == 200
-    expect set_role(admin, id, "developer").status() == 204
-    expect rae.get("/reviews").status() == 403
-    expect set_role(admin, "nobody", "reviewer").status() == 404
-  })
-}
-
-fn restart_naming(name: Str) {
-  send_sigterm()
-  start(["ADMIN_NAME={name}", "ADMIN_PASSWORD={name} password"])
-}
-
-test "the admin who's named at a restart lowers the old one, for good" {
-  with_server(() => {
-    leaked = log_in("admin")
-    sdk = post_component(leaked, "a=1").text_at("id")
-    restart_naming("admin2")
-    admin2 = log_in("admin2")
-    for by in [leaked, admin2] {
-      expect is_refused(set_role(by, id_of("admin2"), "developer"), 403, "outranked")
-    }
-
-    expect set_role(admin2, id_of("admin"), "developer").status() == 204
-    for former in [leaked, log_in("admin")] {
-      expect former.get("/reviews").status() == 403
-      expect set_verdict(former, sdk, "approved").status() == 403
-    }
-
-    restart_naming("admin")
-    expect log_in("admin").get("/reviews").status() == 403
-    expect set_role(log_in("admin"), id_of("admin2"), "developer").status() == 403
-  })
-}
-
-test "an admin can make another admin, but only the named one lowers one" {
-  with_server(() => {
-    (admin, bea, cy) = (log_in("admin"), hire("bea", :admin), hire("cy", :admin))
-    sdk = post_component(admin, "a=1").text_at("id")
-    expect is_refused(set_role(bea, id_of("cy"), "reviewer"), 403, "outranked")
-    expect set_role(admin, id_of("cy"), "reviewer").status() == 204
-    expect cy.get("/reviews").status() == 200 and set_verdict(cy, sdk, "approved").status() == 403
-  })
-}
-
-type Account = Int where 0 <= it <= 2
-type RoleStep = give(by: Account, to: Account, Role) | restart_naming(Account)
-
-// The last is an address, which the library looks up in its own way.
-const account_names: List<Text> = ["admin", "bea", "cy@example.com"]
-
-test "only the admin who's named at this start lowers an admin, and never themselves" (
-  steps: [RoleStep; 12],
-) {
-  set_time_limit(120s)
-  with_server(() => {
-    clients = [log_in("admin"), hire(account_names[1], :admin), hire(account_names[2], :admin)]
-    ids = account_names.map(id_of)
-    var roles = [Role.admin; 3], named: Int? = 0
-    for step in steps {
-      match step {
-        :give(by, to, role) => {
-          lowers_another = named == by and to != by and role is not :admin
-          is_allowed = roles[by] is :admin and (roles[to] is not :admin or lowers_another)
-          expect set_role(clients[by], ids[to], role.name).status()
-            == if is_allowed { 204 } else { 403 }
-          if is_allowed { roles[to] = role }
-        }
-        :restart_naming(at) => {
-          restart_naming(account_names[at].upper_ascii())
-          named = if roles[at] is :admin { at } else { none }
-        }
-      }
-
-      for at, client in clients {
-        expect (client.get("/reviews").status() == 200) == (roles[at] is not :developer)
-        expect (set_verdict(client, "none", "pending").status() == 404)
-          == (roles[at] is :senior | :admin)
-      }
-
-      expect roles.has(:admin)
-    }
-  })
-}
-
-test "a named account that's made an admin later can't lower one" {
-  with_server(() => {
-    (admin, bea) = (log_in("admin"), sign_up("bea"))
-    restart_naming("bea")
-    expect set_role(admin, id_of("bea"), "admin").status() == 204
-    expect is_refused(set_role(bea, id_of("admin"), "developer"), 403, "outranked")
-  })
-}
-
-test "when two admins lower each other at once, the named one stays" {
-  with_server(() => {
-    (admins, ids) = ([log_in("admin"), hire("bea", :admin)], [id_of("admin"), id_of("bea")])
-    statuses = at_once(2, at => set_role(admins[at], ids[1 - at], "developer").status())
-    expect statuses == [204, 403]
-    expect admins.map(it => it.get("/reviews").status()) == [200, 403]
-  })
-}
+pub fn with_small_quotas(scene: fn()) { scenarios.run(serve_with_small_quotas, scene) }
 
 test "a reviewer lists submitted apps and downloads their files, but sees no drafts" {
   with_server(() => {
@@ -686,91 +420,7 @@ test "a component whose files are all empty can't be banned, and trying changes 
   })
 }
 
-test "no name keeps a file from being uploaded or downloaded" {
-  with_server(() => {
-    names = [
-      "%2e%2e/a", "a%2Fb", "%00", "%", "..a;.b", "...a/a", ".git/a", "a.", "a#c", "a+b",
-      "é",
-    ]
-    listing = names.map(name => "{name}={name}").join(" ")
-    expect remaining(hire("rae", :reviewer), submit_app(sign_up("ann"), listing)) == listing
-  })
-}
-
-test "a stored path that Windows can't hold still loads, uploads and downloads" {
-  with_server(() => {
-    names = ["a<b.js", "a>b", `a"b`, "x|y/z.js", "lib/50%é?.js", "a?b#c", "*.js", "c/*"]
-    listing = names.map(name => "{name}={name}").join(" ")
-    (ann, sam) = (sign_up_with_drafts("ann", 1, listing), hire("sam", :senior))
-    for name in names { expect upload(ann, "0", name, name).status() == 204 }
-    expect submit(ann, "0").status() == 200
-    expect remaining(sam, "0") == listing
-
-    ban = set_verdict(sam, catalog_folder(sam, "0", "").text_at("id"), "banned")
-    expect apps_in(ban) == [("0", names.size)]
-  })
-}
-
-test "neither a manifest nor a component can list paths that wouldn't unpack as they're listed" {
-  with_server(() => {
-    (sam, long_name) = (hire("sam", :senior), "n".repeat(256))
-    for (listing, code, path) in [
-      ("ss=1 ß=2", "path_clash", "ß"),
-      ("sdk./x=1 sdk/y=2", "path_clash", "sdk/y"),
-      ("C:/x=1", "path_reserved", "C:/x"),
-      ("c:/*=1", "path_reserved", "c:/*"),
-      (".../a=1", "path_reserved", ".../a"),
-      ("a<b.js=1", "path_reserved", "a<b.js"),
-      ("a>b=1", "path_reserved", "a>b"),
-      (`a"b=1`, "path_reserved", `a"b`),
-      ("x|y/z.js=1", "path_reserved", "x|y/z.js"),
-      ("what?.js=1", "path_reserved", "what?.js"),
-      ("*.js=1", "path_reserved", "*.js"),
-      ("{long_name}=1", "path_reserved", long_name),
-    ] {
-      for reply in [post_manifest(sam, listing), post_component(sam, listing)] {
-        expect is_refused(reply, 400, code, field: "files.{path}")
-      }
-    }
-  })
-}
-
-test "a manifest and a component can list other punctuation, and a full-width question mark" {
-  with_server(() => {
-    sam = hire("sam", :senior)
-    for name in ["a？.js", "it's [1] #2 (a+b) 100%.js"] {
-      files = json.object().put(name, digest_of("a")).finish()
-      expect post_raw_manifest(sam, files).status() == 201
-      expect post_raw_component(sam, files).status() == 201
-    }
-  })
-}
-
-test "a manifest can't list a name that no URL could reach" {
-  with_server(() => {
-    ann = sign_up("ann")
-    for name in ["..;/a", ".;a", "a;.", "a;..;b"] {
-      files = json.object().put(name, digest_of("a")).finish()
-      expect post_raw_manifest(ann, files).status() == 400
-    }
-  })
-}
-
 const version_2 = "main.js=newer util.js=util sdk/a.js=a sdk/b.js=b"
-
-test "a submission is a draft, and then waits with no ruling and no reason" {
-  with_server(() => {
-    (ann, rae) = (sign_up("ann"), hire("rae", :reviewer))
-    expect post_manifest(ann, "b=2").text_at("status") == "draft"
-    app = upload_app(ann, "a=1")
-    expect submit(ann, app).text_at("status") == "waiting"
-    own = ann.get("/submissions")
-    expect own.text_at("items.0.status") == "draft" and own.text_at("items.1.status") == "waiting"
-    expect ann.get("/submissions/{app}").text_at("reason") == ""
-    expect status_of(rae, app) == "waiting"
-      and rae.get("/reviews/{app}").json_at("ruling") == "null"
-  })
-}
 
 test "a developer is told the latest decision and its reason, but not who made it" {
   with_server(() => {
@@ -1530,149 +1180,6 @@ test "whatever fails, what was acknowledged is kept, and a submitted app has all
   })
 }
 
-test "a draft that's discarded during an upload leaves nothing behind" {
-  with_server(() => {
-    ann = sign_up("ann")
-    id = start_draft(ann, "a=1")
-    (uploaded, discarded) = race(() => upload(ann, id, "a", "1"), () => discard(ann, id))
-    expect uploaded.status() is 204 | 404 and discarded.status() == 204
-    expect missing(ann, start_draft(ann, "a=1")) == `["a"]`
-  })
-}
-
-type Damage = deleted | cut_short | changed
-
-// Damages each file of uploads that begins with `contents`.
-fn damage_stored(contents: Str, damage: Damage) {
-  main_host().edit_disk(disk => {
-    for path in disk.files.keys() {
-      if not path.contains("/blobs/") or not disk.files[path].starts_with(contents) { continue }
-      match damage {
-        :deleted => disk.files.swap_remove(path)
-        :cut_short => disk.files[path].truncate(contents.size - 1)
-        :changed => disk.files[path][0] ^= 1
-      }
-    }
-  })
-}
-
-test "uploading a file again mends a stored copy that's lost or damaged" {
-  (damage, is_discarded) = (each(Damage.all), each(false, true))
-  with_server(() => {
-    (ann, rae) = (sign_up("ann"), hire("rae", :reviewer))
-    first = submit_app(ann, "main.js=start()")
-    damage_stored("start()", damage)
-    expect download(rae, first).status() == 503
-
-    second = start_draft(ann, "main.js=start()")
-    expect upload(ann, second, "main.js", "other()").status() == 422
-    expect download(rae, first).status() == 503
-    expect upload(ann, second, "main.js", "start()").status() == 204
-    if is_discarded {
-      expect discard(ann, second).status() == 204
-    } else {
-      expect submit(ann, second).status() == 200
-    }
-
-    for _ in 0..2 {
-      expect download(rae, first).body == "start()"
-      if not is_discarded { expect download(rae, second).body == "start()" }
-      send_sigterm()
-      start([])
-    }
-  })
-}
-
-type Which = Int where 0 <= it <= 1
-
-// `send` uploads a file to a new draft, which is then submitted or discarded.
-type FileStep = send(Which, is_right: Bool, is_discarded: Bool) | damage(Which, Damage) | restart
-
-test "every app has a file's bytes from its upload until the disk next fails" (
-  steps: [FileStep; 8],
-) {
-  set_time_limit(120s)
-  contents = ["start()", "draw()"]
-  with_server(() => {
-    (ann, admin) = (sign_up("ann"), log_in("admin"))
-    var apps = [0, 1].map(at => (submit_app(ann, "main.js={contents[at]}"), at))
-    var is_sound = [true, true]
-    for step in steps {
-      match step {
-        :send(which, is_right, is_discarded) => {
-          draft = start_draft(ann, "main.js={contents[which]}")
-          reply = upload(ann, draft, "main.js", contents[if is_right { which } else { 1 - which }])
-          expect reply.status() == if is_right { 204 } else { 422 }
-          if is_right { is_sound[which] = true }
-          if is_discarded {
-            expect discard(ann, draft).status() == 204
-          } else {
-            expect submit(ann, draft).status() == 200
-            apps.push((draft, which))
-          }
-        }
-        :damage(which, damage) => {
-          damage_stored(contents[which], damage)
-          is_sound[which] = false
-        }
-        :restart => {
-          kill()
-          start([])
-        }
-      }
-
-      for (app, which) in apps {
-        reply = download(admin, app)
-        if is_sound[which] {
-          expect reply.body == contents[which]
-        } else {
-          expect reply.status() == 503
-        }
-      }
-    }
-  })
-}
-
-test "a file that's uploaded again counts once, even at the quota" {
-  (listing, damage) = (each("a=123456 b=7890", "a=123456 b=7 c=8"), each(Damage.all))
-  with_small_quotas(() => {
-    ann = sign_up("ann")
-    draft = upload_app(ann, listing)
-    for _ in 0..3 {
-      expect upload(ann, draft, "a", "123456").status() == 204
-      damage_stored("123456", damage)
-    }
-
-    expect discard(ann, draft).status() == 204
-    _ = upload_app(ann, listing.replace("123456", "654321"))
-  })
-}
-
-test "uploading a healthy file again breaks no download that's under way" {
-  with_server(() => {
-    (ann, rae) = (sign_up("ann"), hire("rae", :reviewer))
-    (app, draft) = (submit_app(ann, "main.js=start()"), start_draft(ann, "main.js=start()"))
-    _ = at_once(4, at => {
-      for _ in 0..5 {
-        if at == 0 {
-          expect upload(ann, draft, "main.js", "start()").status() == 204
-        } else {
-          expect download(rae, app).body == "start()"
-        }
-      }
-    })
-  })
-}
-
-test "whatever fails while a file is uploaded again, it still downloads" {
-  with_server(() => {
-    (ann, rae) = (sign_up("ann"), hire("rae", :reviewer))
-    (app, draft) = (submit_app(ann, "main.js=start()"), start_draft(ann, "main.js=start()"))
-    _ = simulate(() => upload(ann, draft, "main.js", "start()"))
-    expect download(rae, app).body == "start()"
-  })
-}
-
 // One developer with an app at each stage, and the staff who review it.
 fn set_up_developer(name: Str) -> Customer {
   (developer, spare) = (sign_up(name), log_in(name))
@@ -1799,20 +1306,6 @@ test "the health check needs no token" {
   })
 }
 
-test "signing out ends just that session, even after a restart" {
-  with_server(() => {
-    _ = sign_up("ann")
-    (first, second) = (log_in("ann"), log_in("ann"))
-    expect second.post("/logout", "").status() == 204
-    for _ in 0..2 {
-      expect second.get("/submissions").status() == 401
-      expect first.get("/submissions").status() == 200
-      send_sigterm()
-      start([])
-    }
-  })
-}
-
 test "the catalog comes oldest first, in pages of 50 unless a limit of 1 to 200 is given" {
   with_server(() => {
     sam = hire("sam", :senior)
@@ -1842,25 +1335,6 @@ test "a comparison is with the top folder, unless it names another that ends in 
     refused = sam.get("{comparison}?folder=x")
     expect refused.status() == 400 and refused.text_at("field") == "folder"
     expect sam.get("/reviews/{app}/components/unknown").status() == 404
-  })
-}
-
-test "the name and the version of an app or a component have 1 to 200 characters" {
-  (route, field, other) = each(
-    ("/submissions", "app", "version"),
-    ("/submissions", "version", "app"),
-    ("/components", "name", "version"),
-    ("/components", "version", "name"),
-  )
-  with_server(() => {
-    sam = hire("sam", :senior)
-    rest = json.object().put(other, "1").put("files", files_of("a=1"))
-    for body in [rest.put(field, "é".repeat(201)), rest.put(field, ""), rest] {
-      refused = sam.post(route, body.finish())
-      expect refused.status() == 400 and refused.text_at("field") == field
-    }
-
-    expect sam.post(route, rest.put(field, "é".repeat(200)).finish()).status() == 201
   })
 }
 
