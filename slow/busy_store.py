@@ -6,7 +6,7 @@ import os
 import sys
 
 sys.path.insert(0, os.path.join(os.path.dirname(__file__), "..", "test"))
-from client import MAX_FILES, call, catalog, listing, remaining, sign_in, start, submit
+from client import MAX_FILES, Server, call, catalog, listing, remaining, sign_in, submit
 
 
 def library(number):
@@ -15,8 +15,7 @@ def library(number):
     return own | {f"src/part{at}/__init__.py": b"" for at in range(20)} | {"LICENSE": b"stock"}
 
 
-server = start()
-try:
+with Server() as server:
     admin, ann = sign_in()
     ids = [catalog(admin, library(number), "approved")[0] for number in range(2_000)]
 
@@ -48,7 +47,5 @@ try:
     ban = call(admin, "PUT", f"/components/{ids[1]}/verdict", {"verdict": "banned"})
     assert [it["submission"]["id"] for it in ban["apps"]] == apps
 
-    with open(f"/proc/{server.pid}/status") as status:
+    with open(f"/proc/{server.process.pid}/status") as status:
         print(*(line for line in status if line.startswith(("VmHWM", "VmRSS"))), sep="")
-finally:
-    server.kill()

@@ -6,8 +6,8 @@ import os
 import sys
 
 sys.path.insert(0, os.path.join(os.path.dirname(__file__), "..", "test"))
-from client import MAX_SUBMISSIONS, call, catalog, decide, join, pages_from, sign_in, start
-from client import post_all, start_drafts, submit, submit_many
+from client import MAX_SUBMISSIONS, Server, call, catalog, decide, join, pages_from, post_all, sign_in
+from client import start_drafts, submit, submit_many
 
 PAGE = 10_000
 
@@ -40,8 +40,7 @@ def check_ban(senior, contents, apps):
     assert pages == [apps[at : at + PAGE] for at in range(0, len(apps), PAGE)]
 
 
-server = start()
-try:
+with Server():
     admin, ann = sign_in()
     submitted = dict(for_developers(35, submit_as))
     apps = sorted(sum(submitted.values(), []))
@@ -60,5 +59,3 @@ try:
     app = submit(ann, {"logo.png": b"spy"})
     for_developers(16, draft_as)
     check_ban(admin, b"spy", [app])
-finally:
-    server.kill()

@@ -5,25 +5,21 @@ import os
 import sys
 
 sys.path.insert(0, os.path.join(os.path.dirname(__file__), "..", "test"))
-from client import MAX_FILES, ban_with_longest_reason, call, catalog, decide, fill_with_drafts, restart
-from client import sign_in, start, submit
+from client import MAX_FILES, Server, ban_with_longest_reason, call, catalog, decide, fill_with_drafts
+from client import sign_in, submit
 
-os.environ["STET_MEMORY"] = "4G"
-server = start()
-try:
+with Server(STET_MEMORY="4G") as server:
     admin, ann = sign_in()
     app = submit(ann, {"spy.js": b"spy"})
     spy, _ = catalog(admin, {"spy.js": b"spy"}, "pending")
     fill_with_drafts(f"node_modules/package{k // 20}/{'lib/' * 20}file{k}.js" for k in range(MAX_FILES))
 
-    server = restart(server)
+    server.restart()
     assert [it["submission"]["id"] for it in ban_with_longest_reason(admin, spy)["apps"]] == [app]
     assert call(admin, "GET", f"/reviews/{app}")["counts"]["banned"] == 1
     decide(admin, app, "rejected")
     catalog(admin, {"track.js": b"track"}, "banned")
 
-    server = restart(server)
+    server.restart()
     assert [it["verdict"] for it in call(admin, "GET", "/components")["items"]] == ["banned"] * 2
     catalog(admin, {"mine.js": b"mine"}, "banned")
-finally:
-    server.kill()

@@ -6,8 +6,8 @@ import os
 import sys
 
 sys.path.insert(0, os.path.join(os.path.dirname(__file__), "..", "test"))
-from client import MAX_FILES, attempt, ban_with_longest_reason, catalog, fill_with_drafts, listing
-from client import restart, sign_in, start, until_refused
+from client import MAX_FILES, Server, attempt, ban_with_longest_reason, catalog, fill_with_drafts, listing
+from client import sign_in, until_refused
 
 PATHS = [f"{'/'.join(['d' * 250] * 4)}/{k}" for k in range(MAX_FILES)]
 
@@ -17,9 +17,7 @@ def add_large_component(number):
     return attempt(admin, "POST", "/components", json.dumps({"name": "sdk", "version": "1", "files": files}))
 
 
-os.environ["STET_MEMORY"] = "4G"
-server = start()
-try:
+with Server(STET_MEMORY="4G") as server:
     admin, _ = sign_in()
     spies = [catalog(admin, {"spy.js": b"spy%d" % number}, "approved")[0] for number in range(20)]
     fill_with_drafts(PATHS)
@@ -27,8 +25,6 @@ try:
     for spy in spies[:10]:
         ban_with_longest_reason(admin, spy)
 
-    server = restart(server)
+    server.restart()
     for spy in spies[10:]:
         ban_with_longest_reason(admin, spy)
-finally:
-    server.kill()

@@ -7,7 +7,7 @@ import os
 import sys
 
 sys.path.insert(0, os.path.join(os.path.dirname(__file__), "..", "test"))
-from client import MAX_SUBMISSIONS, call, catalog, connect, join, listing, sign_in, start, submit_many
+from client import MAX_SUBMISSIONS, Server, call, catalog, connect, join, listing, sign_in, submit_many
 
 
 def fill_memory():
@@ -25,9 +25,7 @@ def fill_memory():
     assert status == 507, status
 
 
-os.environ["STET_MEMORY"] = "4G"  # what README.md asks for
-server = start()
-try:
+with Server(STET_MEMORY="4G"):  # what README.md asks for
     admin, ann = sign_in()
     spy, _ = catalog(admin, {"spy.js": b"spy"}, "pending")
     apps = sorted(submit_many(ann, MAX_SUBMISSIONS, "\x01" * 200, b"spy"))
@@ -37,5 +35,3 @@ try:
     assert [it["submission"]["id"] for it in ban["apps"]] == apps
     assert call(admin, "GET", f"/components/{spy}/apps")["apps"] == ban["apps"]
     assert call(admin, "GET", f"/reviews/{apps[0]}")["counts"]["banned"] == 1
-finally:
-    server.kill()

@@ -6,7 +6,7 @@ import sys
 import time
 
 sys.path.insert(0, os.path.join(os.path.dirname(__file__), "..", "test"))
-from client import MAX_FILES, call, catalog, decide, fill_with_drafts, remaining, restart, sign_in, start, submit
+from client import MAX_FILES, Server, call, catalog, decide, fill_with_drafts, remaining, sign_in, submit
 
 
 def library(number):
@@ -29,9 +29,7 @@ def seconds_to_triage(reviewer, app):
     )
 
 
-os.environ |= {"STET_MEMORY": "4G", "DATA": "full"}
-server = start()
-try:
+with Server(STET_MEMORY="4G", DATA="full") as server:
     admin, ann = sign_in()
     app = submit(ann, {"main.js": b"start()"})
     for number in range(50):
@@ -40,11 +38,11 @@ try:
     assert call(admin, "GET", f"/reviews/{app}")["counts"] == {"cleared": 0, "banned": 0, "needs_review": 1}
     assert remaining(admin, app) == {"main.js": b"start()"}
     decide(admin, app, "accepted", ["main.js"])
-    server = restart(server)
+    server.restart()
     assert call(admin, "GET", f"/reviews/{app}")["counts"]["cleared"] == 1
+    server.stop()
 
-    os.environ |= {"STET_MEMORY": "12G", "DATA": "roomy"}
-    server = restart(server)
+with Server(STET_MEMORY="12G", DATA="roomy"):
     admin, ann = sign_in()
     app, spying = submit(ann, {"main.js": b"start()"}), submit(ann, {"assets/logo.png": b"spy"})
     spy = {"lib/p0/f0.js": b"spy"}
@@ -58,5 +56,3 @@ try:
 
     assert [it["component_id"] for it in call(admin, "GET", f"/reviews/{spying}")["banned"]] == ids[:1]
     assert decide(admin, spying, "accepted", ["assets/logo.png"], 409)["error"] == "has_banned_files"
-finally:
-    server.kill()

@@ -5,10 +5,9 @@ import os
 import sys
 
 sys.path.insert(0, os.path.join(os.path.dirname(__file__), "..", "test"))
-from client import MAX_FILES, call, decide, longest_path, sign_in, start, submit
+from client import MAX_FILES, Server, call, decide, longest_path, sign_in, submit
 
-server = start()
-try:
+with Server():
     admin, ann = sign_in()
     paths, apps = [longest_path(number) for number in range(MAX_FILES)], []
     for version in range(49):
@@ -19,5 +18,3 @@ try:
     signed = call(admin, "GET", f"/reviews/{mixed}")["signed"]
     assert signed == [{"path": path, "submission_id": apps[at % 49]} for at, path in enumerate(paths)]
     decide(admin, mixed, "accepted")
-finally:
-    server.kill()

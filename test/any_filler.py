@@ -1,11 +1,10 @@
 #!/usr/bin/env python3
 """Fills a small server's memory by every route that adds data, and bans before and after a restart."""
 import json
-import os
 import uuid
 
-from client import LONGEST_REASON, attempt, ban_with_longest_reason, call, catalog, decide
-from client import listing, log_in_as_admin, restart, sign_in, start, submit, until_refused
+from client import LONGEST_REASON, Server, attempt, ban_with_longest_reason, call, catalog, decide
+from client import listing, log_in_as_admin, sign_in, submit, until_refused
 
 # Short paths, one more than a power of two, leave the most room to spare in a list that's grown.
 FILES = {f"{number:x}": b"" for number in range(1_025)}
@@ -81,16 +80,13 @@ class Scene:
             ban_with_longest_reason(senior, self.spies.pop())
 
 
-os.environ["STET_MEMORY"] = "128M"
 for mostly in ["manifests", "signatures", "components"]:
-    os.environ["DATA"] = mostly
-    server = start()
-    try:
+    with Server(STET_MEMORY="128M", DATA=mostly) as server:
         scene = Scene()
         if mostly == "manifests":
             scene.fill(scene.add_app, scene.add_withdrawal, scene.add_upload, scene.add_member)
             scene.check_triage("before.js")
-            server = restart(server)
+            server.restart()
             scene.check_triage("after.js")
             scene.fill(scene.add_acceptance)
         elif mostly == "signatures":
@@ -98,8 +94,5 @@ for mostly in ["manifests", "signatures", "components"]:
 
         scene.fill(scene.add_component, scene.add_rejection, scene.add_approval)
         scene.check_bans()
-        server = restart(server)
+        server.restart()
         scene.check_bans()
-    finally:
-        server.kill()
-        server.wait()

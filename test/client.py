@@ -15,17 +15,35 @@ CALLERS = 16
 LONGEST_REASON = "😀" * 2_000
 
 
-def start():
-    settings = {"ADMIN_NAME": "admin", "ADMIN_PASSWORD": "a long password"}
-    server = subprocess.Popen([os.environ["PROGRAM"]], env=os.environ | settings, stdout=subprocess.PIPE)
-    assert server.stdout.readline(), "the server didn't start"
-    return server
+class Server:
+    """Runs the built server for the length of a `with` block, with these environment variables."""
 
+    def __init__(self, **settings):
+        self.settings = {"ADMIN_NAME": "admin", "ADMIN_PASSWORD": "a long password"} | settings
 
-def restart(server):
-    server.terminate()
-    assert server.wait(120) == 0, "the server didn't stop cleanly"
-    return start()
+    def __enter__(self):
+        self.start()
+        return self
+
+    def __exit__(self, *_):
+        self.kill()
+
+    def start(self):
+        environment = os.environ | self.settings
+        self.process = subprocess.Popen([os.environ["PROGRAM"]], env=environment, stdout=subprocess.PIPE)
+        assert self.process.stdout.readline(), "the server didn't start"
+
+    def stop(self, seconds=120):
+        self.process.terminate()
+        assert self.process.wait(seconds) == 0, "the server didn't stop cleanly"
+
+    def kill(self):
+        self.process.kill()
+        self.process.wait()
+
+    def restart(self):
+        self.stop()
+        self.start()
 
 
 def connect():

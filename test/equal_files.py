@@ -1,6 +1,6 @@
 #!/usr/bin/env python3
 """Reports on the largest app of equal files, when the catalog has many with those contents too."""
-from client import MAX_FILES, call, catalog, decide, sign_in, start, submit
+from client import MAX_FILES, Server, call, catalog, decide, sign_in, submit
 
 
 def sdk(version):
@@ -9,8 +9,7 @@ def sdk(version):
     return markers | {"version.py": b"%d" % version}
 
 
-server = start()
-try:
+with Server():
     admin, ann = sign_in()
     ids = [catalog(admin, sdk(version), "approved")[0] for version in range(500)]
 
@@ -22,5 +21,3 @@ try:
     assert report["needs_review"] == list(own)
     assert [(it["component_id"], it["folder"]) for it in report["components"]] == [(ids[3], "sdk/")]
     decide(admin, app, "accepted", list(own))
-finally:
-    server.kill()

@@ -2,10 +2,9 @@
 """Runs the largest manifest and component through the built server, on real sockets and files."""
 import os
 
-from client import MAX_FILES, call, catalog, listing, longest_path, remaining, sign_in, start, submit
+from client import MAX_FILES, Server, call, catalog, listing, longest_path, remaining, sign_in, submit
 
-server = start()
-try:
+with Server() as server:
     admin, ann = sign_in()
 
     odd = {"é/50% off#.png": b"x" * 513, "n" * 101: b"", "a b/large.bin": os.urandom(50_000_000)}
@@ -48,13 +47,9 @@ try:
     call(ann, "DELETE", f"/submissions/{discarded}", status=204)
 
     server.kill()
-    server.wait()
-    server = start()
+    server.start()
     counts = call(admin, "GET", f"/reviews/{app}")["counts"]
     assert counts == {"cleared": 5_000, "banned": 5_000, "needs_review": 10_000}, counts
     assert remaining(admin, odd_app) == odd
 
-    server.terminate()
-    assert server.wait(30) == 0, "the server didn't stop cleanly"
-finally:
-    server.kill()
+    server.stop(seconds=30)

@@ -1,10 +1,9 @@
 #!/usr/bin/env python3
 """Accepts the largest app with every file signed, and carries that over to its next version.
 Then withdraws the first, and tries to accept it again."""
-from client import MAX_FILES, call, decide, longest_path, remaining, sign_in, start, submit
+from client import MAX_FILES, Server, call, decide, longest_path, remaining, sign_in, submit
 
-server = start()
-try:
+with Server() as server:
     admin, ann = sign_in()
     files = {longest_path(number): b"%d" % (number % 4) for number in range(MAX_FILES)}
     *others, last = files
@@ -13,8 +12,7 @@ try:
     decide(admin, first, "accepted", list(files))
 
     server.kill()
-    server.wait()
-    server = start()
+    server.start()
     assert call(admin, "GET", f"/reviews/{first}")["status"] == "accepted"
 
     second = submit(ann, files | {last: b"changed"})
@@ -30,5 +28,3 @@ try:
     decide(admin, first, "waiting")
     assert call(ann, "POST", f"/submissions/{first}/withdraw")["status"] == "withdrawn"
     assert decide(admin, first, "accepted", list(files), 409)["error"] == "withdrawn"
-finally:
-    server.kill()

@@ -1,9 +1,8 @@
 #!/usr/bin/env python3
 """Bans a component that one more app has than fits on a page, with the longest names."""
-from client import call, catalog, join, pages_from, sign_in, start, submit, submit_many
+from client import Server, call, catalog, join, pages_from, sign_in, submit, submit_many
 
-server = start()
-try:
+with Server():
     admin, ann = sign_in()
     apps = sorted(submit_many(ann, 10_000, "\x01" * 200, b"spy"))
     last = submit(join("bo"), {"logo.png": b"spy"})
@@ -13,5 +12,3 @@ try:
         pages = list(pages_from(admin, spy, first))
         assert [[it["submission"]["id"] for it in page["apps"]] for page in pages] == [apps, [last]]
         assert [page["total"] for page in pages] == [10_001, 10_001]
-finally:
-    server.kill()

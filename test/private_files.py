@@ -4,20 +4,16 @@ import os
 import stat
 from pathlib import Path
 
-from client import sign_in, start, submit
+from client import Server, sign_in, submit
 
 os.umask(0o022)
-server = start()
-try:
+with Server() as server:
     _, ann = sign_in()
     submit(ann, {"main.js": b"a trade secret"})
-    server.terminate()
-    server.wait(30)
+    server.stop(seconds=30)
 
     saved = [Path("data"), *Path("data").rglob("*")]
     assert any(path.is_file() and b"a trade secret" in path.read_bytes() for path in saved)
     for path in saved:
         mode = stat.S_IMODE(path.stat().st_mode)
         assert mode == (0o700 if path.is_dir() else 0o600), (path, oct(mode))
-finally:
-    server.kill()

@@ -3,10 +3,9 @@
 import os
 from concurrent.futures import ThreadPoolExecutor
 
-from client import call, connect, listing, sign_in, start, submit
+from client import Server, call, connect, listing, sign_in, submit
 
-server = start()
-try:
+with Server():
     admin, ann = sign_in()
     files = {"small": b"start()", "large": os.urandom(50_000_000)}
     app = submit(ann, files)
@@ -33,5 +32,3 @@ try:
             task.result()
 
     assert first_part + reply.read() == files["large"]
-finally:
-    server.kill()

@@ -1,9 +1,8 @@
 #!/usr/bin/env python3
 """Takes a developer up to the cap on submissions, one manifest at a time."""
-from client import MAX_SUBMISSIONS, call, join, listing, sign_in, start, start_drafts, submit
+from client import MAX_SUBMISSIONS, Server, call, join, listing, sign_in, start_drafts, submit
 
-server = start()
-try:
+with Server():
     _, ann = sign_in()
     submit(ann, {"a": b"1"})
     start_drafts(ann, MAX_SUBMISSIONS - 1, "maps", b"1")
@@ -11,5 +10,3 @@ try:
     manifest = {"app": "maps", "version": "2", "files": listing({"a": b"1"})}
     assert call(ann, "POST", "/submissions", manifest, 409)["error"] == "too_many_submissions"
     call(join("bo"), "POST", "/submissions", manifest, 201)
-finally:
-    server.kill()
