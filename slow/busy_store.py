@@ -6,7 +6,8 @@ import os
 import sys
 
 sys.path.insert(0, os.path.join(os.path.dirname(__file__), "..", "test"))
-from client import MAX_FILES, Server, call, catalog, listing, remaining, sign_in, submit
+from client import MAX_FILES, Server, app_ids_in, call, catalog, manifest_of, remaining, set_verdict
+from client import sign_in, start_draft, submit, upload
 
 
 def library(number):
@@ -33,19 +34,19 @@ with Server() as server:
     downloaded = remaining(admin, app)["large.bin"]
     assert hashlib.sha256(downloaded).digest() == hashlib.sha256(largest_file).digest()
 
-    manifest = {"app": "maps", "version": "2", "files": listing(files)}
+    manifest = manifest_of(files)
     for _ in range(48):
-        apps.append(call(ann, "POST", "/submissions", manifest, 201)["id"])
+        apps.append(start_draft(ann, manifest))
         call(ann, "POST", f"/submissions/{apps[-1]}/submit")
     call(ann, "POST", "/submissions", manifest, 409)
 
     # Nothing else lists this file, so discarding it looks through all of those.
-    draft = call(ann, "POST", "/submissions", manifest | {"files": listing({"a": b"new"})}, 201)["id"]
-    call(ann, "PUT", f"/submissions/{draft}/files/a", b"new", 204)
+    draft = start_draft(ann, manifest_of({"a": b"new"}))
+    upload(ann, draft, "a", b"new")
     call(ann, "DELETE", f"/submissions/{draft}", status=204)
 
-    ban = call(admin, "PUT", f"/components/{ids[1]}/verdict", {"verdict": "banned"})
-    assert [it["submission"]["id"] for it in ban["apps"]] == apps
+    ban = set_verdict(admin, ids[1], "banned")
+    assert app_ids_in(ban) == apps
 
     with open(f"/proc/{server.process.pid}/status") as status:
         print(*(line for line in status if line.startswith(("VmHWM", "VmRSS"))), sep="")

@@ -6,8 +6,8 @@ import os
 import sys
 
 sys.path.insert(0, os.path.join(os.path.dirname(__file__), "..", "test"))
-from client import MAX_SUBMISSIONS, Server, call, catalog, decide, join, pages_from, post_all, sign_in
-from client import start_drafts, submit, submit_many
+from client import MAX_SUBMISSIONS, Server, app_ids_in, call, catalog, decide, join, pages_from, post_all
+from client import sign_in, start_drafts, submit, submit_many
 
 PAGE = 10_000
 
@@ -36,7 +36,7 @@ def check_ban(senior, contents, apps):
     pages = []
     for page in pages_from(senior, component, ban):
         assert page["total"] == len(apps)
-        pages.append([it["submission"]["id"] for it in page["apps"]])
+        pages.append(app_ids_in(page))
     assert pages == [apps[at : at + PAGE] for at in range(0, len(apps), PAGE)]
 
 

@@ -5,8 +5,8 @@ import os
 import sys
 
 sys.path.insert(0, os.path.join(os.path.dirname(__file__), "..", "test"))
-from client import MAX_FILES, Server, ban_with_longest_reason, call, catalog, decide, fill_with_drafts
-from client import sign_in, submit
+from client import LONGEST_REASON, MAX_FILES, Server, app_ids_in, call, catalog, decide, fill_with_drafts
+from client import set_verdict, sign_in, submit
 
 with Server(STET_MEMORY="4G") as server:
     admin, ann = sign_in()
@@ -15,7 +15,7 @@ with Server(STET_MEMORY="4G") as server:
     fill_with_drafts(f"node_modules/package{k // 20}/{'lib/' * 20}file{k}.js" for k in range(MAX_FILES))
 
     server.restart()
-    assert [it["submission"]["id"] for it in ban_with_longest_reason(admin, spy)["apps"]] == [app]
+    assert app_ids_in(set_verdict(admin, spy, "banned", LONGEST_REASON)) == [app]
     assert call(admin, "GET", f"/reviews/{app}")["counts"]["banned"] == 1
     decide(admin, app, "rejected")
     catalog(admin, {"track.js": b"track"}, "banned")

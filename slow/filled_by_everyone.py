@@ -1,20 +1,19 @@
 #!/usr/bin/env python3
 """Has developers and then a senior fill 4 GB, and bans components before and after a restart.
 Run it in an empty folder, with the built server's path in PROGRAM and a free port in PORT."""
-import json
 import os
 import sys
 
 sys.path.insert(0, os.path.join(os.path.dirname(__file__), "..", "test"))
-from client import MAX_FILES, Server, attempt, ban_with_longest_reason, catalog, fill_with_drafts, listing
-from client import sign_in, until_refused
+from client import LONGEST_REASON, MAX_FILES, Server, attempt, catalog, component_of, fill_with_drafts
+from client import set_verdict, sign_in, until_refused
 
 PATHS = [f"{'/'.join(['d' * 250] * 4)}/{k}" for k in range(MAX_FILES)]
 
 
 def add_large_component(number):
-    files = listing(dict.fromkeys(PATHS[:5_000], b"%d" % number))
-    return attempt(admin, "POST", "/components", json.dumps({"name": "sdk", "version": "1", "files": files}))
+    files = dict.fromkeys(PATHS[:5_000], b"%d" % number)
+    return attempt(admin, "POST", "/components", component_of(files))
 
 
 with Server(STET_MEMORY="4G") as server:
@@ -23,8 +22,8 @@ with Server(STET_MEMORY="4G") as server:
     fill_with_drafts(PATHS)
     assert until_refused(add_large_component, callers=1) <= {503, 507}
     for spy in spies[:10]:
-        ban_with_longest_reason(admin, spy)
+        set_verdict(admin, spy, "banned", LONGEST_REASON)
 
     server.restart()
     for spy in spies[10:]:
-        ban_with_longest_reason(admin, spy)
+        set_verdict(admin, spy, "banned", LONGEST_REASON)

@@ -6,7 +6,8 @@ import sys
 import time
 
 sys.path.insert(0, os.path.join(os.path.dirname(__file__), "..", "test"))
-from client import MAX_FILES, Server, call, catalog, decide, fill_with_drafts, remaining, sign_in, submit
+from client import MAX_FILES, Server, call, catalog, decide, fill_with_drafts, remaining, set_verdict
+from client import sign_in, submit
 
 
 def library(number):
@@ -49,7 +50,7 @@ with Server(STET_MEMORY="12G", DATA="roomy"):
     ids = [catalog(admin, library(at) | (spy if at in [0, 249] else {}), "approved")[0] for at in range(250)]
     approved = seconds_to_triage(admin, app)
     for component in ids:
-        call(admin, "PUT", f"/components/{component}/verdict", {"verdict": "banned"})
+        set_verdict(admin, component, "banned")
     banned = seconds_to_triage(admin, app)
     print(f"report and acceptance: {approved} s if approved, {banned} s if banned")
     assert all(slow < fast * 1.5 + 0.02 for slow, fast in zip(banned, approved))

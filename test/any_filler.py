@@ -1,17 +1,13 @@
 #!/usr/bin/env python3
 """Fills a small server's memory by every route that adds data, and bans before and after a restart."""
-import json
 import uuid
 
-from client import LONGEST_REASON, Server, attempt, ban_with_longest_reason, call, catalog, decide
-from client import listing, log_in_as_admin, sign_in, submit, until_refused
+from client import LONGEST_REASON, Server, attempt, catalog, component_of, decide, log_in_as_admin
+from client import manifest_of, set_verdict, sign_in, start_draft, submit, until_refused
 
 # Short paths, one more than a power of two, leave the most room to spare in a list that's grown.
 FILES = {f"{number:x}": b"" for number in range(1_025)}
-
-
-def manifest(files):
-    return {"app": "😀" * 200, "version": "😀" * 200, "files": listing(files)}
+LONGEST_LABEL = "😀" * 200
 
 
 class Scene:
@@ -25,8 +21,8 @@ class Scene:
 
         # This takes as large a share of the memory as the largest manifest does of 4 GB.
         uploads = {f"{number}": b"%d" % number for number in range(5_000)}
-        self.draft = call(self.ann, "POST", "/submissions", manifest(uploads), 201)["id"]
-        self.manifest = json.dumps(manifest(FILES))
+        self.draft = start_draft(self.ann, manifest_of(uploads, LONGEST_LABEL, LONGEST_LABEL))
+        self.manifest = manifest_of(FILES, LONGEST_LABEL, LONGEST_LABEL)
 
     def add_app(self, _):
         status, reply = attempt(self.ann, "POST", "/submissions", self.manifest)
@@ -37,7 +33,7 @@ class Scene:
         return status, reply
 
     def add_acceptance(self, _):
-        body = json.dumps({"status": "accepted", "reviewed": list(FILES)})
+        body = {"status": "accepted", "reviewed": list(FILES)}
         return attempt(self.admin, "PUT", f"/reviews/{self.apps.pop()}/decision", body)
 
     def add_accepted_app(self, number):
@@ -48,22 +44,22 @@ class Scene:
         return attempt(self.ann, "PUT", f"/submissions/{self.draft}/files/{number}", b"%d" % number)
 
     def add_member(self, number):
-        return attempt("", "POST", "/join", json.dumps({"name": f"m{number}", "password": "a long password"}))
+        return attempt(None, "POST", "/join", {"name": f"m{number}", "password": "a long password"})
 
     def add_component(self, number):
-        component = {"name": "sdk", "version": "1", "files": listing(dict.fromkeys(FILES, b"%d" % number))}
-        return attempt(self.admin, "POST", "/components", json.dumps(component))
+        component = component_of(dict.fromkeys(FILES, b"%d" % number))
+        return attempt(self.admin, "POST", "/components", component)
 
     # These three repeat one change, and its reply is kept under each new idempotency key.
     def add_withdrawal(self, _):
         return attempt(self.ann, "POST", f"/submissions/{self.withdrawn}/withdraw", key=uuid.uuid4())
 
     def add_rejection(self, _):
-        body = json.dumps({"status": "rejected", "reason": LONGEST_REASON})
+        body = {"status": "rejected", "reason": LONGEST_REASON}
         return attempt(self.admin, "PUT", f"/reviews/{self.rejected}/decision", body, key=uuid.uuid4())
 
     def add_approval(self, _):
-        body = json.dumps({"verdict": "approved", "reason": LONGEST_REASON})
+        body = {"verdict": "approved", "reason": LONGEST_REASON}
         return attempt(self.admin, "PUT", f"/components/{self.sdk}/verdict", body, key=uuid.uuid4())
 
     def fill(self, *fillers):
@@ -77,7 +73,7 @@ class Scene:
     def check_bans(self):
         senior = log_in_as_admin()
         for _ in range(10):
-            ban_with_longest_reason(senior, self.spies.pop())
+            set_verdict(senior, self.spies.pop(), "banned", LONGEST_REASON)
 
 
 for mostly in ["manifests", "signatures", "components"]:

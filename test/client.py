@@ -1,4 +1,8 @@
-"""What the scripts share: starting the built server, and calling it."""
+"""What the scripts share: starting the built server, and calling it.
+
+A script runs in an empty folder, with the built server's path in PROGRAM and a free port in PORT.
+`files` maps each path to its contents.
+"""
 import hashlib
 import http.client
 import itertools
@@ -46,57 +50,74 @@ class Server:
         self.start()
 
 
+# Requests
+
+
 def connect():
     return http.client.HTTPConnection("127.0.0.1", int(os.environ["PORT"]), timeout=120)
 
 
-def call(token, method, path, body=None, status=200, query=None):
+def send(connection, token, method, url, body=None, key=None):
+    """Returns the reply, unread. A body is a file's bytes, or JSON as a dict or already encoded.
+    `key` is an idempotency key."""
     headers = {"Authorization": f"Bearer {token}"} if token else {}
     if isinstance(body, dict):
-        body, headers["Content-Type"] = json.dumps(body), "application/json"
-    began = time.monotonic()
-    connection = connect()
-    url = urllib.parse.quote(path) + (f"?{urllib.parse.urlencode(query)}" if query else "")
+        body = json.dumps(body)
+    if isinstance(body, str):
+        headers["Content-Type"] = "application/json"
+    if key:
+        headers["Idempotency-Key"] = str(key)
     connection.request(method, url, body, headers)
-    reply = connection.getresponse()
+    return connection.getresponse()
+
+
+def attempt(token, method, path, body=None, query=None, key=None):
+    """Returns the status and the body of a call that may be refused."""
+    url = urllib.parse.quote(path) + (f"?{urllib.parse.urlencode(query)}" if query else "")
+    connection = connect()
+    reply = send(connection, token, method, url, body, key)
     content = reply.read()
     connection.close()
+    return reply.status, json.loads(content) if "json" in reply.getheader("Content-Type", "") else content
+
+
+def call(token, method, path, body=None, status=200, query=None):
+    """Returns the body of a call that has to get this status, and prints its time if it's slow."""
+    began = time.monotonic()
+    received, content = attempt(token, method, path, body, query)
     if (seconds := time.monotonic() - began) > 0.25:
         print(f"{seconds:6.2f} s  {method} {path[:70]}")
-    assert reply.status == status, (reply.status, content[:300])
-    return json.loads(content) if "json" in reply.getheader("Content-Type", "") else content
+    assert received == status, (received, str(content)[:300])
+    return content
 
 
-def attempt(token, method, path, body=None, key=None):
-    """Returns the status and the JSON of a call that may be refused. `key` is an idempotency key."""
-    headers = {"Authorization": f"Bearer {token}", "Content-Type": "application/json"}
-    connection = connect()
-    connection.request(method, path, body, headers | ({"Idempotency-Key": str(key)} if key else {}))
-    reply = connection.getresponse()
-    content = reply.read()
-    connection.close()
-    return reply.status, json.loads(content or "null")
+def post_all(token, requests):
+    """Sends each path and body, over connections that stay open, and returns the replies' ids."""
+
+    def post_share(caller):
+        connection, share = connect(), requests[caller::CALLERS]
+        ids = [json.load(send(connection, token, "POST", path, body))["id"] for path, body in share]
+        connection.close()
+        return ids
+
+    with ThreadPoolExecutor(CALLERS) as pool:
+        return sum(pool.map(post_share, range(CALLERS)), [])
 
 
-def until_refused(send, callers=3):
-    """Calls `send` with 0, 1, 2 and so on, until each caller is refused. Returns their last statuses."""
+def until_refused(add, callers=3):
+    """Calls `add` with 0, 1, 2 and so on, until each caller is refused. Returns their last statuses."""
     numbers = itertools.count()
 
-    def keep_sending(_):
-        while (status := send(next(numbers))[0]) < 300:
+    def keep_adding(_):
+        while (status := add(next(numbers))[0]) < 300:
             pass
         return status
 
     with ThreadPoolExecutor(callers) as pool:
-        return set(pool.map(keep_sending, range(callers)))
+        return set(pool.map(keep_adding, range(callers)))
 
 
-def fill_with_drafts(paths):
-    """Has developers start drafts of empty files at these paths, until the server is full."""
-    manifest = json.dumps({"app": "filler", "version": "1", "files": listing(dict.fromkeys(paths, b""))})
-    developers = [join(f"filler{number}") for number in range(25)]
-    refusals = until_refused(lambda at: attempt(developers[at % 25], "POST", "/submissions", manifest))
-    assert refusals <= {503, 507}, refusals
+# What's sent
 
 
 def longest_path(number):
@@ -109,78 +130,15 @@ def listing(files):
     return {path: hashlib.sha256(contents).hexdigest() for path, contents in files.items()}
 
 
-def submit(developer, files):
-    manifest = {"app": "maps", "version": "1", "files": listing(files)}
-    app = call(developer, "POST", "/submissions", manifest, 201)["id"]
-    for contents, path in {contents: path for path, contents in files.items()}.items():
-        call(developer, "PUT", f"/submissions/{app}/files/{path}", contents, 204)
-    call(developer, "POST", f"/submissions/{app}/submit")
-    return app
+def manifest_of(files, app="maps", version="1"):
+    return json.dumps({"app": app, "version": version, "files": listing(files)})
 
 
-def post_all(token, requests):
-    """Sends each path and body, over connections that stay open, and returns the replies' ids."""
-
-    def post_share(caller):
-        headers = {"Authorization": f"Bearer {token}", "Content-Type": "application/json"}
-        connection, ids = connect(), []
-        for path, body in requests[caller::CALLERS]:
-            connection.request("POST", path, body, headers)
-            ids.append(json.load(connection.getresponse())["id"])
-        connection.close()
-        return ids
-
-    with ThreadPoolExecutor(CALLERS) as pool:
-        return sum(pool.map(post_share, range(CALLERS)), [])
+def component_of(files):
+    return json.dumps({"name": "sdk", "version": "1", "files": listing(files)})
 
 
-def start_drafts(developer, count, label, contents):
-    """Starts drafts of one file, which is named `a`, and returns their ids."""
-    manifest = json.dumps({"app": label, "version": label, "files": listing({"a": contents})})
-    return post_all(developer, [("/submissions", manifest)] * count)
-
-
-def submit_many(developer, count, label, contents):
-    drafts = start_drafts(developer, count, label, contents)
-    call(developer, "PUT", f"/submissions/{drafts[0]}/files/a", contents, 204)
-    return post_all(developer, [(f"/submissions/{draft}/submit", None) for draft in drafts])
-
-
-def pages_from(reviewer, component, page):
-    """Yields this page of a component's apps, and then each that follows it."""
-    yield page
-    while page["next"] is not None:
-        page = call(reviewer, "GET", f"/components/{component}/apps", query={"from": page["next"]})
-        yield page
-
-
-def catalog(senior, files, verdict):
-    component = {"name": "sdk", "version": "1", "files": listing(files)}
-    added = call(senior, "POST", "/components", component, 201)["id"]
-    return added, call(senior, "PUT", f"/components/{added}/verdict", {"verdict": verdict})
-
-
-def ban_with_longest_reason(senior, component):
-    return call(senior, "PUT", f"/components/{component}/verdict", {"verdict": "banned", "reason": LONGEST_REASON})
-
-
-def decide(reviewer, app, decision, reviewed=(), status=200):
-    body = {"status": decision, "reviewed": reviewed}
-    return call(reviewer, "PUT", f"/reviews/{app}/decision", body, status)
-
-
-def remaining(reviewer, app):
-    """Downloads each file that needs review."""
-    files = {}
-    listed = call(reviewer, "GET", f"/reviews/{app}/remaining")["files"]
-    connection = connect()
-    for file in listed:
-        connection.request("GET", file["url"], headers={"Authorization": f"Bearer {reviewer}"})
-        reply = connection.getresponse()
-        assert reply.status == 200, (reply.status, file["url"])
-        files[file["path"]] = reply.read()
-    connection.close()
-    return files
+# Accounts
 
 
 def join(name):
@@ -195,3 +153,90 @@ def log_in_as_admin():
 def sign_in():
     """Returns the tokens of the admin and of a new developer."""
     return log_in_as_admin(), join("ann")
+
+
+# Developers
+
+
+def start_draft(developer, manifest):
+    return call(developer, "POST", "/submissions", manifest, 201)["id"]
+
+
+def upload(developer, draft, path, contents):
+    call(developer, "PUT", f"/submissions/{draft}/files/{path}", contents, 204)
+
+
+def submit(developer, files):
+    app = start_draft(developer, manifest_of(files))
+    for contents, path in {contents: path for path, contents in files.items()}.items():
+        upload(developer, app, path, contents)
+    call(developer, "POST", f"/submissions/{app}/submit")
+    return app
+
+
+def start_drafts(developer, count, label, contents):
+    """Starts drafts of one file, which is named `a`, and returns their ids."""
+    return post_all(developer, [("/submissions", manifest_of({"a": contents}, label, label))] * count)
+
+
+def submit_many(developer, count, label, contents):
+    drafts = start_drafts(developer, count, label, contents)
+    upload(developer, drafts[0], "a", contents)
+    return post_all(developer, [(f"/submissions/{draft}/submit", None) for draft in drafts])
+
+
+def draft_until_refused(developers, paths, callers=3):
+    """Has the developers take turns to start drafts of empty files. Returns the refusals' statuses."""
+    manifest = manifest_of(dict.fromkeys(paths, b""))
+    return until_refused(
+        lambda turn: attempt(developers[turn % len(developers)], "POST", "/submissions", manifest), callers
+    )
+
+
+def fill_with_drafts(paths):
+    """Has new developers start drafts with these paths, until the server is full."""
+    refusals = draft_until_refused([join(f"filler{number}") for number in range(25)], paths)
+    assert refusals <= {503, 507}, refusals
+
+
+# Reviewers
+
+
+def set_verdict(senior, component, verdict, reason="", status=200):
+    return call(senior, "PUT", f"/components/{component}/verdict", {"verdict": verdict, "reason": reason}, status)
+
+
+def catalog(senior, files, verdict):
+    """Returns the new component's id, and the reply to its verdict."""
+    added = call(senior, "POST", "/components", component_of(files), 201)["id"]
+    return added, set_verdict(senior, added, verdict)
+
+
+def app_ids_in(page):
+    return [it["submission"]["id"] for it in page["apps"]]
+
+
+def pages_from(reviewer, component, page):
+    """Yields this page of a component's apps, and then each that follows it."""
+    yield page
+    while page["next"] is not None:
+        page = call(reviewer, "GET", f"/components/{component}/apps", query={"from": page["next"]})
+        yield page
+
+
+def decide(reviewer, app, decision, reviewed=(), status=200):
+    body = {"status": decision, "reviewed": reviewed}
+    return call(reviewer, "PUT", f"/reviews/{app}/decision", body, status)
+
+
+def remaining(reviewer, app):
+    """Downloads each file that needs review."""
+    files = {}
+    listed = call(reviewer, "GET", f"/reviews/{app}/remaining")["files"]
+    connection = connect()
+    for file in listed:
+        reply = send(connection, reviewer, "GET", file["url"])
+        assert reply.status == 200, (reply.status, file["url"])
+        files[file["path"]] = reply.read()
+    connection.close()
+    return files

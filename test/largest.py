@@ -2,7 +2,8 @@
 """Runs the largest manifest and component through the built server, on real sockets and files."""
 import os
 
-from client import MAX_FILES, Server, call, catalog, listing, longest_path, remaining, sign_in, submit
+from client import MAX_FILES, Server, call, catalog, listing, longest_path, manifest_of, remaining
+from client import set_verdict, sign_in, start_draft, submit
 
 with Server() as server:
     admin, ann = sign_in()
@@ -12,8 +13,7 @@ with Server() as server:
 
     largest = {longest_path(number): b"%d" % (number % 4) for number in range(MAX_FILES)}
     app = submit(ann, largest)
-    too_many = {"app": "maps", "version": "2", "files": listing(largest | {"one more": b""})}
-    call(ann, "POST", "/submissions", too_many, 400)
+    call(ann, "POST", "/submissions", manifest_of(largest | {"one more": b""}), 400)
     assert call(ann, "GET", f"/submissions/{app}")["missing"] == []
     assert remaining(admin, app) == largest
 
@@ -22,9 +22,9 @@ with Server() as server:
     assert call(admin, "GET", f"/reviews/{app}")["counts"]["cleared"] == MAX_FILES
     assert len(call(admin, "GET", f"/reviews/{app}/components/{whole}")["identical"]) == MAX_FILES
     call(admin, "POST", f"/reviews/{app}/components", {"name": "n", "version": "1", "folder": ""}, 409)
-    call(admin, "PUT", f"/components/{whole}/verdict", {"verdict": "banned"})
+    set_verdict(admin, whole, "banned")
     assert call(admin, "GET", f"/reviews/{app}")["counts"]["banned"] == MAX_FILES
-    call(admin, "PUT", f"/components/{whole}/verdict", {"verdict": "pending"})
+    set_verdict(admin, whole, "pending")
 
     # Each of these is in 5,000 folders.
     catalog(admin, {"f" * 32: b"0"}, "approved")
@@ -35,14 +35,14 @@ with Server() as server:
     empty = dict.fromkeys(largest, b"")
     empty_app = submit(ann, empty)
     markers, _ = catalog(admin, empty, "approved")
-    refusal = call(admin, "PUT", f"/components/{markers}/verdict", {"verdict": "banned"}, 409)
+    refusal = set_verdict(admin, markers, "banned", status=409)
     assert refusal["error"] == "nothing_to_ban"
     _, ban = catalog(admin, empty | {longest_path(MAX_FILES - 1): b"spy"}, "banned")
     assert ban["apps"] == []
     assert call(admin, "GET", f"/reviews/{empty_app}")["counts"]["cleared"] == MAX_FILES
 
-    unsent = listing(dict.fromkeys(largest, b"unsent"))
-    discarded = call(ann, "POST", "/submissions", too_many | {"files": unsent}, 201)["id"]
+    unsent = dict.fromkeys(largest, b"unsent")
+    discarded = start_draft(ann, manifest_of(unsent))
     assert call(ann, "GET", f"/submissions/{discarded}")["missing"] == list(unsent)
     call(ann, "DELETE", f"/submissions/{discarded}", status=204)
 

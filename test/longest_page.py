@@ -1,6 +1,6 @@
 #!/usr/bin/env python3
 """Bans a component that one more app has than fits on a page, with the longest names."""
-from client import Server, call, catalog, join, pages_from, sign_in, submit, submit_many
+from client import Server, app_ids_in, call, catalog, join, pages_from, sign_in, submit, submit_many
 
 with Server():
     admin, ann = sign_in()
@@ -10,5 +10,5 @@ with Server():
     spy, ban = catalog(admin, {"spy.js": b"spy"}, "banned")
     for first in [ban, call(admin, "GET", f"/components/{spy}/apps")]:
         pages = list(pages_from(admin, spy, first))
-        assert [[it["submission"]["id"] for it in page["apps"]] for page in pages] == [apps, [last]]
+        assert [app_ids_in(page) for page in pages] == [apps, [last]]
         assert [page["total"] for page in pages] == [10_001, 10_001]
