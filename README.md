@@ -309,10 +309,10 @@ These scripts run the built server:
 - test/longest_page.py: a ban of 10,001 apps with the longest names.
 - test/private_files.py: the modes of all that it saves, under a umask of 022.
 - test/submission_cap.py: one developer's 10,000 submissions.
-- slow/busy_store.py: the largest file, a full quota of listed files and 2,000 components.
-- slow/crowded_store.py: a ban that lists 350,000 apps, a search of that queue before and after
+- slow/largest_file_quota_and_catalog.py: the largest file, a full quota of listed files and 2,000 components.
+- slow/long_ban_list_and_queue.py: a ban that lists 350,000 apps, a search of that queue before and after
   they're withdrawn, and another ban among 510,000 small submissions.
 - slow/many_versions.py: a full quota of accepted versions of the largest app.
-- slow/full_memory.py: a ban with the longest page, when 4 GB of memory is full.
+- slow/longest_page_in_full_memory.py: a ban with the longest page, when 4 GB of memory is full.
 - slow/filled_by_developers.py, slow/filled_by_everyone.py: bans and restarts, when 4 GB is full.
 - slow/many_bans.py: one-file apps beside a million banned files on a full server, and beside five million.
