@@ -1,6 +1,5 @@
 #!/usr/bin/env python3
-"""Has developers fill 4 GB, and then bans, rejects and catalogs after each of two restarts.
-Run it in an empty folder, with the built server's path in PROGRAM and a free port in PORT."""
+"""Has developers fill 4 GB, and then bans, rejects and catalogs after each of two restarts."""
 import os
 import sys
 

@@ -1,6 +1,5 @@
 #!/usr/bin/env python3
-"""Has developers and then a senior fill 4 GB, and bans components before and after a restart.
-Run it in an empty folder, with the built server's path in PROGRAM and a free port in PORT."""
+"""Has developers and then a senior fill 4 GB, and bans components before and after a restart."""
 import os
 import sys
 

@@ -1,6 +1,5 @@
 #!/usr/bin/env python3
-"""Fills one developer's quota and a large catalog, and moves the largest file in and out.
-Run it in an empty folder, with the built server's path in PROGRAM and a free port in PORT."""
+"""Fills one developer's quota and a large catalog, and moves the largest file in and out."""
 import hashlib
 import os
 import sys

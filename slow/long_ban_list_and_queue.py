@@ -1,6 +1,5 @@
 #!/usr/bin/env python3
-"""Has many developers fill the store with small submissions, and reads the queue and a ban's list.
-Run it in an empty folder, with the built server's path in PROGRAM and a free port in PORT."""
+"""Has many developers fill the store with small submissions, and reads the queue and a ban's list."""
 import multiprocessing
 import os
 import sys

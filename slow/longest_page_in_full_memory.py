@@ -1,6 +1,5 @@
 #!/usr/bin/env python3
-"""Fills the server's memory, and bans a component whose first page is the longest possible.
-Run it in an empty folder, with the built server's path in PROGRAM and a free port in PORT."""
+"""Fills the server's memory, and bans a component whose first page is the longest possible."""
 import os
 import sys
 

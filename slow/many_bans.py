@@ -1,6 +1,5 @@
 #!/usr/bin/env python3
-"""Reports on and accepts one-file apps beside millions of banned files, on a roomy server and a full one.
-Run it in an empty folder, with the built server's path in PROGRAM and a free port in PORT."""
+"""Reports on and accepts one-file apps beside millions of banned files, on a roomy server and a full one."""
 import os
 import sys
 import time

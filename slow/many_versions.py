@@ -1,6 +1,5 @@
 #!/usr/bin/env python3
-"""Fills a developer's quota with accepted versions of the largest app, which share no contents.
-Run it in an empty folder, with the built server's path in PROGRAM and a free port in PORT."""
+"""Fills a developer's quota with accepted versions of the largest app, which share no contents."""
 import os
 import sys
 
