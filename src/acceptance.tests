@@ -2,8 +2,8 @@ import sim
 import ./components { GivenVerdict, Verdict }
 import ./locating
 import ./reports
-import ./samples { files_of, stored_component_of }
 import ./rulings { Ruling }
+import ./samples { files_of, stored_component_of }
 
 test "a verdict that's given after the search for components still counts" {
   (earlier, later) = (each(Verdict.all), each(Verdict.all))

@@ -1,6 +1,6 @@
+import ./rulings { Ruling }
 import ./samples { files_of }
 import ./statuses { Decision, DecisionStatus }
-import ./rulings { Ruling }
 
 fn version_of(listing: Str) -> Submission {
   files = Frozen.of(files_of(listing))
